@@ -1,0 +1,92 @@
+// A glass, and the word that made what's in it.
+import ./flavor { Flavor }
+import ./layers { is_settled, with_measure }
+
+pub const capacity = 5
+
+// A carriage return throws out everything above this many measures.
+pub const slosh_line = 3
+
+// One piece of a word: the syllable of a key that poured into the glass, or the hyphen that a
+// carriage return leaves.
+pub type Mark = syllable(Flavor) | hyphen
+
+spec fn lowest(layers: [Flavor], count: Size) -> [Flavor] { layers[..min(layers.size, count)] }
+
+// What a word makes when it's typed into an empty glass.
+pub spec fn drink_of(word: [Mark]) -> [Flavor] {
+  last = word.last() else return []
+  earlier = drink_of(word[..word.size - 1])
+  match last {
+    :syllable(flavor) => lowest(with_measure(earlier, flavor), capacity)
+    :hyphen => lowest(earlier, slosh_line)
+  }
+}
+
+pub type Glass { pub readonly layers: List<Flavor>, pub readonly word: List<Mark> }
+  claim @layers.size <= capacity
+  claim is_settled(@layers)
+  claim @layers == drink_of(@word)
+
+pub fn Glass.new() -> Glass {
+  claim result.layers.is_empty() and result.word.is_empty()
+
+  Glass { layers: [], word: [] }
+}
+
+// Adds one measure. If the glass was already full, this returns the measure that runs over the rim.
+pub fn Glass.pour(edit self, flavor: Flavor) -> Flavor? {
+  spec settled = with_measure(old @layers, flavor)
+  claim (result is none) == (old @layers.size < capacity)
+  claim if result is some(lost) { @layers + [lost] == settled } else { @layers == settled }
+  claim @word == old @word + [Mark.syllable(flavor)]
+
+  @word.push(:syllable(flavor))
+  @layers = with_measure(@layers, flavor)
+  if @layers.size > capacity { @layers.pop() } else { none }
+}
+
+pub fn Glass.is_too_full(self) -> Bool { @layers.size > slosh_line }
+
+// Takes the glass through a carriage return, and gives the measures that slosh out.
+pub fn Glass.ride_back(edit self) -> List<Flavor> {
+  claim @layers + result == old @layers
+  claim @layers.size == min(old @layers.size, slosh_line)
+
+  // A word doesn't begin with a hyphen, or have two in a row.
+  if @word.last() is not some(:syllable(_)) { return [] }
+
+  kept = min(@layers.size, slosh_line)
+  sloshed = @layers[kept..].list()
+  @layers.truncate(kept)
+  @word.push(:hyphen)
+  sloshed
+}
+
+// Makes a drink again from its word.
+pub fn Glass.from_word(word: [Mark]) -> Glass {
+  claim result.layers == drink_of(word)
+
+  var glass = Glass()
+  for mark in word {
+    match mark {
+      :syllable(flavor) => _ = glass.pour(flavor)
+      :hyphen => _ = glass.ride_back()
+    }
+  }
+
+  glass
+}
+
+// The word as it's printed, such as "Jibfriz-hum".
+pub fn spell(word: [Mark]) -> Text {
+  var text = ""
+  for mark in word {
+    text.add(match mark {
+      :syllable(flavor) => flavor.syllable
+      :hyphen => "-"
+    })
+  }
+
+  if text.is_empty() { text } else { text[..1].upper_ascii() + text[1..] }
+}

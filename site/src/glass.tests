@@ -1,0 +1,34 @@
+fn glass_of(poured: [Flavor]) -> Glass {
+  Glass.from_word(poured.map(flavor => Mark.syllable(flavor)))
+}
+
+test "the word is in the order of pouring, whatever the order of the layers" {
+  glass = glass_of([:julep, :hazelnut, :apricot])
+  expect glass.layers == [:hazelnut, :julep, :apricot]
+  expect spell(glass.word) == "Jibhumaloo"
+}
+
+test "a sixth measure settles, and pushes the top one over the rim" {
+  var glass = glass_of([:julep, :julep, :julep, :julep, :ginger])
+  expect glass.pour(:hazelnut) == :ginger
+  expect glass.layers == [:hazelnut, :julep, :julep, :julep, :julep]
+  expect glass.pour(:ice) == :ice
+}
+
+test "a return leaves three measures alone, and sloshes out any more" {
+  var glass = glass_of([:hazelnut, :damson, :julep])
+  expect not glass.is_too_full() and glass.ride_back().is_empty()
+
+  _ = glass.pour(:ginger)
+  expect glass.is_too_full()
+  _ = glass.pour(:strawberry)
+  expect glass.ride_back() == [:julep, :ginger]
+  expect glass.layers == [:hazelnut, :damson, :strawberry]
+  expect spell(glass.word) == "Humdeejib-glosip-"
+}
+
+test "returns leave no hyphen in an empty glass, and never two in a row" {
+  word: List<Mark> = [:hyphen, :syllable(:ice), :hyphen, :hyphen, :syllable(:damson)]
+  expect spell(Glass.from_word(word).word) == "Friz-dee"
+  expect spell([]) == ""
+}
