@@ -1,0 +1,196 @@
+// One day at the fountain: the clock, the customers, and the moves that the player can make.
+import ./carriage { Carriage, Holder, Landing, holder_count }
+import ./customer { Customer }
+import ./flavor { Flavor }
+import ./glass { Glass }
+
+pub const return_ticks = 5
+pub const rinse_ticks = 2
+
+// `wait` is a tick that goes by while the player does nothing.
+pub type Move = key(Flavor) | space | carriage_return | rinse(Holder) | wait
+
+// Something that a move led to, for the page to show.
+pub type News =
+  | poured(Flavor, Landing)
+  | sloshed(Holder, List<Flavor>)
+  | rinsed(Holder)
+  | served(Drink)
+  | walked_out(Customer)
+
+// Nobody is ever handed a drink that isn't what they ordered.
+pub type Drink { pub readonly customer: Customer, pub readonly glass: Glass }
+  claim @customer.order.accepts(@glass.layers)
+
+// A ticket that's closed stays on its holder until the carriage is back at the start.
+pub type Status = open | served(Glass) | walked_out
+pub data Ticket { customer: Customer, status: Status = :open }
+
+pub type Shift {
+  pub readonly carriage: Carriage,
+  pub readonly clock: Int,
+  pub readonly customer_count: Size,
+  pub readonly expected: List<Customer>,
+  pub readonly queue: List<Customer>,
+  pub readonly tickets: List<Ticket?>,
+  pub readonly drinks: List<Drink>,
+  pub readonly walkouts: Int,
+  pub readonly walkout_limit: Int?,
+}
+  claim @tickets.size == holder_count
+  // There's a glass for each open ticket, and no other.
+  claim every holder: Holder {
+    is_open(@tickets[holder]) == (@carriage.glasses[holder] is not none)
+  }
+  // No customer is lost or counted twice.
+  claim @customer_count
+    == @expected.size + @queue.size + @tickets.count(is_open) + @drinks.size + @walkouts
+
+fn is_open(ticket: Ticket?) -> Bool { ticket?.status is some(:open) }
+
+// `customers` are in the order that they arrive. The day ends early if `walkout_limit` of them
+// leave.
+pub fn Shift.new(take customers: List<Customer>, walkout_limit: Int? = none) -> Shift {
+  var shift = Shift {
+    carriage: Carriage(),
+    clock: 0,
+    customer_count: customers.size,
+    expected: customers,
+    queue: [],
+    tickets: [none, none, none, none],
+    drinks: [],
+    walkouts: 0,
+    walkout_limit,
+  }
+
+  shift.admit_arrivals()
+  shift.fill_holders()
+  shift
+}
+
+pub fn Shift.has_open_ticket(self) -> Bool { @tickets.any(is_open) }
+
+pub fn Shift.is_over(self) -> Bool {
+  @drinks.size + @walkouts == @customer_count
+    or (@walkout_limit is some(limit) and @walkouts >= limit)
+}
+
+// At the margin the carriage has nowhere to go but back.
+pub fn Shift.allows(self, move: Move) -> Bool {
+  if @is_over() { return false }
+  match move {
+    :key(_) | :space => not @carriage.is_at_margin()
+    :carriage_return => @carriage.position > 0
+    :rinse(holder) => @carriage.glasses[holder] is some(glass) and not glass.layers.is_empty()
+    :wait => true
+  }
+}
+
+pub table ticks_for(move: Move) -> Int {
+  :carriage_return => return_ticks
+  :rinse(_)        => rinse_ticks
+  else             => 1
+}
+
+// Makes a move, if it's allowed.
+pub fn Shift.play(edit self, move: Move) -> List<News> {
+  spec is_allowed = (old self).allows(move)
+  claim if not is_allowed { identical(self, old self) }
+  claim if is_allowed { @clock == old @clock + ticks_for(move) }
+
+  // Every flavor key pours one measure and advances one place, and nothing else pours.
+  claim if move is :key(_) and not (old self).is_over() and not old @carriage.is_at_margin() {
+    @carriage.poured == old @carriage.poured + 1
+      and @carriage.position == old @carriage.position + 1
+  } else {
+    @carriage.poured == old @carriage.poured
+  }
+
+  if not @allows(move) { return [] }
+  var news = @work_machine(move)
+  for holder in 0..holder_count { @serve_if_right(holder, edit news) }
+
+  @clock += ticks_for(move)
+  for holder in 0..holder_count { @close_if_late(holder, edit news) }
+  @thin_queue(edit news)
+  @admit_arrivals()
+  @fill_holders()
+  news
+}
+
+fn Shift.work_machine(edit self, move: Move) -> List<News> {
+  proved require @allows(move)
+
+  var news = List<News>()
+  match move {
+    :key(flavor) => news.push(:poured(flavor, @carriage.press(flavor)))
+    :space => @carriage.advance()
+    :carriage_return => for holder, lost in @carriage.go_back() {
+      if not lost.is_empty() { news.push(:sloshed(holder, lost)) }
+    }
+    :rinse(holder) => {
+      @carriage.load(holder)
+      news.push(:rinsed(holder))
+    }
+    :wait => {}
+  }
+
+  news
+}
+
+fn Shift.serve_if_right(edit self, holder: Holder, edit news: List<News>) {
+  glass = @carriage.glasses[holder] else return
+  if edit @tickets[holder] is some(ticket) and ticket.customer.order.accepts(glass.layers) {
+    drink = Drink { customer: ticket.customer, glass }
+    ticket.status = :served(glass)
+    @carriage.hand_out(holder)
+    @drinks.push(drink)
+    news.push(:served(drink))
+  }
+}
+
+fn Shift.close_if_late(edit self, holder: Holder, edit news: List<News>) {
+  if not is_open(@tickets[holder]) { return }
+  if edit @tickets[holder] is some(ticket) and ticket.customer.ticks_left(@clock) <= 0 {
+    ticket.status = :walked_out
+    news.push(:walked_out(ticket.customer))
+    @carriage.discard(holder)
+    @walkouts += 1
+  }
+}
+
+fn Shift.thin_queue(edit self, edit news: List<News>) {
+  clock = @clock
+  leaving = @queue.filter(customer => customer.ticks_left(clock) <= 0)
+  @queue.retain(customer => customer.ticks_left(clock) > 0)
+  @walkouts += leaving.size
+  news.append(leaving.map(customer => News.walked_out(customer)))
+}
+
+// The player is never left with nothing to do, since the next customer comes early to an empty
+// shop.
+fn Shift.admit_arrivals(edit self) {
+  while @expected.first() is some(next) and (next.arrives <= @clock or @is_empty()) {
+    var customer = @expected.remove(0)
+    customer.arrives = min(customer.arrives, @clock)
+    @queue.push(customer)
+  }
+}
+
+fn Shift.is_empty(self) -> Bool { @queue.is_empty() and not @has_open_ticket() }
+
+// Glasses are only loaded while the carriage is at the start, so each one meets every spout.
+fn Shift.fill_holders(edit self) {
+  if @carriage.position > 0 { return }
+  for holder in 0..holder_count { @fill(holder) }
+}
+
+fn Shift.fill(edit self, holder: Holder) {
+  if is_open(@tickets[holder]) { return }
+  if @queue.is_empty() {
+    @tickets[holder] = none
+  } else {
+    @tickets[holder] = Ticket { customer: @queue.remove(0) }
+    @carriage.load(holder)
+  }
+}
