@@ -1,0 +1,120 @@
+// The week. Each day up to Saturday is a puzzle that teaches one thing, and Sunday is a race.
+import ./customer { Customer }
+import ./order { Order, layered, mixed }
+import ./rush
+import ./shift { Shift }
+
+// Par is a little more than the quickest way that's known, which moves.tests has. On a day with
+// lamps, a key lights up when the glass beneath its spout needs it.
+pub table Day | label: Str  | title: Str           | par: Int? | has_lamps: Bool {
+  monday      | "Monday"    | "First pours"        | 32        | true
+  tuesday     | "Tuesday"   | "Sink or swim"       | 44        | true
+  wednesday   | "Wednesday" | "On the rocks"       | 66        | true
+  thursday    | "Thursday"  | "Second time around" | 78        | false
+  friday      | "Friday"    | "Tall orders"        | 84        | false
+  saturday    | "Saturday"  | "Full house"         | 115       | false
+  sunday      | "Sunday"    | "The rush"           | none      | false
+}
+
+pub table lesson(day: Day) -> Str {
+  :monday    => "A key pours into whatever is under its spout, and then every glass moves along. Press the lit keys, and use Space to move without pouring."
+  :tuesday   => "Heavy syrup sinks through light, so these layers sort themselves out. But when two glasses want the same stroke, only one can have it."
+  :wednesday => "Nothing sinks through ice. Pour what goes beneath it first, then the ice, and then what goes on top."
+  :thursday  => "The lamps are off. A glass meets each spout once a line, so some drinks have to ride the carriage back for a second pass."
+  :friday    => "A return sloshes out everything above the red line. Keep a tall drink at three measures or fewer until you can finish it in one line."
+  :saturday  => "Twelve customers, and every trick of the week."
+  :sunday    => "The clock also ticks by itself, once a second, from your first stroke. Serve all you can before three customers walk out."
+}
+
+pub fn Day.is_rush(self) -> Bool { self == :sunday }
+
+pub fn Day.next(self) -> Day? { Day.all.get(Int(self) + 1) }
+
+// Only Sunday's customers depend on the seed.
+pub fn Day.open(self, seed: Int) -> Shift {
+  match self {
+    :monday => scheduled(monday, 60)
+    :tuesday => scheduled(tuesday, 60)
+    :wednesday => scheduled(wednesday, 60)
+    :thursday => scheduled(thursday, 70)
+    :friday => scheduled(friday, 75)
+    :saturday => scheduled(saturday, 90)
+    :sunday => Shift(rush.customers(seed), walkout_limit: rush.walkout_limit)
+  }
+}
+
+// The tick at which each customer arrives, and what they order.
+type Schedule = List<(Int, Order)>
+
+fn scheduled(schedule: Schedule, patience: Int) -> Shift {
+  Shift(List.filled_by(schedule.size, id => {
+    (arrives, order) = schedule[id]
+    Customer { id, order, arrives, patience }
+  }))
+}
+
+const monday: Schedule = [
+  (0, mixed([:julep, :hazelnut])),
+  (0, mixed([:ginger, :strawberry])),
+  (5, mixed([:julep, :apricot])),
+  (8, mixed([:hazelnut, :damson])),
+  (12, mixed([:julep, :damson, :strawberry])),
+]
+
+const tuesday: Schedule = [
+  (0, layered([:hazelnut, :julep, :ginger])),
+  (0, layered([:damson, :strawberry, :apricot])),
+  (0, layered([:hazelnut, :damson])),
+  (6, layered([:strawberry, :julep, :ginger])),
+  (10, layered([:hazelnut, :damson, :apricot])),
+  (14, layered([:damson, :julep])),
+  (18, layered([:hazelnut, :strawberry, :ginger])),
+]
+
+const wednesday: Schedule = [
+  (0, layered([:julep, :ice, :strawberry])),
+  (0, layered([:ginger, :ice, :damson])),
+  (0, mixed([:hazelnut, :ice, :apricot])),
+  (7, layered([:hazelnut, :ginger, :ice, :apricot])),
+  (11, layered([:julep, :ice, :damson, :strawberry])),
+  (14, mixed([:ice, :strawberry, :apricot])),
+  (20, layered([:ginger, :ice, :strawberry])),
+  (27, layered([:julep, :ginger, :ice, :damson])),
+]
+
+const thursday: Schedule = [
+  (0, layered([:ginger, :ice, :hazelnut])),
+  (0, mixed([:strawberry, :strawberry])),
+  (0, layered([:damson, :julep])),
+  (6, layered([:apricot, :ice, :julep])),
+  (12, mixed([:julep, :julep, :ginger])),
+  (18, layered([:strawberry, :ice, :hazelnut])),
+  (26, layered([:julep, :ice, :damson, :apricot])),
+  (34, mixed([:damson, :damson, :ice])),
+]
+
+const friday: Schedule = [
+  (0, layered([:hazelnut, :julep, :ginger, :ice, :damson])),
+  (0, mixed([:damson, :strawberry, :apricot])),
+  (0, layered([:apricot, :ice, :hazelnut, :ginger])),
+  (8, mixed([:julep, :julep, :hazelnut, :strawberry])),
+  (16, layered([:strawberry, :ice, :damson, :strawberry, :apricot])),
+  (24, layered([:ginger, :ice, :julep])),
+  (32, layered([:damson, :apricot, :ice, :hazelnut, :julep])),
+  (40, mixed([:hazelnut, :ginger, :ice, :strawberry, :apricot])),
+]
+
+const saturday: Schedule = [
+  (0, layered([:hazelnut, :strawberry, :apricot])),
+  (0, layered([:julep, :ice, :damson])),
+  (0, mixed([:ginger, :ginger, :damson])),
+  (0, layered([:apricot, :ice, :hazelnut])),
+  (5, layered([:hazelnut, :julep, :ice, :strawberry, :apricot])),
+  (10, mixed([:julep, :damson])),
+  (15, layered([:ginger, :ice, :julep, :ice, :strawberry])),
+  (21, layered([:damson, :strawberry, :ginger])),
+  (27, mixed([:hazelnut, :hazelnut, :ice, :apricot])),
+  (33, layered([:strawberry, :apricot, :ice, :hazelnut, :ginger])),
+  (40, mixed([:julep, :ginger, :strawberry])),
+  (47, layered([:apricot, :ice, :hazelnut, :ice, :damson])),
+]

@@ -1,0 +1,47 @@
+// The three stars that a day can earn.
+import ./day { Day }
+import ./shift { Shift }
+
+pub type Goal = serve_everyone | spill_nothing | make_par(ticks: Int) | serve(drinks: Int)
+
+pub fn goals_for(day: Day) -> List<Goal> {
+  if day.par is some(par) {
+    [:serve_everyone, :spill_nothing, :make_par(par)]
+  } else {
+    [:serve(10), :serve(20), :serve(30)]
+  }
+}
+
+pub fn Goal.label(self) -> Text {
+  match self {
+    :serve_everyone => "Serve everyone"
+    :spill_nothing => "Spill nothing"
+    :make_par(ticks) => "Finish in {ticks} ticks"
+    :serve(drinks) => "Serve {drinks} drinks"
+  }
+}
+
+pub type Standing = possible | earned | missed
+
+pub fn Goal.standing(self, shift: Shift) -> Standing {
+  // Pouring nothing, or letting people leave, is no way to earn a star.
+  claim if result == :earned and self is not :serve(_) { shift.drinks.size == shift.customer_count }
+
+  if self is :serve(drinks) {
+    if shift.drinks.size >= drinks { return :earned }
+    return if shift.is_over() { :missed } else { :possible }
+  }
+
+  is_spoiled = match self {
+    :spill_nothing => not shift.carriage.tray.is_empty()
+    :make_par(ticks) => shift.clock > ticks
+    :serve_everyone | :serve(_) => false
+  }
+
+  if is_spoiled or shift.walkouts > 0 { return :missed }
+  if shift.drinks.size == shift.customer_count { :earned } else { :possible }
+}
+
+pub fn stars(day: Day, shift: Shift) -> Size {
+  goals_for(day).count(goal => goal.standing(shift) == :earned)
+}
