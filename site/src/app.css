@@ -1,0 +1,63 @@
+.page {
+  container-type: inline-size;
+  display: grid;
+  grid-template-rows: auto 1fr;
+  min-height: 100dvh;
+  overflow-x: clip;
+  background: repeating-linear-gradient(90deg, var(--mint) 0 36px, #d9efe3 36px 72px) center;
+  color: var(--ink);
+}
+
+/* The header is the shop's awning. */
+header {
+  position: relative;
+  display: flex;
+  flex-wrap: wrap;
+  align-items: center;
+  justify-content: space-between;
+  gap: 6px 20px;
+  padding: 9px 24px 5px;
+  margin-bottom: 16px;
+  background: var(--cherry);
+  color: var(--paper);
+}
+
+header::after {
+  content: "";
+  position: absolute;
+  inset: 100% 0 auto;
+  height: 15px;
+  background:
+    radial-gradient(18px 14px at 18px 0, var(--cherry) 96%, transparent) 0 0 / 72px 15px,
+    radial-gradient(18px 14px at 54px 0, var(--paper) 96%, transparent) 0 0 / 72px 15px;
+  filter: drop-shadow(0 2px 1px #0003);
+}
+
+h1 { margin: 0; color: inherit; font: italic bold 24px var(--font-heading); white-space: nowrap }
+h1 span { color: #ffe9a8; font: bold 22px var(--font-typed) }
+
+main {
+  /* One of the machine's SVG units. The whole machine fits the window, unless that's very short. */
+  --u: min(100cqw / 1400, max((100dvh - 140px) / 715, 0.72px), 1.5px);
+  --key-size: 76;
+
+  /* The carriage waits for the pour before it steps, and the tickets move with it. */
+  --carriage-step: translate 110ms 110ms ease-out;
+  --carriage-return: translate 1500ms cubic-bezier(0.45, 0, 0.4, 1);
+
+  display: flex;
+  flex-direction: column;
+}
+
+.stage { position: relative; display: grid; justify-content: center; grid-template-columns: calc(1400 * var(--u)) }
+.scene { position: relative; z-index: 1; pointer-events: none }
+
+.body {
+  justify-self: center;
+  width: calc(790 * var(--u));
+  margin-top: calc(-34 * var(--u));
+  padding-bottom: calc(20 * var(--u));
+  border-radius: calc(30 * var(--u)) calc(30 * var(--u)) calc(14 * var(--u)) calc(14 * var(--u));
+  background: linear-gradient(#2f837c, var(--teal) 45%, #174a47);
+  box-shadow: inset 0 calc(-7 * var(--u)) 0 #0f3432, inset calc(8 * var(--u)) 0 calc(10 * var(--u)) #ffffff30;
+}

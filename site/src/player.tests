@@ -1,0 +1,16 @@
+// What the page tests share: playing by the keyboard, and reading the drawing back.
+import test_tabs { BrowserTab, css }
+
+// The layers that are drawn in a holder's glass, from the bottom up. Holders count from 1.
+pub fn drawn_layers(tab: BrowserTab, holder: Int) -> List<Text> {
+  glass = ".holder:nth-of-type({holder}) .glass"
+  List.filled_by(tab.count(css("{glass} .layer")), i => {
+    classes = tab.attribute(css("{glass} :nth-child({i + 1} of .layer)"), "class") else ""
+    (classes.cut_text("flavor-").1 else panic("a layer has no flavor")).cut(' ').0
+  })
+}
+
+pub fn place(tab: BrowserTab) -> Int {
+  label = tab.attribute(css(".machine"), "aria-label") else panic("the machine has no label")
+  label.words().list()[4].to_int() else panic("the label has no place in it")
+}
