@@ -1,6 +1,7 @@
 // The Soda Fountain Typewriter. This file lays out the page.
 import ./keyboard { Keyboard }
 import ./machine { Machine }
+import ./tickets { Tickets }
 
 view Page() {
   <div class="page light">
@@ -10,6 +11,7 @@ view Page() {
     <main>
       <div class="stage">
         <div class="scene"><Machine/></div>
+        <Tickets/>
         <div class="body">
           <Keyboard/>
         </div>

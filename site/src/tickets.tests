@@ -1,0 +1,50 @@
+import test_tabs { css, open_tab, wait }
+import ./player { drawn_layers }
+
+with test_tabs
+
+test "a ticket lists its order from the top down, and ticks off what has been poured" {
+  tab = open_tab("/")
+  expect tab.texts(css(".slip b")) == ["Mabel", "Otis"]
+  expect tab.texts(css("#ticket-2 .flavor")) == ["Strawberry", "Ginger"]
+  expect tab.texts(css("#ticket-2 .style")) == ["any order"]
+  tab.click("Julep")
+  expect tab.texts(css(".done .flavor")) == ["Julep"]
+  expect tab.texts(css("#ticket-1 .patience")) == ["59 ticks of patience"]
+}
+
+test "a finished ticket is stamped with its word, and the next customer gets its holder" {
+  tab = open_tab("/")
+  tab.click("Julep")
+  tab.click("Hazelnut")
+  expect tab.texts(css("#ticket-1 p")) == ["Served", "Jibhum"]
+  tab.click("Return")
+  expect tab.texts(css(".slip b")) == ["Pearl", "Otis"]
+}
+
+test "a spoiled glass offers a rinse, which takes two ticks and doesn't move the carriage" {
+  tab = open_tab("/")
+  tab.click("Julep")
+  expect not tab.is_visible("Rinse glass 1") and not tab.is_visible("Rinse glass 2")
+  tab.click("Julep")
+  expect drawn_layers(tab, 2) == ["julep"]
+  tab.click("Rinse glass 2")
+  expect drawn_layers(tab, 2).is_empty() and drawn_layers(tab, 1) == ["julep"]
+  expect tab.texts(css("#ticket-2 .patience")) == ["56 ticks of patience"]
+  expect player.place(tab) == 2
+}
+
+test "a customer who's kept waiting frowns, and then walks out" {
+  tab = open_tab("/")
+  expect tab.count(css("#ticket-1 .mouth.content")) == 1
+  for _ in 0..9 {
+    tab.click("Space")
+    tab.click("Return")
+    wait(2s)
+  }
+
+  expect tab.count(css("#ticket-1 .mouth.cross")) == 1
+  for _ in 0..6 { tab.click("Space") }
+  expect tab.texts(css("#ticket-1 p")) == ["Walked out"]
+  expect tab.count(css(".glass")) == 2
+}
