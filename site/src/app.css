@@ -61,3 +61,19 @@ main {
   background: linear-gradient(#2f837c, var(--teal) 45%, #174a47);
   box-shadow: inset 0 calc(-7 * var(--u)) 0 #0f3432, inset calc(8 * var(--u)) 0 calc(10 * var(--u)) #ffffff30;
 }
+
+/* The whole page hears the keys, so a ring round the typewriter would say nothing. */
+.stage:focus-visible { outline: none }
+
+/* A marble top with a chrome edge, and then the counter's front. */
+.counter {
+  flex: 1;
+  margin-top: calc(-34 * var(--u));
+  padding: calc(62 * var(--u)) 16px 8px;
+  background:
+    linear-gradient(#f3e7d6, #fffaf0 calc(44 * var(--u)), #8c999d 0, #f2f6f7 calc(49 * var(--u)), #8c999d calc(55 * var(--u)), transparent 0),
+    repeating-linear-gradient(90deg, var(--deep-cherry) 0 70px, #7c1a2c 70px 72px) center;
+}
+
+.remarks { min-height: 1.5em; margin: 0; color: var(--paper); font-size: max(15px, calc(17 * var(--u))); text-align: center }
+.remarks strong { color: #ffe9a8 }

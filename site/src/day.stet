@@ -35,10 +35,10 @@ pub fn Day.open(self, seed: Int) -> Shift {
   match self {
     :monday => scheduled(monday, 60)
     :tuesday => scheduled(tuesday, 60)
-    :wednesday => scheduled(wednesday, 60)
-    :thursday => scheduled(thursday, 70)
-    :friday => scheduled(friday, 75)
-    :saturday => scheduled(saturday, 90)
+    :wednesday => scheduled(wednesday, 100)
+    :thursday => scheduled(thursday, 90)
+    :friday => scheduled(friday, 100)
+    :saturday => scheduled(saturday, 110)
     :sunday => Shift(rush.customers(seed), walkout_limit: rush.walkout_limit)
   }
 }

@@ -1,6 +1,7 @@
 // The game that's being played, and how its moves play out in real time.
+import extra/undo { History }
 import ./day { Day }
-import ./shift { Move, News }
+import ./shift { Move, News, Shift }
 
 // The bell rings at the margin, and this much later the carriage sets off by itself.
 const bell_pause = 500ms
@@ -14,6 +15,9 @@ pub data Stroke { key number: Int, move: Move, news: List<News> }
 pub var shift = Day.monday.open(0)
 pub var stroke: Stroke? = none
 var stroke_count = 0
+var history = History<Shift>.new()
+
+pub live can_undo = @history.can_undo()
 
 // The keys are locked from the bell until the carriage is home.
 pub live is_locked = @shift.carriage.is_at_margin() or roll_back.running
@@ -22,7 +26,19 @@ pub live is_rolling_back = roll_back.running
 pub fn can_play(move: Move) -> Bool { not @is_locked and @shift.allows(move) }
 
 pub fn play(move: Move) {
-  if can_play(move) { apply(move) }
+  if not can_play(move) { return }
+  @history.record(@shift)
+  apply(move)
+}
+
+// A return that the margin set off is taken back along with the stroke that reached the margin.
+pub fn undo() {
+  if @history.undo(edit @shift) { come_to_rest() }
+}
+
+fn come_to_rest() {
+  roll_back.stop()
+  @stroke = none
 }
 
 fn apply(move: Move) {

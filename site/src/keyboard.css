@@ -26,6 +26,7 @@
 }
 
 .key:not([aria-disabled="true"]):hover .cap { filter: brightness(1.08) }
+.lit .cap { box-shadow: 0 calc(6 * var(--u)) 0 #0a2422, 0 0 0 calc(5 * var(--u)) #ffd84d, 0 0 calc(26 * var(--u)) calc(10 * var(--u)) #ffe98a }
 .struck { animation: strike 180ms ease-out }
 
 .round .cap {

@@ -1,4 +1,5 @@
 // The typewriter's keys. Each flavor's is straight below its spout.
+import ./coach
 import ./flavor { Flavor }
 import ./game
 import ./shift { Move }
@@ -20,6 +21,17 @@ pub view Keyboard() {
       }
     </div>
     <div class="bars">
+      <button
+        type="button"
+        tabindex="-1"
+        class="plain key bar"
+        aria-label="Undo"
+        aria-keyshortcuts="Backspace"
+        aria-disabled={not game.can_undo}
+        on.click={game.undo()}
+      >
+        <span class="cap">"← Undo"</span>
+      </button>
       <Key move={:space} label="Space" shortcut="Space" class="bar space">"Space"</Key>
       <Key move={:carriage_return} label="Return" shortcut="Enter" class="bar">"Return ↵"</Key>
     </div>
@@ -64,6 +76,7 @@ view Key(move: Move, label: Str, shortcut: Str, children: view(), ...button) {
     type="button"
     tabindex="-1"
     class="plain key"
+    class.lit={not game.is_locked and coach.is_lit(game.shift, move)}
     aria-label={label}
     aria-keyshortcuts={shortcut}
     aria-disabled={not game.can_play(move)}

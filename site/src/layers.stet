@@ -31,6 +31,9 @@ pub fn with_measure(layers: [Flavor], flavor: Flavor) -> List<Flavor> {
   settled
 }
 
+// Such as "julep, ice and damson".
 pub fn describe(layers: [Flavor]) -> Text {
-  layers.map(flavor => flavor.label.lower_ascii()).join(", ")
+  names = layers.map(flavor => flavor.name)
+  if names.size < 2 { return names.join("") }
+  "{names[..names.size - 1].join(", ")} and {names[names.size - 1]}"
 }

@@ -1,5 +1,5 @@
 // What the page tests share: playing by the keyboard, and reading the drawing back.
-import test_tabs { BrowserTab, css }
+import test_tabs { BrowserTab, css, wait }
 
 // The layers that are drawn in a holder's glass, from the bottom up. Holders count from 1.
 pub fn drawn_layers(tab: BrowserTab, holder: Int) -> List<Text> {
@@ -14,3 +14,18 @@ pub fn place(tab: BrowserTab) -> Int {
   label = tab.attribute(css(".machine"), "aria-label") else panic("the machine has no label")
   label.words().list()[4].to_int() else panic("the label has no place in it")
 }
+
+// Types moves that are written as in moves.tests, and waits out each return.
+pub fn type_moves(tab: BrowserTab, letters: Str) {
+  for letter in letters.chars {
+    tab.press(match letter {
+      '_' => "space"
+      '/' => "enter"
+      else => "{letter}".lower_ascii()
+    })
+
+    if letter == '/' or place(tab) == 10 { wait(2100ms) }
+  }
+}
+
+pub fn remarks(tab: BrowserTab) -> Text { tab.texts(css(".remarks")).join("") }

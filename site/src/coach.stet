@@ -1,0 +1,77 @@
+// What the page tells the player: which keys to light, what just happened, and what to do next.
+import ./carriage { Holder, column_of, holder_count }
+import ./flavor { Flavor }
+import ./glass { spell }
+import ./layers { with_measure }
+import ./shift { Move, News, Shift }
+
+// Whether a measure of this flavor would bring the holder's glass closer to its order.
+fn needs(shift: Shift, holder: Holder, flavor: Flavor) -> Bool {
+  glass = shift.carriage.glasses[holder] else return false
+  ticket = shift.tickets[holder] else return false
+  ticket.customer.order.is_within_reach(with_measure(glass.layers, flavor))
+}
+
+fn is_needed_now(shift: Shift, flavor: Flavor) -> Bool {
+  shift.carriage.holder_under(flavor) is some(holder) and needs(shift, holder, flavor)
+}
+
+// Whether any glass has yet to pass a spout that it needs.
+fn has_work_ahead(shift: Shift) -> Bool {
+  any holder in 0..holder_count {
+    Flavor.all.any(flavor => {
+      flavor.spout() <= column_of(holder, shift.carriage.position) and needs(shift, holder, flavor)
+    })
+  }
+}
+
+fn spoiled_holder(shift: Shift) -> Holder? {
+  for holder in 0..holder_count {
+    glass = shift.carriage.glasses[holder] else continue
+    ticket = shift.tickets[holder] else continue
+    if not ticket.customer.order.is_within_reach(glass.layers) { return holder }
+  }
+
+  none
+}
+
+// The lamps look only one stroke ahead. They lead to right drinks, but not by the quickest way.
+pub fn is_lit(shift: Shift, move: Move) -> Bool {
+  if not shift.allows(move) { return false }
+  match move {
+    :key(flavor) => is_needed_now(shift, flavor)
+    :space => has_work_ahead(shift) and not Flavor.all.any(flavor => is_needed_now(shift, flavor))
+    :carriage_return => not has_work_ahead(shift)
+    :rinse(_) | :wait => false
+  }
+}
+
+pub fn advice(shift: Shift) -> Text? {
+  if shift.is_over() { return "The shop is closed." }
+  if shift.carriage.is_at_margin() { return "Ding! That's the margin, so back it goes." }
+  if spoiled_holder(shift) is some(holder) { return "Glass {holder + 1} is spoiled, so rinse it." }
+
+  if shift.carriage.glasses.find_where(held => held?.is_too_full() == true) is some(holder) {
+    return "Glass {holder + 1} is over the red line, and a return would slosh it."
+  }
+
+  if not shift.has_open_ticket() { return "Press Return to load the next glasses." }
+  if not has_work_ahead(shift) {
+    return "There's nothing more to pour on this line. Press Return."
+  }
+
+  none
+}
+
+pub fn remark(news: News) -> Text {
+  match news {
+    :poured(flavor, :in_tray) => "No glass was there, so the {flavor.name} went in the tray."
+    :poured(_, :in_glass(holder, some(lost))) =>
+      "Glass {holder + 1} ran over, and lost its {lost.name}."
+    :poured(flavor, :in_glass(holder, none)) => "{flavor.label} into glass {holder + 1}."
+    :sloshed(holder, lost) => "Glass {holder + 1} sloshed out its {layers.describe(lost)}."
+    :rinsed(holder) => "Glass {holder + 1} is clean again."
+    :served(drink) => "One {spell(drink.glass.word)} for {drink.customer.name()}!"
+    :walked_out(customer) => "{customer.name()} got tired of waiting, and left."
+  }
+}

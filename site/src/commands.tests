@@ -1,0 +1,66 @@
+import test_tabs { css, open_tab, wait }
+import ./player { drawn_layers, place, remarks, type_moves }
+
+with test_tabs
+
+test "letters pour, Space advances, Enter returns and a digit rinses" {
+  tab = open_tab("/")
+  type_moves(tab, "JJ_G")
+  expect drawn_layers(tab, 2) == ["julep", "ginger"] and place(tab) == 4
+  expect remarks(tab) == "Ginger into glass 2. Glass 2 is spoiled, so rinse it."
+  type_moves(tab, "2/")
+  expect drawn_layers(tab, 2).is_empty() and place(tab) == 0
+}
+
+test "Space after clicking a key is the space bar, and not that key again" {
+  tab = open_tab("/")
+  tab.click("Julep")
+  tab.press("space")
+  expect place(tab) == 2 and drawn_layers(tab, 2).is_empty()
+}
+
+test "a browser's shortcut doesn't pour" {
+  tab = open_tab("/")
+  tab.press("ctrl+f")
+  expect place(tab) == 0
+}
+
+test "keys do nothing while the carriage rolls back, and a second Enter costs nothing" {
+  tab = open_tab("/")
+  for key in ["space", "enter", "enter", "j"] { tab.press(key) }
+  wait(2s)
+  tab.press("enter")
+  expect place(tab) == 0 and drawn_layers(tab, 1).is_empty()
+  expect tab.texts(css("#ticket-1 .patience")) == ["54 ticks of patience"]
+}
+
+test "Undo takes back a serving, a spill and the time they took" {
+  tab = open_tab("/")
+  expect tab.is_disabled("Undo")
+  type_moves(tab, "JHA")
+  expect remarks(tab) == "No glass was there, so the apricot went in the tray."
+  tab.click("Undo")
+  tab.press("backspace")
+  expect drawn_layers(tab, 1) == ["julep"] and tab.count(css(".puddle")) == 0
+  expect tab.texts(css("#ticket-1 .patience")) == ["59 ticks of patience"]
+}
+
+test "Undo at the margin goes back one stroke, before, during or after the return" {
+  for delay in [100ms, 1s, 3s] {
+    tab = open_tab("/")
+    for _ in 0..10 { tab.press("space") }
+    wait(delay)
+    tab.press("backspace")
+    expect not tab.is_disabled("Space")
+    wait(3s)
+    expect place(tab) == 9
+  }
+}
+
+test "the lit key is the one that the glass beneath needs" {
+  tab = open_tab("/")
+  expect tab.attribute(css(".lit"), "aria-label") == "Julep"
+  type_moves(tab, "JH")
+  expect tab.attribute(css(".lit"), "aria-label") == "Space"
+  expect remarks(tab) == "Hazelnut into glass 1. One Jibhum for Mabel!"
+}
