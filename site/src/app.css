@@ -45,9 +45,52 @@ main {
   --carriage-step: translate 110ms 110ms ease-out;
   --carriage-return: translate 1500ms cubic-bezier(0.45, 0, 0.4, 1);
 
-  display: flex;
-  flex-direction: column;
+  display: grid;
 }
+
+.week { gap: 4px; margin: 0; padding: 0; border: 0; box-shadow: none; overflow: visible }
+
+.week :global([role="tab"]) {
+  display: grid;
+  justify-items: center;
+  gap: 0;
+  min-width: 46px;
+  min-height: 36px;
+  margin: 0;
+  padding: 3px 6px;
+  border: 0;
+  border-radius: 8px;
+  background: #00000026;
+  box-shadow: none;
+  color: var(--paper);
+  font: bold 14px / 1.15 var(--font-heading);
+}
+
+.week :global([role="tab"][aria-selected="true"]) { background: var(--paper); color: var(--deep-cherry) }
+header :global(:focus-visible) { outline: 2px solid #ffe9a8; outline-offset: 1px }
+
+.shop { display: flex; flex-direction: column; margin: 0; padding: 0 }
+
+.lesson {
+  display: grid;
+  grid-template-columns: auto 1fr auto;
+  align-items: center;
+  gap: 4px 20px;
+  align-self: center;
+  width: calc(1356 * var(--u));
+  min-height: 52px;
+  padding-top: 4px;
+}
+
+.lesson h2 { margin: 0; color: var(--deep-cherry); font: italic bold 22px / 1.05 var(--font-heading) }
+.lesson small { display: block; color: var(--teal); font: bold 13px var(--font-typed); text-transform: uppercase }
+.lesson p { margin: 0; font-size: max(14px, calc(17 * var(--u))); line-height: 1.3 }
+
+.corner { position: absolute; width: calc(272 * var(--u)); font-size: calc(16.5 * var(--u)) }
+.top { top: calc(14 * var(--u)); height: calc(168 * var(--u)) }
+.bottom { bottom: calc(8 * var(--u)); height: calc(152 * var(--u)) }
+.left { left: calc(22 * var(--u)) }
+.right { right: calc(22 * var(--u)) }
 
 .stage { position: relative; display: grid; justify-content: center; grid-template-columns: calc(1400 * var(--u)) }
 .scene { position: relative; z-index: 1; pointer-events: none }

@@ -1,6 +1,10 @@
 // The Soda Fountain Typewriter. This file lays out the page.
+import icons { Icon }
+import widgets/tabs
+import ./boards
 import ./coach
 import ./commands
+import ./day { Day, lesson }
 import ./game
 import ./keyboard { Keyboard }
 import ./machine { Machine }
@@ -10,17 +14,58 @@ view Page() {
   <div class="page light" on.keydown={commands.hear_key(event)}>
     <header>
       <h1>"The Soda Fountain " <span>"Typewriter"</span></h1>
+      <Week/>
     </header>
     <main>
-      <div class="stage" id="typewriter" tabindex="0" role="group" aria-label="Typewriter">
-        <div class="scene"><Machine/></div>
-        <Tickets/>
-        <div class="body">
-          <Keyboard/>
-        </div>
-      </div>
-      <div class="counter"><Remarks/></div>
+      <tabs.Panel id="days" class="shop">
+        <Lesson/>
+        <Stage key={game.day}/>
+        <div class="counter"><Remarks/></div>
+      </tabs.Panel>
     </main>
+  </div>
+}
+
+view Week() {
+  <tabs.Tabs
+    id="days"
+    class="week"
+    aria-label="Days"
+    items={Day.all}
+    selected={game.day}
+    on.select={game.choose(value)}
+  >
+    view label(day) { <span>{day.label[..3]}</span> }
+  </tabs.Tabs>
+}
+
+view Lesson() {
+  <div class="lesson">
+    <h2><small>{game.day.label}</small> " {game.day.title}"</h2>
+    <p>{lesson(game.day)}</p>
+    <button
+      class="small"
+      disabled={game.shift.clock == 0}
+      on.keydown={commands.keep_button_keys(event)}
+      on.click={
+        game.start_over()
+        commands.focus_typewriter()
+      }
+    >
+      <Icon name={icons.rotate_ccw}/>
+      "Start over"
+    </button>
+  </div>
+}
+
+view Stage() {
+  <div class="stage" id="typewriter" tabindex="-1" role="group" aria-label="Typewriter">
+    <div class="scene"><Machine/></div>
+    <Tickets/>
+    <div class="body"><Keyboard/></div>
+    <boards.Goals class="corner top left"/>
+    <boards.Queue class="corner top right"/>
+    <boards.Weights class="corner bottom left"/>
   </div>
 }
 

@@ -40,3 +40,8 @@ pub fn hear_key(event: KeyEvent) {
 }
 
 pub fn focus_typewriter() { Window.focus("typewriter") }
+
+// An ordinary button that has the focus needs Space and Enter for itself.
+pub fn keep_button_keys(event: KeyEvent) {
+  if event.key == " " or event.key == "Enter" { event.stop_propagation() }
+}

@@ -1,4 +1,4 @@
-// The game that's being played, and how its moves play out in real time.
+// The week's games, and how their moves play out in real time.
 import extra/undo { History }
 import ./day { Day }
 import ./shift { Move, News, Shift }
@@ -6,34 +6,58 @@ import ./shift { Move, News, Shift }
 // The bell rings at the margin, and this much later the carriage sets off by itself.
 const bell_pause = 500ms
 
-// machine.css slides the carriage back in the same time.
+// app.css slides the carriage back in the same time.
 const return_time = 1500ms
 
 // A move and what came of it. Each has a new number, so that its animations start afresh.
 pub data Stroke { key number: Int, move: Move, news: List<News> }
 
-pub var shift = Day.monday.open(0)
+type Session { shift: Shift, history: History<Shift> }
+
+// Every day has a game of its own, so looking at another day loses nothing.
+var sessions = fresh_sessions()
+pub var day = Day.monday
 pub var stroke: Stroke? = none
 var stroke_count = 0
-var history = History<Shift>.new()
 
-pub live can_undo = @history.can_undo()
+pub live shift = @sessions[Int(@day)].shift
+pub live can_undo = not @day.is_rush() and @sessions[Int(@day)].history.can_undo()
 
 // The keys are locked from the bell until the carriage is home.
 pub live is_locked = @shift.carriage.is_at_margin() or roll_back.running
 pub live is_rolling_back = roll_back.running
 
+fn fresh_session(day: Day) -> Session {
+  Session { shift: day.open(Random.below(1_000_000_000)), history: History<Shift>.new() }
+}
+
+fn fresh_sessions() -> List<Session> { Day.all.map(day => fresh_session(day)) }
+
+pub fn choose(day: Day) {
+  if day == @day { return }
+  come_to_rest()
+  @day = day
+}
+
+pub fn start_over() {
+  come_to_rest()
+  @sessions[Int(@day)] = fresh_session(@day)
+}
+
 pub fn can_play(move: Move) -> Bool { not @is_locked and @shift.allows(move) }
 
 pub fn play(move: Move) {
   if not can_play(move) { return }
-  @history.record(@shift)
+  if not @day.is_rush() { @sessions[Int(@day)].history.record(@shift) }
   apply(move)
 }
 
 // A return that the margin set off is taken back along with the stroke that reached the margin.
 pub fn undo() {
-  if @history.undo(edit @shift) { come_to_rest() }
+  if not @can_undo { return }
+  come_to_rest()
+  edit session = @sessions[Int(@day)]
+  session.history.undo(edit session.shift)
 }
 
 fn come_to_rest() {
@@ -42,7 +66,7 @@ fn come_to_rest() {
 }
 
 fn apply(move: Move) {
-  news = @shift.play(move)
+  news = @sessions[Int(@day)].shift.play(move)
   @stroke_count += 1
   @stroke = Stroke { number: @stroke_count, move, news }
   if move is :carriage_return { roll_back() }
@@ -56,6 +80,7 @@ action roll_back() {
 
 task return_at_margin {
   run while @shift.carriage.is_at_margin() and not @shift.is_over()
+  restart on @day
 
   await sleep(bell_pause)
   apply(:carriage_return)

@@ -29,3 +29,6 @@ pub fn type_moves(tab: BrowserTab, letters: Str) {
 }
 
 pub fn remarks(tab: BrowserTab) -> Text { tab.texts(css(".remarks")).join("") }
+
+// The chalkboard's ticks, drinks served and measures spilled.
+pub fn figures(tab: BrowserTab) -> List<Text> { tab.texts(css(".figures dd")) }

@@ -93,7 +93,7 @@ view Progress(order: Order, holder: Holder) {
   </ul>
   if order.is_within_reach(@layers) {
     <p class="style">
-      if order.style == :layered { "in this order" } else { "any order" }
+      if order.style == :layered { "stack as shown" } else { "any order" }
     </p>
   } else {
     <button

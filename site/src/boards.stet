@@ -1,0 +1,89 @@
+// The boards on the wall: today's goals, who's waiting, and which syrup sinks through which.
+import icons { Icon }
+import ./customer { Customer }
+import ./flavor { Flavor }
+import ./game
+import ./goals { Goal, goals_for }
+import ./layers { describe }
+import ./portrait { Portrait }
+import ./tickets { Patience, mood_of }
+
+// The board has room for this many faces.
+const queue_shown = 4
+
+pub view Goals(...section) {
+  <section class="board chalk" aria-label="Goals" ...>
+    <dl class="figures">
+      <div><dt>"Ticks"</dt><dd id="ticks">"{game.shift.clock}"</dd></div>
+      <div>
+        <dt>"Served"</dt><dd id="served">"{game.shift.drinks.size}/{game.shift.customer_count}"</dd>
+      </div>
+      <div><dt>"Spilled"</dt><dd id="spilled">"{game.shift.carriage.tray.size}"</dd></div>
+    </dl>
+    <GoalList/>
+  </section>
+}
+
+pub view GoalList(...ul) {
+  <ul class="goals" ...>
+    for i, goal in goals_for(game.day) key i { <GoalLine goal={goal}/> }
+  </ul>
+}
+
+view GoalLine(goal: Goal) {
+  live standing = goal.standing(game.shift)
+
+  <li class="goal {@standing.name}">
+    <Icon name={icons.star} class="star"/>
+    <span class="aim">{goal.label()}</span>
+    <span class="sr-only">"({@standing.name})"</span>
+  </li>
+}
+
+pub view Queue(...section) {
+  live queue = game.shift.queue
+  live unseen = @queue.size - min(@queue.size, queue_shown)
+  live to_come = game.shift.expected.size
+
+  <section class="board waiting" aria-label="Waiting" ...>
+    <h2>"Waiting for a glass"</h2>
+    if @queue.is_empty() {
+      <p class="nobody">"Nobody is waiting."</p>
+    } else {
+      <ol class="queue">
+        for customer in @queue[..@queue.size - @unseen] { <InQueue customer={customer}/> }
+      </ol>
+    }
+    <p class="more">
+      if @unseen > 0 { "{@unseen} more at the door. " }
+      if @to_come > 0 { "{@to_come} still to come." } else { "Nobody else is coming." }
+    </p>
+  </section>
+}
+
+view InQueue(customer: Customer) {
+  <li>
+    <Portrait class="face" regular={customer.regular()} mood={mood_of(customer)}/>
+    <span
+      class="wish {customer.order.style.name}"
+      role="img"
+      aria-label={describe(customer.order.layers)}
+    >
+      for i, flavor in customer.order.layers key i { <i class="flavor-{flavor.name}"></i> }
+    </span>
+    <b>{customer.name()}</b>
+    <Patience customer={customer}/>
+  </li>
+}
+
+const lightest_first =
+  Flavor.all.filter(flavor => flavor != :ice).sorted_by(flavor => flavor.weight else 0)
+
+pub view Weights(...section) {
+  <section class="board weights" aria-label="Weights" ...>
+    <ol>
+      for flavor in lightest_first { <li class="flavor-{flavor.name}">{flavor.label}</li> }
+    </ol>
+    <p><b>"Light floats."</b><span>"Nothing gets past ice."</span><b>"Heavy sinks."</b></p>
+  </section>
+}

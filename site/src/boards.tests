@@ -1,0 +1,84 @@
+import test_tabs { css, open_tab, wait }
+import ./player { drawn_layers, figures, place, type_moves }
+
+with test_tabs
+
+test "the chalkboard counts ticks, drinks and spills, and strikes out a goal that's lost" {
+  tab = open_tab("/")
+  expect figures(tab) == ["0", "0/5", "0"]
+  expect tab.texts(css(".goal .aim")) == ["Serve everyone", "Spill nothing", "Finish in 32 ticks"]
+  type_moves(tab, "JHAA/")
+  expect figures(tab) == ["9", "1/5", "2"]
+  expect tab.texts(css(".goal.missed .aim")) == ["Spill nothing"]
+}
+
+test "the queue shows who has arrived and what they want" {
+  tab = open_tab("/")
+  expect tab.is_visible("Nobody is waiting.") and tab.is_visible("3 still to come.")
+  type_moves(tab, "________")
+  expect tab.texts(css(".queue b")) == ["Pearl", "Gus"]
+  expect tab.texts(css(".queue .patience")) == ["57 ticks of patience", "60 ticks of patience"]
+  expect tab.attribute(css(".queue li:last-child .wish"), "aria-label") == "hazelnut and damson"
+  expect tab.is_visible("1 still to come.")
+}
+
+test "a queue that's too long for its board says how many more there are" {
+  tab = open_tab("/")
+  tab.click("Sat")
+  type_moves(tab, "_/".repeat(7))
+  expect tab.count(css(".queue li")) == 4
+  expect tab.texts(css(".more")) == ["3 more at the door. 1 still to come."]
+}
+
+test "the chart lists the syrups as they'd settle" {
+  tab = open_tab("/")
+  expect tab.texts(css(".weights li"))
+    == ["Ginger", "Apricot", "Julep", "Strawberry", "Damson", "Hazelnut"]
+}
+
+test "each day keeps its own game until it's started over" {
+  tab = open_tab("/")
+  type_moves(tab, "J")
+  tab.click("Thu")
+  expect figures(tab) == ["0", "0/8", "0"]
+    and tab.is_disabled("Undo")
+    and tab.count(css(".lit")) == 0
+  expect tab.texts(css("#ticket-1 .flavor")) == ["Hazelnut", "Ice", "Ginger"]
+  expect tab.texts(css("#ticket-1 .style")) == ["stack as shown"]
+  type_moves(tab, "__")
+  expect place(tab) == 2
+  tab.click("Mon")
+  expect drawn_layers(tab, 1) == ["julep"]
+  tab.click("Start over")
+  expect figures(tab) == ["0", "0/5", "0"] and tab.is_disabled("Undo")
+}
+
+test "leaving a day at the bell doesn't return another day's carriage, or strand this one" {
+  tab = open_tab("/")
+  tab.click("Tue")
+  type_moves(tab, "_")
+  tab.click("Mon")
+  for _ in 0..10 { tab.press("space") }
+  tab.click("Tue")
+  wait(3s)
+  expect place(tab) == 1
+  tab.click("Mon")
+  wait(3s)
+  expect place(tab) == 0 and figures(tab)[0] == "15"
+}
+
+test "Enter on the Start over button presses it, and doesn't return the carriage" {
+  tab = open_tab("/")
+  type_moves(tab, "J")
+  tab.press_in("Start over", "enter")
+  expect figures(tab)[0] == "0"
+}
+
+test "a return sloshes a tall drink down to the red line" {
+  tab = open_tab("/")
+  tab.click("Fri")
+  type_moves(tab, "JHGF/")
+  expect drawn_layers(tab, 1) == ["hazelnut", "julep", "ginger"]
+    and figures(tab) == ["9", "0/8", "1"]
+  expect player.remarks(tab) == "Glass 1 sloshed out its ice."
+}
