@@ -19,6 +19,8 @@
 
 body { background: var(--teal); color: var(--ink) }
 
+dialog { border: 5px double var(--cherry); background: var(--paper); color: var(--ink) }
+
 /* The heavier a syrup is, the darker it is. */
 .flavor-hazelnut { --syrup: #5f3620; --on-syrup: #fff }
 .flavor-damson { --syrup: #73389b; --on-syrup: #fff }

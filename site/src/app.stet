@@ -8,6 +8,8 @@ import ./day { Day, lesson }
 import ./game
 import ./keyboard { Keyboard }
 import ./machine { Machine }
+import ./panels
+import ./summary { Summary }
 import ./tickets { Tickets }
 
 view Page() {
@@ -23,6 +25,10 @@ view Page() {
         <div class="counter"><Remarks/></div>
       </tabs.Panel>
     </main>
+    match panels.current {
+      some(:summary) => <Summary/>
+      none => {}
+    }
   </div>
 }
 
@@ -49,7 +55,7 @@ view Lesson() {
       on.keydown={commands.keep_button_keys(event)}
       on.click={
         game.start_over()
-        commands.focus_typewriter()
+        panels.focus_typewriter()
       }
     >
       <Icon name={icons.rotate_ccw}/>

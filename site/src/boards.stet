@@ -13,19 +13,28 @@ const queue_shown = 4
 
 pub view Goals(...section) {
   <section class="board chalk" aria-label="Goals" ...>
-    <dl class="figures">
-      <div><dt>"Ticks"</dt><dd id="ticks">"{game.shift.clock}"</dd></div>
-      <div>
-        <dt>"Served"</dt><dd id="served">"{game.shift.drinks.size}/{game.shift.customer_count}"</dd>
-      </div>
-      <div><dt>"Spilled"</dt><dd id="spilled">"{game.shift.carriage.tray.size}"</dd></div>
-    </dl>
+    <Figures/>
     <GoalList/>
   </section>
 }
 
-pub view GoalList(...ul) {
-  <ul class="goals" ...>
+view Figures() {
+  live shift = game.shift
+
+  <dl class="figures">
+    <div><dt>"Ticks"</dt><dd>"{@shift.clock}"</dd></div>
+    if @shift.walkout_limit is some(limit) {
+      <div><dt>"Served"</dt><dd>"{@shift.drinks.size}"</dd></div>
+      <div><dt>"Walked out"</dt><dd>"{@shift.walkouts}/{limit}"</dd></div>
+    } else {
+      <div><dt>"Served"</dt><dd>"{@shift.drinks.size}/{@shift.customer_count}"</dd></div>
+      <div><dt>"Spilled"</dt><dd>"{@shift.carriage.tray.size}"</dd></div>
+    }
+  </dl>
+}
+
+view GoalList() {
+  <ul class="goals">
     for i, goal in goals_for(game.day) key i { <GoalLine goal={goal}/> }
   </ul>
 }
@@ -56,7 +65,13 @@ pub view Queue(...section) {
     }
     <p class="more">
       if @unseen > 0 { "{@unseen} more at the door. " }
-      if @to_come > 0 { "{@to_come} still to come." } else { "Nobody else is coming." }
+      if @to_come == 0 {
+        "Nobody else is coming."
+      } else if game.day.is_rush() {
+        "They keep coming."
+      } else {
+        "{@to_come} still to come."
+      }
     </p>
   </section>
 }

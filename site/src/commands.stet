@@ -3,6 +3,7 @@ import widgets/shortcuts { Command }
 import ./carriage { holder_count }
 import ./flavor { Flavor }
 import ./game
+import ./panels
 import ./shift { Move }
 
 pub type Action = play(Move) | undo
@@ -31,15 +32,13 @@ pub fn hear_key(event: KeyEvent) {
   action = @listener.press(event, @commands) else return
 
   // Once someone is typing, Space and Enter mustn't go to a button that they clicked earlier.
-  focus_typewriter()
+  panels.focus_typewriter()
   match action {
     // A key that's held down strikes only once, as on a real typewriter.
     :play(move) => if not event.repeat { game.play(move) }
     :undo => game.undo()
   }
 }
-
-pub fn focus_typewriter() { Window.focus("typewriter") }
 
 // An ordinary button that has the focus needs Space and Enter for itself.
 pub fn keep_button_keys(event: KeyEvent) {

@@ -1,6 +1,7 @@
 // The week's games, and how their moves play out in real time.
 import extra/undo { History }
 import ./day { Day }
+import ./panels
 import ./shift { Move, News, Shift }
 
 // The bell rings at the margin, and this much later the carriage sets off by itself.
@@ -8,6 +9,9 @@ const bell_pause = 500ms
 
 // app.css slides the carriage back in the same time.
 const return_time = 1500ms
+
+// The last drink is seen to go before the day is summed up.
+const closing_pause = 1400ms
 
 // A move and what came of it. Each has a new number, so that its animations start afresh.
 pub data Stroke { key number: Int, move: Move, news: List<News> }
@@ -67,6 +71,10 @@ fn come_to_rest() {
 
 fn apply(move: Move) {
   news = @sessions[Int(@day)].shift.play(move)
+
+  // A quiet tick leaves the last stroke on show.
+  if move is :wait and news.is_empty() { return }
+
   @stroke_count += 1
   @stroke = Stroke { number: @stroke_count, move, news }
   if move is :carriage_return { roll_back() }
@@ -84,4 +92,24 @@ task return_at_margin {
 
   await sleep(bell_pause)
   apply(:carriage_return)
+}
+
+// The rush waits for a first stroke, and stands still behind a dialog or in a hidden tab.
+task rush_clock {
+  run while @day.is_rush()
+    and @stroke is not none
+    and not @shift.is_over()
+    and panels.current is none
+
+  loop {
+    await sleep(1s)
+    if Window.is_visible() { apply(:wait) }
+  }
+}
+
+task sum_up {
+  run while @shift.is_over() and @stroke is not none
+
+  await sleep(closing_pause)
+  if panels.current is none { panels.open(:summary) }
 }

@@ -1,3 +1,5 @@
+.standalone { width: var(--glass-width, 44px) }
+
 .back { fill: #ffffff8c }
 .wall { fill: none; stroke: #5d8a8a; stroke-width: 3; stroke-linecap: round }
 .foot { fill: #e9f6f4; stroke: #5d8a8a; stroke-width: 2.5; stroke-linejoin: round }

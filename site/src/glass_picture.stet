@@ -1,6 +1,7 @@
 // A glass in SVG. Its origin is the middle of its foot.
 import ./flavor { Flavor }
 import ./glass { capacity, slosh_line }
+import ./layers { describe }
 
 const layer_height = 23
 const floor_y = -16
@@ -26,6 +27,13 @@ pub view Picture(layers: [Flavor], is_garnished: Bool = false) {
   if not is_garnished {
     <path class="slosh-line" d="M -36 {surface_y(slosh_line)} H 36"/>
   }
+}
+
+// A finished drink, for use outside the machine.
+pub view Standalone(layers: [Flavor], ...svg) {
+  <svg class="standalone" viewBox="-42 -168 84 172" role="img" aria-label={describe(layers)} ...>
+    <Picture layers={layers} is_garnished={true}/>
+  </svg>
 }
 
 view Layer(flavor: Flavor, top: Int) {

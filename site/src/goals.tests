@@ -1,4 +1,8 @@
+import ./coach
+import ./flavor { Flavor }
+import ./layers { with_measure }
 import ./moves { play_all, solution }
+import ./shift { Move, Ticket }
 
 fn after(day: Day, letters: Str) -> Shift {
   var shift = day.open(0)
@@ -40,4 +44,52 @@ test "the rush gives a star as soon as the drinks are served" {
   shift = after(:monday, "JH")
   expect Goal.serve(1).standing(shift) == :earned and Goal.serve(2).standing(shift) == :possible
   expect standings(:sunday, ".".repeat(101)) == [:missed, :missed, :missed]
+}
+
+// Pours for the oldest ticket that can take a pour, unless a return would then slosh it.
+fn sensible_move(shift: Shift) -> Move {
+  pours = Flavor.all.filter(flavor => coach.is_lit(shift, :key(flavor)) and is_safe(shift, flavor))
+  if pours.min_by(flavor => ticket_under(shift, flavor).customer.id) is some(flavor) {
+    return :key(flavor)
+  }
+
+  if shift.allows(:carriage_return) and coach.is_lit(shift, :carriage_return) {
+    :carriage_return
+  } else {
+    :space
+  }
+}
+
+fn holder_under(shift: Shift, flavor: Flavor) -> Int {
+  shift.carriage.holder_under(flavor) else panic("a lit key has a glass beneath it")
+}
+
+fn ticket_under(shift: Shift, flavor: Flavor) -> Ticket {
+  shift.tickets[holder_under(shift, flavor)] else panic("a glass has a ticket")
+}
+
+fn is_safe(shift: Shift, flavor: Flavor) -> Bool {
+  order = ticket_under(shift, flavor).customer.order
+  glass = shift.carriage.glasses[holder_under(shift, flavor)] else panic("a ticket has a glass")
+  layers = with_measure(glass.layers, flavor)
+  layers.size != 4
+    or order.accepts(layers)
+    or Flavor.all[..flavor.spout()].any(next => order.accepts(with_measure(layers, next)))
+}
+
+// The clock ticks by itself once in every two strokes, and twice in a return.
+fn drinks_in_rush(seed: Int) -> Size {
+  var shift = Day.sunday.open(seed), strokes = 0
+  while not shift.is_over() {
+    move = sensible_move(shift)
+    _ = shift.play(move)
+    strokes += 1
+    play_all(edit shift, if move is :carriage_return { ".." } else { ".".repeat(strokes % 2) })
+  }
+
+  shift.drinks.size
+}
+
+test "a sensible player who types two strokes a second can earn every star in the rush" {
+  for seed in 0..10 { expect 30 <= drinks_in_rush(seed) < 120 }
 }

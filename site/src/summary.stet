@@ -1,0 +1,71 @@
+// The card that sums up a day once the shop has closed.
+import icons { Icon }
+import widgets/dialog { Dialog }
+import ./game
+import ./glass { spell }
+import ./glass_picture { Standalone }
+import ./goals { goals_for, stars }
+import ./panels
+
+const headlines: List<Text> = [
+  "What a sticky day", "The doors are shut", "Very nicely poured", "Letter perfect!",
+]
+
+pub view Summary() {
+  live shift = game.shift
+
+  <Dialog class="summary" aria-label="Closing time" on.close={panels.close()}>
+    <p class="day">"{game.day.label}, closing time"</p>
+    <h2>{headlines[stars(game.day, @shift)]}</h2>
+    <ul class="stars">
+      for i, goal in goals_for(game.day) key i {
+        standing = goal.standing(@shift)
+        <li class={standing.name} style.--order="{i}">
+          <Icon name={icons.star} class="star"/>
+          <span class="aim">{goal.label()}</span>
+          <span class="sr-only">"({standing.name})"</span>
+        </li>
+      }
+    </ul>
+    <p class="tally">{tally()}</p>
+    <ul class="drinks">
+      for drink in @shift.drinks key drink.customer.id {
+        <li><Standalone layers={drink.glass.layers}/><span>{spell(drink.glass.word)}</span></li>
+      }
+    </ul>
+    <Choices/>
+  </Dialog>
+}
+
+fn tally() -> Text {
+  shift = game.shift
+  work = "{shift.drinks.size.with_noun("drink", "drinks")} in {shift.clock} ticks"
+  spills = "{shift.carriage.tray.size.with_noun("measure", "measures")} spilled"
+  "{work}, with {spills} and {shift.walkouts.with_noun("walkout", "walkouts")}."
+}
+
+view Choices() {
+  <footer>
+    <button
+      autofocus={game.day.next() is none}
+      on.click={
+        game.start_over()
+        panels.close()
+      }
+    >
+      "Play again"
+    </button>
+    if game.day.next() is some(next) {
+      <button
+        class="primary"
+        autofocus
+        on.click={
+          game.choose(next)
+          panels.close()
+        }
+      >
+        "On to {next.label}"
+      </button>
+    }
+  </footer>
+}

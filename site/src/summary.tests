@@ -1,0 +1,76 @@
+import test_tabs { css, open_tab, wait }
+import ./moves { solution }
+import ./player { figures, type_moves }
+
+with test_tabs
+
+test "a perfect Monday gets three stars, lists its words, and leads on to Tuesday" {
+  tab = open_tab("/")
+  type_moves(tab, solution(:monday))
+  expect not tab.is_visible("Letter perfect!")
+  wait(2s)
+  expect tab.is_visible("Letter perfect!") and tab.count(css(".stars .earned")) == 3
+  expect tab.is_visible("5 drinks in 27 ticks, with 0 measures spilled and 0 walkouts.")
+  expect tab.texts(css(".drinks span"))
+    == ["Jib-hum", "Jibdeesip", "Glo-sip", "Hum-dee", "Jib-aloo"]
+
+  tab.press("enter")
+  type_moves(tab, "J_")
+  expect figures(tab) == ["2", "0/7", "0"]
+}
+
+test "a spill costs a star, and Play again starts afresh" {
+  tab = open_tab("/")
+  type_moves(tab, "JA_/_HJGH/J___DSSDA")
+  wait(2s)
+  expect tab.texts(css(".stars .missed .aim")) == ["Spill nothing"]
+  expect tab.is_visible("5 drinks in 27 ticks, with 1 measure spilled and 0 walkouts.")
+  tab.click("Play again")
+  expect figures(tab) == ["0", "0/5", "0"] and tab.count(css("dialog")) == 0
+}
+
+test "taking back the last stroke reopens the shop, before or after the summary" {
+  tab = open_tab("/")
+  type_moves(tab, solution(:monday))
+  tab.press("backspace")
+  wait(3s)
+  expect tab.count(css("dialog")) == 0
+  type_moves(tab, "A")
+  wait(2s)
+  tab.press("escape")
+  type_moves(tab, "J")
+  expect figures(tab) == ["27", "5/5", "0"] and tab.count(css("dialog")) == 0
+  tab.press("backspace")
+  expect figures(tab) == ["26", "4/5", "0"]
+}
+
+test "only Sunday's clock ticks by itself, from the first stroke, and only while it's watched" {
+  tab = open_tab("/")
+  type_moves(tab, "_")
+  wait(5s)
+  expect figures(tab)[0] == "1"
+
+  tab.click("Sun")
+  wait(5s)
+  expect figures(tab) == ["0", "0", "0/3"]
+  type_moves(tab, "_")
+  wait(5500ms)
+  expect figures(tab)[0] == "6" and tab.is_disabled("Undo")
+  tab.hide()
+  wait(60s)
+  tab.show()
+  tab.click("Mon")
+  wait(60s)
+  tab.click("Sun")
+  expect figures(tab)[0] == "6"
+}
+
+test "the rush ends when three customers have walked out" {
+  tab = open_tab("/")
+  tab.click("Sun")
+  type_moves(tab, "_")
+  wait(110s)
+  expect figures(tab) == ["100", "0", "3/3"]
+  expect tab.is_visible("0 drinks in 100 ticks, with 0 measures spilled and 3 walkouts.")
+  expect tab.is_focused("Play again")
+}
