@@ -67,6 +67,12 @@ main {
 }
 
 .week :global([role="tab"][aria-selected="true"]) { background: var(--paper); color: var(--deep-cherry) }
+.tab-stars { font-size: 10px; letter-spacing: 0.5px }
+
+.tools { display: flex; gap: 6px }
+.tools button { border: 0; background: var(--paper); color: var(--deep-cherry); font-weight: bold }
+.tools button:hover { background: #ffe9a8 }
+.count { min-width: 1.6em; padding: 0 0.35em; border-radius: 1em; background: var(--cherry); color: #fff; font-size: 12px; line-height: 1.6 }
 header :global(:focus-visible) { outline: 2px solid #ffe9a8; outline-offset: 1px }
 
 .shop { display: flex; flex-direction: column; margin: 0; padding: 0 }

@@ -8,7 +8,9 @@ import ./day { Day, lesson }
 import ./game
 import ./keyboard { Keyboard }
 import ./machine { Machine }
+import ./menu { Menu, TodaysCard }
 import ./panels
+import ./saved
 import ./summary { Summary }
 import ./tickets { Tickets }
 
@@ -17,6 +19,7 @@ view Page() {
     <header>
       <h1>"The Soda Fountain " <span>"Typewriter"</span></h1>
       <Week/>
+      <Tools/>
     </header>
     <main>
       <tabs.Panel id="days" class="shop">
@@ -27,6 +30,7 @@ view Page() {
     </main>
     match panels.current {
       some(:summary) => <Summary/>
+      some(:menu) => <Menu/>
       none => {}
     }
   </div>
@@ -41,8 +45,22 @@ view Week() {
     selected={game.day}
     on.select={game.choose(value)}
   >
-    view label(day) { <span>{day.label[..3]}</span> }
+    view label(day) {
+      stars = saved.keepsakes.stars_for(day)
+      <span>{day.label[..3]}</span>
+      <span class="tab-stars" aria-hidden="true">"{"★".repeat(stars)}{"☆".repeat(3 - stars)}"</span>
+    }
   </tabs.Tabs>
+}
+
+view Tools() {
+  <div class="tools" on.keydown={commands.keep_button_keys(event)}>
+    <button aria-label="Keepsake menu" on.click={panels.open(:menu)}>
+      <Icon name={icons.scroll_text}/>
+      <span class="words">"Menu"</span>
+      <span class="count">"{saved.keepsakes.menu.size}"</span>
+    </button>
+  </div>
 }
 
 view Lesson() {
@@ -72,6 +90,7 @@ view Stage() {
     <boards.Goals class="corner top left"/>
     <boards.Queue class="corner top right"/>
     <boards.Weights class="corner bottom left"/>
+    <TodaysCard class="corner bottom right"/>
   </div>
 }
 

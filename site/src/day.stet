@@ -1,4 +1,5 @@
 // The week. Each day up to Saturday is a puzzle that teaches one thing, and Sunday is a race.
+import json { Json }
 import ./customer { Customer }
 import ./order { Order, layered, mixed }
 import ./rush
@@ -15,6 +16,8 @@ pub table Day | label: Str  | title: Str           | par: Int? | has_lamps: Bool
   saturday    | "Saturday"  | "Full house"         | 115       | false
   sunday      | "Sunday"    | "The rush"           | none      | false
 }
+
+Day is Json
 
 pub table lesson(day: Day) -> Str {
   :monday    => "A key pours into whatever is under its spout, and then every glass moves along. Press the lit keys, and use Space to move without pouring."

@@ -1,4 +1,5 @@
 // The seven things that the typewriter can pour.
+import json { Json }
 
 // The rows are in the order of the spouts from left to right, which is also the order of their
 // letters on a keyboard's home row. Ice never sinks, so it has no weight.
@@ -11,6 +12,8 @@ pub table Flavor | label: Str   | letter: Str | syllable: Str | weight: Int? {
   hazelnut       | "Hazelnut"   | "H"         | "hum"         | 6
   julep          | "Julep"      | "J"         | "jib"         | 3
 }
+
+Flavor is Json
 
 pub const spout_count = 7
 

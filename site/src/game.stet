@@ -2,6 +2,7 @@
 import extra/undo { History }
 import ./day { Day }
 import ./panels
+import ./saved
 import ./shift { Move, News, Shift }
 
 // The bell rings at the margin, and this much later the carriage sets off by itself.
@@ -20,7 +21,7 @@ type Session { shift: Shift, history: History<Shift> }
 
 // Every day has a game of its own, so looking at another day loses nothing.
 var sessions = fresh_sessions()
-pub var day = Day.monday
+pub var day = saved.keepsakes.day_to_resume()
 pub var stroke: Stroke? = none
 var stroke_count = 0
 
@@ -78,6 +79,9 @@ fn apply(move: Move) {
   @stroke_count += 1
   @stroke = Stroke { number: @stroke_count, move, news }
   if move is :carriage_return { roll_back() }
+  for item in news {
+    if item is :served(drink) { saved.keep(drink, @day, @shift) }
+  }
 }
 
 action roll_back() {

@@ -1,4 +1,5 @@
 // A glass, and the word that made what's in it.
+import json { Json }
 import ./flavor { Flavor }
 import ./layers { is_settled, with_measure }
 
@@ -10,6 +11,7 @@ pub const slosh_line = 3
 // One piece of a word: the syllable of a key that poured into the glass, or the hyphen that a
 // carriage return leaves.
 pub type Mark = syllable(Flavor) | hyphen
+Mark is Json
 
 spec fn lowest(layers: [Flavor], count: Size) -> [Flavor] { layers[..min(layers.size, count)] }
 

@@ -1,6 +1,6 @@
 // Which dialog is open over the shop.
 
-pub type Panel = summary
+pub type Panel = summary | menu
 
 pub var current: Panel? = none
 

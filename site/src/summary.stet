@@ -6,6 +6,7 @@ import ./glass { spell }
 import ./glass_picture { Standalone }
 import ./goals { goals_for, stars }
 import ./panels
+import ./saved
 
 const headlines: List<Text> = [
   "What a sticky day", "The doors are shut", "Very nicely poured", "Letter perfect!",
@@ -28,6 +29,11 @@ pub view Summary() {
       }
     </ul>
     <p class="tally">{tally()}</p>
+    if game.day.is_rush() {
+      <p class="tally">
+        "Your best rush is {saved.keepsakes.best_rush.with_noun("drink", "drinks")}."
+      </p>
+    }
     <ul class="drinks">
       for drink in @shift.drinks key drink.customer.id {
         <li><Standalone layers={drink.glass.layers}/><span>{spell(drink.glass.word)}</span></li>
@@ -46,6 +52,7 @@ fn tally() -> Text {
 
 view Choices() {
   <footer>
+    <button on.click={panels.open(:menu)}>"See the whole menu"</button>
     <button
       autofocus={game.day.next() is none}
       on.click={

@@ -1,0 +1,73 @@
+// The keepsake menu: a card with every drink that has been served, under the word that made it.
+import icons { Icon }
+import widgets/dialog { Dialog }
+import ./game
+import ./glass { Glass, spell }
+import ./glass_picture { Standalone }
+import ./keepsakes { Entry }
+import ./layers { describe }
+import ./panels
+import ./saved
+
+// The small card on the counter has room for this many lines.
+const lines_on_card = 4
+
+pub view Menu() {
+  live entries = saved.keepsakes.menu
+
+  <Dialog class="menu" aria-label="Keepsake menu" on.close={panels.close()}>
+    <header>
+      <hgroup>
+        <h2>"Keepsake Menu"</h2>
+        <p>"{@entries.size.with_noun("drink", "drinks")}, typed fresh at the Soda Fountain"</p>
+      </hgroup>
+      <div class="actions">
+        <button disabled={@entries.is_empty()} on.click={Window.print()}>
+          <Icon name={icons.printer}/>"Print"
+        </button>
+        <button autofocus on.click={panels.close()}>"Close"</button>
+      </div>
+    </header>
+    if @entries.is_empty() {
+      <p class="blank">
+        "The menu is blank. Serve a drink, and the word that made it is printed here."
+      </p>
+    }
+    <ul class="items">
+      for i, entry in reverse @entries key i { <Item entry={entry}/> }
+    </ul>
+  </Dialog>
+}
+
+view Item(entry: Entry) {
+  live layers = Glass.from_word(entry.word).layers
+
+  <li>
+    <Standalone layers={@layers} aria-hidden="true"/>
+    <div>
+      <h3>{spell(entry.word)}</h3>
+      <p class="recipe">"From the bottom: {describe(@layers)}."</p>
+      <p class="credit">"First poured for {entry.customer}, on a {entry.day.label}"</p>
+    </div>
+  </li>
+}
+
+// The card that stands on the counter, on which today's latest drinks are typed.
+pub view TodaysCard(...section) {
+  live drinks = game.shift.drinks
+
+  <section class="today" aria-label="Typed today" ...>
+    <h2>"Typed today"</h2>
+    if @drinks.is_empty() {
+      <p class="blank">"Each drink is named by the keys that poured it."</p>
+    }
+    <ul class="lines">
+      for drink in @drinks[max(@drinks.size - lines_on_card, 0)..] key drink.customer.id {
+        <li>
+          <b>{spell(drink.glass.word)}</b>
+          <span>{drink.customer.name()}</span>
+        </li>
+      }
+    </ul>
+  </section>
+}

@@ -1,0 +1,92 @@
+import test_tabs { css, open_tab, wait }
+import ./player { figures, type_moves }
+
+with test_tabs
+
+test "the menu starts blank, and says how to fill it" {
+  tab = open_tab("/")
+  tab.click("Keepsake menu")
+  expect tab.has_text(css("dialog"), "The menu is blank.") and tab.is_disabled("Print")
+}
+
+test "the menu prints each word with its real layers, newest first, and outlasts a reload" {
+  tab = open_tab("/")
+  type_moves(tab, "JH_G/______S")
+  expect tab.texts(css(".lines b")) == ["Jibhum", "Glo-sip"]
+  expect tab.texts(css(".lines span")) == ["Mabel", "Otis"]
+  tab.reload()
+  expect tab.texts(css(".count")) == ["2"]
+  tab.click("Keepsake menu")
+  expect tab.texts(css(".items h3")) == ["Glo-sip", "Jibhum"]
+  expect tab.texts(css(".items .recipe"))
+    == ["From the bottom: strawberry and ginger.", "From the bottom: hazelnut and julep."]
+  expect tab.texts(css(".items .credit"))[0] == "First poured for Otis, on a Monday"
+  expect tab.texts(css(".items .layer")) == ["S", "G", "H", "J"]
+}
+
+test "a word that's made twice is printed once" {
+  tab = open_tab("/")
+  type_moves(tab, "JH")
+  tab.press("backspace")
+  type_moves(tab, "H")
+  expect tab.texts(css(".count")) == ["1"]
+}
+
+test "keys don't pour behind the menu, and Space is the space bar again once it's closed" {
+  tab = open_tab("/")
+  tab.click("Keepsake menu")
+  tab.press("j")
+  tab.click("Close")
+  tab.press("space")
+  expect figures(tab) == ["1", "0/5", "0"] and tab.count(css("dialog")) == 0
+}
+
+test "the rush stands still behind the menu" {
+  tab = open_tab("/")
+  tab.click("Sun")
+  type_moves(tab, "_")
+  tab.click("Keepsake menu")
+  wait(60s)
+  tab.press("escape")
+  wait(2500ms)
+  expect figures(tab)[0] == "3"
+}
+
+test "a day keeps its best stars, and the next visit starts on the first day that has none" {
+  tab = open_tab("/")
+  type_moves(tab, "JA_/_HJGH/J___DSSDA")
+  expect tab.texts(css(".tab-stars"))[..2] == ["★★☆", "☆☆☆"]
+  expect tab.texts(css(".lines b")) == ["Jibdeesip", "Glo-sip", "Hum-dee", "Jib-aloo"]
+  tab.click("Start over")
+  type_moves(tab, "JH")
+  tab.reload()
+  expect tab.texts(css(".tab-stars"))[0] == "★★☆"
+  expect tab.texts(css(".lesson small")) == ["Tuesday"]
+}
+
+test "two tabs add to one menu, and neither loses the other's drinks" {
+  first = open_tab("/")
+  second = open_tab("/")
+  second.click("Tue")
+  type_moves(first, "J")
+  type_moves(second, "JH")
+  type_moves(first, "H")
+  type_moves(second, "G")
+  first.click("Keepsake menu")
+  expect first.texts(css(".items h3")) == ["Jibhumglo", "Jibhum"]
+}
+
+test "saved text that can't be read gives a fresh menu" {
+  tab = open_tab("/")
+  tab.store(:local, "soda-fountain-keepsakes", `{"stars": {"monday": 9}}`)
+  tab.reload()
+  type_moves(tab, "JH")
+  expect tab.texts(css(".count")) == ["1"]
+}
+
+test "the game goes on when nothing can be saved" {
+  tab = open_tab("/")
+  tab.set_storage_full(true)
+  type_moves(tab, "JH_G__S")
+  expect figures(tab) == ["7", "2/5", "0"]
+}
