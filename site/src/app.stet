@@ -6,6 +6,7 @@ import ./coach
 import ./commands
 import ./day { Day, lesson }
 import ./game
+import ./help { Help }
 import ./keyboard { Keyboard }
 import ./machine { Machine }
 import ./menu { Menu, TodaysCard }
@@ -31,6 +32,7 @@ view Page() {
     match panels.current {
       some(:summary) => <Summary/>
       some(:menu) => <Menu/>
+      some(:help) => <Help/>
       none => {}
     }
   </div>
@@ -59,6 +61,10 @@ view Tools() {
       <Icon name={icons.scroll_text}/>
       <span class="words">"Menu"</span>
       <span class="count">"{saved.keepsakes.menu.size}"</span>
+    </button>
+    <button aria-label="How to play" on.click={panels.open(:help)}>
+      <Icon name={icons.circle_question_mark}/>
+      <span class="words">"How to play"</span>
     </button>
   </div>
 }

@@ -29,10 +29,10 @@ pub view Picture(layers: [Flavor], is_garnished: Bool = false) {
   }
 }
 
-// A finished drink, for use outside the machine.
-pub view Standalone(layers: [Flavor], ...svg) {
+// A glass in an <svg> of its own, for use outside the machine.
+pub view Standalone(layers: [Flavor], is_garnished: Bool = true, ...svg) {
   <svg class="standalone" viewBox="-42 -168 84 172" role="img" aria-label={describe(layers)} ...>
-    <Picture layers={layers} is_garnished={true}/>
+    <Picture layers={layers} is_garnished={is_garnished}/>
   </svg>
 }
 

@@ -1,6 +1,6 @@
 // Which dialog is open over the shop.
 
-pub type Panel = summary | menu
+pub type Panel = summary | menu | help
 
 pub var current: Panel? = none
 
