@@ -12,6 +12,7 @@ import ./machine { Machine }
 import ./menu { Menu, TodaysCard }
 import ./panels
 import ./saved
+import ./sound
 import ./summary { Summary }
 import ./tickets { Tickets }
 
@@ -65,6 +66,16 @@ view Tools() {
     <button aria-label="How to play" on.click={panels.open(:help)}>
       <Icon name={icons.circle_question_mark}/>
       <span class="words">"How to play"</span>
+    </button>
+    <button
+      aria-label="Sound"
+      aria-pressed={sound.is_on}
+      on.click={
+        sound.toggle()
+        panels.focus_typewriter()
+      }
+    >
+      <Icon name={if sound.is_on { icons.volume_2 } else { icons.volume_x }}/>
     </button>
   </div>
 }

@@ -4,6 +4,7 @@ import ./day { Day }
 import ./panels
 import ./saved
 import ./shift { Move, News, Shift }
+import ./sound
 
 // The bell rings at the margin, and this much later the carriage sets off by itself.
 const bell_pause = 500ms
@@ -82,6 +83,8 @@ fn apply(move: Move) {
   for item in news {
     if item is :served(drink) { saved.keep(drink, @day, @shift) }
   }
+
+  sound.accompany(move, news, @shift)
 }
 
 action roll_back() {
