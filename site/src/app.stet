@@ -13,8 +13,11 @@ import ./menu { Menu, TodaysCard }
 import ./panels
 import ./saved
 import ./sound
+import ./speaker { Speaker, WebAudio }
 import ./summary { Summary }
 import ./tickets { Tickets }
+
+with Speaker = WebAudio {}
 
 view Page() {
   <div class="page light" on.keydown={commands.hear_key(event)}>

@@ -1,7 +1,7 @@
 import test_tabs { css, open_tab, wait }
-import ./player { drawn_layers, place }
+import ./player { Silence, drawn_layers, place }
 
-with test_tabs
+with test_tabs, Speaker = Silence {}
 
 test "a key pours into the glass under its spout, where the heavier syrup sinks" {
   tab = open_tab("/")

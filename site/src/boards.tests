@@ -1,7 +1,8 @@
 import test_tabs { css, open_tab, wait }
-import ./player { drawn_layers, figures, place, type_moves }
+import ./player { Silence, drawn_layers, figures, place, type_moves }
+import ./speaker { Speaker }
 
-with test_tabs
+with test_tabs, Speaker = Silence {}
 
 test "the chalkboard counts ticks, drinks and spills, and strikes out a goal that's lost" {
   tab = open_tab("/")

@@ -1,7 +1,8 @@
 import test_tabs { css, open_tab, wait }
-import ./player { drawn_layers, place, remarks, type_moves }
+import ./player { Silence, drawn_layers, place, remarks, type_moves }
+import ./speaker { Speaker }
 
-with test_tabs
+with test_tabs, Speaker = Silence {}
 
 test "letters pour, Space advances, Enter returns and a digit rinses" {
   tab = open_tab("/")

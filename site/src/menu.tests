@@ -1,7 +1,8 @@
 import test_tabs { css, open_tab, wait }
-import ./player { figures, type_moves }
+import ./player { Silence, figures, type_moves }
+import ./speaker { Speaker }
 
-with test_tabs
+with test_tabs, Speaker = Silence {}
 
 test "the menu starts blank, and says how to fill it" {
   tab = open_tab("/")

@@ -1,5 +1,6 @@
 // What the page tests share: playing by the keyboard, and reading the drawing back.
 import test_tabs { BrowserTab, css, wait }
+import ./speaker { Speaker, Tone }
 
 // The layers that are drawn in a holder's glass, from the bottom up. Holders count from 1.
 pub fn drawn_layers(tab: BrowserTab, holder: Int) -> List<Text> {
@@ -32,3 +33,10 @@ pub fn remarks(tab: BrowserTab) -> Text { tab.texts(css(".remarks")).join("") }
 
 // The chalkboard's ticks, drinks served and measures spilled.
 pub fn figures(tab: BrowserTab) -> List<Text> { tab.texts(css(".figures dd")) }
+
+// With the real speaker, a test has to move from the simulated browser to a much slower Chromium.
+pub data Silence {}
+
+pub Silence is Speaker {
+  fn play(self, _tones: List<Tone>) {}
+}

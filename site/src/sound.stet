@@ -1,16 +1,10 @@
 // The fountain's noises, all of which are made from plain tones.
-import browser
 import storage
 import ./shift { Move, News, Shift }
+import ./speaker { Speaker, Tone }
 
 live muted = storage.slot("soda-fountain-muted", false)
 pub live is_on = not @muted.value
-
-// A browser allows sound only after a click or a key press, so this is made for the first one.
-var audio: AudioContext? = none
-
-// A tone slides from one pitch to another as it fades. Times are in seconds, and pitches in hertz.
-data Tone { from: F64, to: F64, length: F64, volume: F64, delay: F64 = 0.0, is_harsh: Bool = false }
 
 const clack = Tone { from: 1900.0, to: 160.0, length: 0.04, volume: 0.12, is_harsh: true }
 
@@ -19,11 +13,7 @@ pub fn toggle() { @muted.set(@is_on) }
 // `shift` is as the move left it.
 pub fn accompany(move: Move, news: [News], shift: Shift) {
   if not @is_on { return }
-  if @audio is none and window.supports("AudioContext") { @audio = AudioContext() }
-  context = @audio else return
-  for tone in machine_tones(move, shift) + news.flat_map(item => news_tones(item, shift)) {
-    play(context, tone)
-  }
+  Speaker.play(machine_tones(move, shift) + news.flat_map(item => news_tones(item, shift)))
 }
 
 fn machine_tones(move: Move, shift: Shift) -> List<Tone> {
@@ -62,19 +52,4 @@ fn glugs(pitch: F64) -> List<Tone> {
     from = pitch * (1.0 + F64(i) * 0.12)
     Tone { from, to: from * 1.8, length: 0.08, volume: 0.16, delay: 0.04 + F64(i) * 0.06 }
   })
-}
-
-fn play(context: AudioContext, tone: Tone) {
-  start = context.current_time + tone.delay
-  end = start + tone.length
-  source = OscillatorNode(context, type: if tone.is_harsh { :square } else { :sine })
-  source.frequency.set_value_at_time(tone.from, start)
-  source.frequency.exponential_ramp_to_value_at_time(tone.to, end)
-  fade = GainNode(context)
-  fade.gain.set_value_at_time(tone.volume, start)
-  fade.gain.exponential_ramp_to_value_at_time(0.001, end)
-  source.connect(fade)
-  fade.connect(context.destination)
-  source.start(start)
-  source.stop(end)
 }

@@ -1,8 +1,9 @@
 import test_tabs { css, open_tab, wait }
 import ./moves { solution }
-import ./player { figures, type_moves }
+import ./player { Silence, figures, type_moves }
+import ./speaker { Speaker }
 
-with test_tabs
+with test_tabs, Speaker = Silence {}
 
 test "a perfect Monday gets three stars, lists its words, and leads on to Tuesday" {
   tab = open_tab("/")

@@ -1,7 +1,8 @@
 import test_tabs { css, open_tab, wait }
-import ./player { drawn_layers }
+import ./player { Silence, drawn_layers }
+import ./speaker { Speaker }
 
-with test_tabs
+with test_tabs, Speaker = Silence {}
 
 test "a ticket lists its order from the top down, and ticks off what has been poured" {
   tab = open_tab("/")
