@@ -31,5 +31,5 @@ dialog { border: 5px double var(--cherry); background: var(--paper); color: var(
 .flavor-ice { --syrup: #bfe9fb; --on-syrup: #17485e }
 
 @media (prefers-reduced-motion: reduce) {
-  *, ::before, ::after { animation-duration: 1ms !important; transition-duration: 1ms !important }
+  *, ::before, ::after { animation: none !important; transition: none !important }
 }

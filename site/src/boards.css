@@ -25,7 +25,9 @@ dd { font: bold 1.55em / 1.1 var(--font-typed) }
 .missed .star { color: inherit }
 
 .waiting { grid-template-rows: auto 1fr auto; gap: 0.15em; text-align: center }
-.nobody { align-self: center; color: #6d5b55; font-style: italic }
+.stools { place-self: center; width: 100%; max-width: 15em }
+.leg { stroke: #aab6ba; stroke-width: 4; stroke-linecap: round }
+.cushion { fill: #e58591 }
 .more { color: #6d5b55; font-size: 0.8em }
 .queue { display: grid; grid-template-columns: repeat(4, 1fr); gap: 0.4em; align-content: center }
 .queue li { display: grid; gap: 0.2em; font-size: 0.85em; animation: come-in 400ms ease-out }

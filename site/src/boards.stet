@@ -57,7 +57,7 @@ pub view Queue(...section) {
   <section class="board waiting" aria-label="Waiting" ...>
     <h2>"Waiting for a glass"</h2>
     if @queue.is_empty() {
-      <p class="nobody">"Nobody is waiting."</p>
+      <Stools/>
     } else {
       <ol class="queue">
         for customer in @queue[..@queue.size - @unseen] { <InQueue customer={customer}/> }
@@ -74,6 +74,18 @@ pub view Queue(...section) {
       }
     </p>
   </section>
+}
+
+view Stools() {
+  <svg class="stools" viewBox="0 0 240 76" role="img" aria-label="Nobody is waiting.">
+    for i in 0..queue_shown {
+      <g transform="translate({30 + i * 60} 0)">
+        <path class="leg" d="M 0 24 V 70 M -14 71 H 14 M -10 52 H 10"/>
+        <rect class="cushion" x="-21" y="8" width="42" height="14" rx="7"/>
+        <path class="leg" d="M -18 23 H 18"/>
+      </g>
+    }
+  </svg>
 }
 
 view InQueue(customer: Customer) {

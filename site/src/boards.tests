@@ -15,7 +15,7 @@ test "the chalkboard counts ticks, drinks and spills, and strikes out a goal tha
 
 test "the queue shows who has arrived and what they want" {
   tab = open_tab("/")
-  expect tab.is_visible("Nobody is waiting.") and tab.is_visible("3 still to come.")
+  expect tab.count(css(".stools")) == 1 and tab.is_visible("3 still to come.")
   type_moves(tab, "________")
   expect tab.texts(css(".queue b")) == ["Pearl", "Gus"]
   expect tab.texts(css(".queue .patience")) == ["57 ticks of patience", "60 ticks of patience"]

@@ -80,15 +80,14 @@ pub fn Glass.from_word(word: [Mark]) -> Glass {
   glass
 }
 
-// The word as it's printed, such as "Jibfriz-hum".
-pub fn spell(word: [Mark]) -> Text {
-  var text = ""
-  for mark in word {
-    text.add(match mark {
-      :syllable(flavor) => flavor.syllable
-      :hyphen => "-"
-    })
-  }
-
-  if text.is_empty() { text } else { text[..1].upper_ascii() + text[1..] }
+// The word's pieces as they're printed, with a capital at the start.
+pub fn spell_pieces(word: [Mark]) -> List<Text> {
+  List.filled_by(word.size, i => match word[i] {
+    :syllable(flavor) if i == 0 => flavor.syllable[..1].upper_ascii() + flavor.syllable[1..]
+    :syllable(flavor) => flavor.syllable
+    :hyphen => "-"
+  })
 }
+
+// Such as "Jibfriz-hum".
+pub fn spell(word: [Mark]) -> Text { spell_pieces(word).join("") }

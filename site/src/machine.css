@@ -1,6 +1,7 @@
 .machine { display: block; width: calc(1400 * var(--u)); max-width: none; overflow: visible }
 
 .post { fill: none; stroke: #9aa7ab; stroke-width: 9 }
+.strut { fill: none; stroke: #9aa7ab; stroke-width: 6; stroke-linecap: round }
 .rack { fill: var(--chrome); stroke: #8c999d; stroke-width: 2 }
 .rail { stroke: #7d8a8e; stroke-width: 8; stroke-linecap: round }
 
@@ -11,6 +12,7 @@
 .name { fill: var(--ink); font: bold 15px var(--font-heading); text-anchor: middle; letter-spacing: -0.4px }
 .weight { fill: var(--ink) }
 .barrier { stroke: #4b9dc0; stroke-width: 4; stroke-linecap: round }
+.plumb-line { stroke: #5d8a8a70; stroke-width: 3; stroke-linecap: round; stroke-dasharray: 0 11 }
 .tap, .collar { fill: var(--brass); stroke: #96691a; stroke-width: 2; stroke-linejoin: round }
 
 .tray { fill: #8a9a9f; stroke: var(--chrome); stroke-width: 4 }
@@ -28,6 +30,9 @@
 .rolling .glass { animation: set-down 500ms backwards, wobble 375ms 4 ease-in-out }
 .glass.served { opacity: 0; scale: 1.25; transition: opacity 350ms 750ms, scale 500ms 400ms }
 
+.bubble { fill: #fff; opacity: 0; animation: fizz 2300ms infinite linear }
+
+@keyframes fizz { 30% { opacity: 0.55 } to { translate: 0 -16px } }
 @keyframes drop-in { from { translate: 0 -150px; opacity: 0.6 } }
 @keyframes set-down { from { opacity: 0; translate: 0 -24px } }
 @keyframes wobble { 25% { rotate: -3deg } 75% { rotate: 3deg } }

@@ -21,11 +21,16 @@ live description = "The carriage, at place {game.shift.carriage.position} of {ca
 
 view Frame() {
   <path class="post" d="M 338 {deck_y + 28} V 135 M 1062 {deck_y + 28} V 135"/>
+  <path
+    class="strut"
+    d="M 150 {deck_y + 22} Q 270 {deck_y + 30} 312 460 M 1250 {deck_y + 22} Q 1130 {deck_y + 30} 1088 460"
+  />
   <rect class="rack" x="324" y="128" width="752" height="15" rx="7"/>
 }
 
 view Bottle(flavor: Flavor) {
   <g class="bottle flavor-{flavor.name}" transform="translate({x_of_column(flavor.spout())} 0)">
+    <path class="plumb-line" d="M 0 {nozzle_y + 8} V {deck_y + 14}"/>
     <path class="tap" d="M -11 140 h 22 v 16 l -6 8 V {nozzle_y} h -10 V 164 l -6 -8 Z"/>
     <path
       class="flask"
@@ -84,6 +89,7 @@ view HolderAndGlass(holder: Holder) {
       is_served = ticket.status is :served(_)
       <g class="glass" class.served={is_served} key={ticket.customer.id}>
         <glass_picture.Picture layers={glass.layers} is_garnished={is_served}/>
+        <Bubbles measures={glass.layers.size}/>
       </g>
     }
     <rect class="coaster" x="-38" y="-2" width="76" height="6" rx="3"/>
@@ -92,6 +98,18 @@ view HolderAndGlass(holder: Holder) {
       <splashes.AtHolder key={stroke.number} stroke={stroke} holder={holder}/>
     }
   </g>
+}
+
+view Bubbles(measures: Int) {
+  for i in 0..measures * 2 {
+    <circle
+      class="bubble"
+      cx={(i * 29 + 9) % 44 - 20}
+      cy={glass_picture.surface_y(i / 2) - 4}
+      r={2 + i % 2}
+      style.animation-delay="{i * -700}ms"
+    />
+  }
 }
 
 // A drink that has been served is still drawn, so that it can be seen to go.

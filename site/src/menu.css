@@ -11,7 +11,7 @@ header p { color: var(--teal); font: bold 14px var(--font-typed) }
 
 .items { display: grid; grid-template-columns: repeat(auto-fill, minmax(250px, 1fr)); gap: 14px 20px; --glass-width: 50px }
 .items li { display: grid; grid-template-columns: auto 1fr; align-items: center; gap: 12px; break-inside: avoid }
-h3 { font: bold 19px / 1.15 var(--font-typed); overflow-wrap: anywhere }
+h3 { font: bold 19px / 1.15 var(--font-typed) }
 .recipe { margin-block: 2px; font: 14px / 1.25 var(--font-heading) }
 .credit { color: #6d5b55; font: italic 12.5px var(--font-heading) }
 

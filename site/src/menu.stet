@@ -8,6 +8,7 @@ import ./keepsakes { Entry }
 import ./layers { describe }
 import ./panels
 import ./saved
+import ./word { Word }
 
 // The small card on the counter has room for this many lines.
 const lines_on_card = 4
@@ -45,7 +46,7 @@ view Item(entry: Entry) {
   <li>
     <Standalone layers={@layers} aria-hidden="true"/>
     <div>
-      <h3>{spell(entry.word)}</h3>
+      <h3><Word marks={entry.word}/></h3>
       <p class="recipe">"From the bottom: {describe(@layers)}."</p>
       <p class="credit">"First poured for {entry.customer}, on a {entry.day.label}"</p>
     </div>

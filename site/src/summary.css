@@ -3,15 +3,15 @@
 h2 { margin: 0; padding: 0; color: var(--deep-cherry); font: italic bold 34px / 1.1 var(--font-heading) }
 ul, li { margin: 0; padding: 0; list-style: none }
 
-.stars { display: flex; justify-content: center; gap: 8px }
+.stars { display: flex; justify-content: center; gap: 8px; margin-block: 14px }
 .stars li { display: grid; flex: 0 1 140px; justify-items: center; align-content: start; gap: 2px; font-size: 14px }
 .star { width: 56px; height: 56px; color: #c9bba8; stroke-width: 1.3 }
 .missed .aim { color: #6d5b55; text-decoration: line-through }
 .earned .star { color: #b9821a; fill: #ffd84d; animation: award 400ms calc(var(--order) * 220ms) backwards ease-out }
 
 .tally { margin: 0; color: var(--ink) }
-.drinks { display: flex; flex-wrap: wrap; justify-content: center; gap: 10px 4px; max-height: 40dvh; overflow-y: auto }
-.drinks li { display: grid; justify-items: center; align-content: start; width: 92px; font: bold 12px / 1.15 var(--font-typed); overflow-wrap: anywhere }
+.drinks { display: flex; flex-wrap: wrap; justify-content: center; gap: 10px 4px; margin-top: 16px; max-height: 40dvh; overflow-y: auto }
+.drinks li { display: grid; justify-items: center; align-content: start; width: 136px; font: bold 13px / 1.15 var(--font-typed) }
 footer { display: flex; flex-wrap: wrap; justify-content: center; gap: 10px }
 
 @keyframes award { from { opacity: 0; scale: 2.2; rotate: -50deg } }

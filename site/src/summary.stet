@@ -2,11 +2,11 @@
 import icons { Icon }
 import widgets/dialog { Dialog }
 import ./game
-import ./glass { spell }
 import ./glass_picture { Standalone }
 import ./goals { goals_for, stars }
 import ./panels
 import ./saved
+import ./word { Word }
 
 const headlines: List<Text> = [
   "What a sticky day", "The doors are shut", "Very nicely poured", "Letter perfect!",
@@ -36,7 +36,9 @@ pub view Summary() {
     }
     <ul class="drinks">
       for drink in @shift.drinks key drink.customer.id {
-        <li><Standalone layers={drink.glass.layers}/><span>{spell(drink.glass.word)}</span></li>
+        <li>
+          <Standalone layers={drink.glass.layers}/><span><Word marks={drink.glass.word}/></span>
+        </li>
       }
     </ul>
     <Choices/>

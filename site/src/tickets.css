@@ -33,6 +33,7 @@ li, p { margin: 0 }
 }
 
 .who { display: grid; grid-template-columns: calc(34 * var(--t)) 1fr; gap: 0 calc(3 * var(--t)); align-items: center; text-align: left }
+.closed .who b { grid-row: span 2 }
 .who b { font-family: var(--font-heading); font-size: 1.08em }
 .face { grid-row: span 2; width: 100% }
 
@@ -102,7 +103,7 @@ li, p { margin: 0 }
 }
 
 .stamp.gone { color: var(--cherry) }
-.word { padding-bottom: 0.3em; font: bold 1em / 1.1 var(--font-typed); overflow-wrap: anywhere }
+.word { padding-bottom: 0.3em; font: bold 1em / 1.1 var(--font-typed) }
 
 @keyframes unroll { from { scale: 1 0 } }
 @keyframes stamp { from { scale: 2.2; opacity: 0 } }

@@ -3,10 +3,10 @@ import icons { Icon }
 import ./carriage { Holder, column_of, holder_count }
 import ./customer { Customer }
 import ./game
-import ./glass { spell }
 import ./order { Order }
 import ./portrait { Mood, Portrait }
 import ./shift { Ticket }
+import ./word { Word }
 
 pub view Tickets() {
   live column = column_of(0, game.shift.carriage.position)
@@ -45,7 +45,7 @@ view Slip(ticket: Ticket, holder: Holder) {
       :open => <Progress order={@customer.order} holder={holder}/>
       :served(glass) => {
         <p class="stamp">"Served"</p>
-        <p class="word">{spell(glass.word)}</p>
+        <p class="word"><Word marks={glass.word}/></p>
       }
       :walked_out => <p class="stamp gone">"Walked out"</p>
     }
