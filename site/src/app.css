@@ -38,7 +38,7 @@ h1 span { color: #ffe9a8; font: bold 22px var(--font-typed) }
 
 main {
   /* One of the machine's SVG units. The whole machine fits the window, unless that's very short. */
-  --u: min(100cqw / 1400, max((100dvh - 140px) / 715, 0.72px), 1.5px);
+  --u: min(100cqw / 1400, max((100dvh - 132px) / 735, 0.72px), 1.5px);
   --key-size: 76;
 
   /* The carriage waits for the pour before it steps, and the tickets move with it. */
@@ -75,14 +75,14 @@ main {
 .count { min-width: 1.6em; padding: 0 0.35em; border-radius: 1em; background: var(--cherry); color: #fff; font-size: 12px; line-height: 1.6 }
 header :global(:focus-visible) { outline: 2px solid #ffe9a8; outline-offset: 1px }
 
-.shop { display: flex; flex-direction: column; margin: 0; padding: 0 }
+.shop { display: grid; grid-template: auto auto 1fr / minmax(0, 1fr); margin: 0; padding: 0 }
 
 .lesson {
   display: grid;
   grid-template-columns: auto 1fr auto;
   align-items: center;
   gap: 4px 20px;
-  align-self: center;
+  justify-self: center;
   width: calc(1356 * var(--u));
   min-height: 52px;
   padding-top: 4px;
@@ -92,13 +92,15 @@ header :global(:focus-visible) { outline: 2px solid #ffe9a8; outline-offset: 1px
 .lesson small { display: block; color: var(--teal); font: bold 13px var(--font-typed); text-transform: uppercase }
 .lesson p { margin: 0; font-size: max(14px, calc(17 * var(--u))); line-height: 1.3 }
 
-.corner { position: absolute; width: calc(272 * var(--u)); font-size: calc(16.5 * var(--u)) }
+.corner { position: absolute; pointer-events: auto; width: calc(272 * var(--u)); font-size: calc(16.5 * var(--u)) }
 .top { top: calc(14 * var(--u)); height: calc(168 * var(--u)) }
 .bottom { bottom: calc(8 * var(--u)); height: calc(152 * var(--u)) }
 .left { left: calc(22 * var(--u)) }
 .right { right: calc(22 * var(--u)) }
 
-.stage { position: relative; display: grid; justify-content: center; grid-template-columns: calc(1400 * var(--u)) }
+/* The boards hang in the stage's corners. */
+.stage, .boards { position: relative; display: grid; grid-area: 2 / 1; justify-self: center; width: calc(1400 * var(--u)) }
+.boards { pointer-events: none }
 .scene { position: relative; z-index: 1; pointer-events: none }
 
 .body {
@@ -116,7 +118,6 @@ header :global(:focus-visible) { outline: 2px solid #ffe9a8; outline-offset: 1px
 
 /* A marble top with a chrome edge, and then the counter's front. */
 .counter {
-  flex: 1;
   margin-top: calc(-34 * var(--u));
   padding: calc(62 * var(--u)) 16px 8px;
   background:
@@ -126,3 +127,31 @@ header :global(:focus-visible) { outline: 2px solid #ffe9a8; outline-offset: 1px
 
 .remarks { min-height: 1.5em; margin: 0; color: var(--paper); font-size: max(15px, calc(17 * var(--u))); text-align: center }
 .remarks strong { color: #ffe9a8 }
+
+@media (max-width: 1120px) {
+  .tools .words { display: none }
+}
+
+/* A narrow window shows just the part of the machine that's under the spouts. The boards go below. */
+@media (max-width: 860px) {
+  header { gap: 6px 8px; padding: 8px 10px 4px }
+  h1 { font-size: 17px; line-height: 1.05 }
+  h1 span { display: block; font-size: 16px }
+  .week { order: 1; width: 100% }
+  .week :global([role="tab"]) { flex: 1; min-width: 0 }
+
+  main { --u: min(100cqw / 730, 0.8px); --key-size: 90 }
+
+  .lesson { grid-template-columns: 1fr auto; width: 100%; padding-inline: 12px }
+  .lesson h2 { font-size: 19px }
+  .lesson small { display: inline }
+  .lesson p { order: 1; grid-column: span 2; font-size: 13.5px }
+
+  .stage { left: 50%; justify-self: start; translate: -50% }
+  .counter { padding-top: calc(66 * var(--u)) }
+  .remarks { min-height: 2.6em; font-size: 14px; line-height: 1.3 }
+
+  .boards { grid-area: auto; grid-template-columns: repeat(2, minmax(0, 1fr)); gap: 8px; width: 100%; padding: 0 8px 12px; background: var(--deep-cherry) }
+  .corner { position: static; width: auto; height: auto; font-size: 13px }
+  .top { grid-column: span 2; font-size: 15px }
+}

@@ -31,6 +31,7 @@ view Page() {
         <Lesson/>
         <Stage key={game.day}/>
         <div class="counter"><Remarks/></div>
+        <Boards/>
       </tabs.Panel>
     </main>
     match panels.current {
@@ -107,6 +108,11 @@ view Stage() {
     <div class="scene"><Machine/></div>
     <Tickets/>
     <div class="body"><Keyboard/></div>
+  </div>
+}
+
+view Boards() {
+  <div class="boards">
     <boards.Goals class="corner top left"/>
     <boards.Queue class="corner top right"/>
     <boards.Weights class="corner bottom left"/>

@@ -57,3 +57,8 @@
 
 @keyframes swing { 30% { scale: 1 0.1 } }
 @keyframes strike { from { translate: 0 calc(6 * var(--u)); box-shadow: 0 0 0 #0a2422 } }
+
+/* The tickets are larger in a narrow window, and need more room above the keys. */
+@media (max-width: 860px) {
+  .typebars { margin-block: calc(44 * var(--u)) calc(190 * var(--u)); opacity: 0.4 }
+}

@@ -24,7 +24,7 @@
 .knob { fill: #241b1d; stroke: #6b5c5e; stroke-width: 2 }
 .lever { fill: none; stroke: #9aa7ab; stroke-width: 7; stroke-linecap: round; stroke-linejoin: round }
 .coaster { fill: var(--brass) }
-.number { fill: var(--cream); font: bold 13px var(--font-typed); text-anchor: middle }
+.number { fill: var(--cream); font: bold 15px var(--font-typed); text-anchor: middle }
 
 .glass { animation: set-down 500ms backwards }
 .rolling .glass { animation: set-down 500ms backwards, wobble 375ms 4 ease-in-out }

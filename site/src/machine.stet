@@ -23,7 +23,7 @@ view Frame() {
   <path class="post" d="M 338 {deck_y + 28} V 135 M 1062 {deck_y + 28} V 135"/>
   <path
     class="strut"
-    d="M 150 {deck_y + 22} Q 270 {deck_y + 30} 312 460 M 1250 {deck_y + 22} Q 1130 {deck_y + 30} 1088 460"
+    d="M 150 {deck_y + 22} Q 270 {deck_y + 30} 305 460 M 1250 {deck_y + 22} Q 1130 {deck_y + 30} 1095 460"
   />
   <rect class="rack" x="324" y="128" width="752" height="15" rx="7"/>
 }

@@ -17,6 +17,7 @@ h3 { font: bold 19px / 1.15 var(--font-typed) }
 
 .today {
   display: grid;
+  grid-template-columns: minmax(0, 1fr);
   align-content: start;
   gap: 0.35em;
   padding: 0.65em 0.9em;

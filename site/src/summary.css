@@ -3,7 +3,7 @@
 h2 { margin: 0; padding: 0; color: var(--deep-cherry); font: italic bold 34px / 1.1 var(--font-heading) }
 ul, li { margin: 0; padding: 0; list-style: none }
 
-.stars { display: flex; justify-content: center; gap: 8px; margin-block: 14px }
+.stars { display: flex; justify-content: center; gap: 16px; margin-block: 14px }
 .stars li { display: grid; flex: 0 1 140px; justify-items: center; align-content: start; gap: 2px; font-size: 14px }
 .star { width: 56px; height: 56px; color: #c9bba8; stroke-width: 1.3 }
 .missed .aim { color: #6d5b55; text-decoration: line-through }

@@ -107,3 +107,19 @@ li, p { margin: 0 }
 
 @keyframes unroll { from { scale: 1 0 } }
 @keyframes stamp { from { scale: 2.2; opacity: 0 } }
+
+/* Glasses ride out of a narrow window, so there the tickets stay put, and are numbered instead. */
+@media (max-width: 860px) {
+  .tickets { --t: calc(1.78 * var(--u)); top: calc(408 * var(--u)); left: 50%; translate: -50%; transition: none }
+  .slip { position: relative; border-top-width: calc(14 * var(--t)) }
+
+  .slip::before {
+    content: attr(aria-label);
+    position: absolute;
+    inset: calc(-14 * var(--t)) 0 auto;
+    font: bold 0.9em / calc(14 * var(--t)) var(--font-typed);
+  }
+
+  .rinse { padding-block: 0.25em }
+  .rinse kbd { display: none }
+}
