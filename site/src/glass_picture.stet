@@ -14,8 +14,9 @@ pub view Picture(layers: [Flavor], is_garnished: Bool = false) {
   <path class="back" d="M -35 {rim_y} q 5 6 5 14 V -16 H 30 V {rim_y + 14} q 0 -8 5 -14 Z"/>
   if is_garnished { <Garnish measures={layers.size}/> }
 
-  // A layer keeps its key when a heavier one sinks past it, so it's seen to rise.
-  for i, flavor in layers key (flavor, layers[..i].count(below => below == flavor)) {
+  // A layer keeps its key when a heavier one sinks past it, so it's seen to rise. They're
+  // drawn from the top down, so that the one that's sinking passes in front.
+  for i, flavor in reverse layers key (flavor, layers[..i].count(below => below == flavor)) {
     <Layer flavor={flavor} top={surface_y(i + 1)}/>
   }
   <path class="shine" d="M -22 {rim_y + 20} V -28"/>

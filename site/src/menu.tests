@@ -22,7 +22,7 @@ test "the menu prints each word with its real layers, newest first, and outlasts
   expect tab.texts(css(".items .recipe"))
     == ["From the bottom: strawberry and ginger.", "From the bottom: hazelnut and julep."]
   expect tab.texts(css(".items .credit"))[0] == "First poured for Otis, on a Monday"
-  expect tab.texts(css(".items .layer")) == ["S", "G", "H", "J"]
+  expect tab.texts(css(".items .layer")) == ["G", "S", "J", "H"]
 }
 
 test "a word that's made twice is printed once" {

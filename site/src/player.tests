@@ -5,8 +5,13 @@ import ./speaker { Speaker, Tone }
 // The layers that are drawn in a holder's glass, from the bottom up. Holders count from 1.
 pub fn drawn_layers(tab: BrowserTab, holder: Int) -> List<Text> {
   glass = ".holder:nth-of-type({holder}) .glass"
-  List.filled_by(tab.count(css("{glass} .layer")), i => {
-    classes = tab.attribute(css("{glass} :nth-child({i + 1} of .layer)"), "class") else ""
+  count = tab.count(css("{glass} .layer"))
+  List.filled_by(count, i => {
+    layer = css("{glass} :nth-child({count - i} of .layer)")
+
+    // The floor is 16 units up, and each measure is 23 high.
+    expect (tab.attribute(layer, "style") else "").contains(" -{39 + 23 * i}px")
+    classes = tab.attribute(layer, "class") else ""
     (classes.cut_text("flavor-").1 else panic("a layer has no flavor")).cut(' ').0
   })
 }

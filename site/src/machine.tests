@@ -1,0 +1,50 @@
+import test_tabs { css, open_tab, wait }
+import ./player { Silence, type_moves }
+import ./speaker { Speaker }
+
+with test_tabs, Speaker = Silence {}
+
+test "the carriage and its tickets are drawn one column further left after each stroke" {
+  tab = open_tab("/")
+  type_moves(tab, "JA_")
+
+  // The first glass starts under the seventh spout, at 1000, and is now under the fourth.
+  expect (tab.attribute(css(".carriage"), "style") else "").contains("700px 340px")
+  expect (tab.attribute(css(".tickets"), "style") else "").contains("--column: 3")
+  expect tab.attribute(css(".bottle.flavor-ice"), "transform") == "translate(700 0)"
+}
+
+test "a stream falls from the key's own spout, into the glass or all the way to the tray" {
+  tab = open_tab("/")
+  type_moves(tab, "J")
+  expect tab.attribute(css(".stream.flavor-julep"), "d") == "M 1000 178 V 310"
+  type_moves(tab, "S")
+  expect tab.attribute(css(".stream.flavor-strawberry"), "d") == "M 500 178 V 382"
+  expect tab.attribute(css(".puddle"), "cx") == "500"
+  type_moves(tab, "_")
+  expect tab.count(css(".stream")) == 0
+}
+
+test "a bottle has a dot for each step of its weight" {
+  tab = open_tab("/")
+  dots = Flavor.all.map(flavor => tab.count(css(".bottle.flavor-{flavor.name} .weight")))
+  expect dots == [2, 4, 5, 0, 1, 6, 3]
+}
+
+test "the red line is drawn at the top of the third measure, and drops fly from the glass that's over it" {
+  tab = open_tab("/")
+  tab.click("Fri")
+  expect tab.attribute(css(".holder:nth-of-type(1) .slosh-line"), "d") == "M -36 -85 H 36"
+  type_moves(tab, "JHGF")
+  tab.press("enter")
+  wait(100ms)
+  expect tab.count(css(".holder:nth-of-type(1) .drop.flavor-ice")) == 5
+    and tab.count(css(".drop")) == 5
+}
+
+test "a new word rises from the glass that was served" {
+  tab = open_tab("/")
+  type_moves(tab, "J__G__S")
+  expect tab.texts(css(".holder:nth-of-type(2) .word")) == ["Glosip!"]
+  expect tab.count(css(".holder .word")) == 1
+}
