@@ -65,7 +65,12 @@ pub fn Carriage.press(edit self, flavor: Flavor) -> Landing {
     }
   }
 
-  claim if result is :in_tray { @tray == old @tray + [flavor] }
+  // Otherwise it lands in the drip tray.
+  spec is_glass_beneath = any holder: Holder {
+    column_of(holder, old @position) == flavor.spout() and old @glasses[holder] is not none
+  }
+
+  claim if not is_glass_beneath { result == :in_tray and @tray == old @tray + [flavor] }
 
   beneath = @holder_under(flavor)
   @poured += 1

@@ -106,16 +106,39 @@ pub fn Shift.play(edit self, move: Move) -> List<News> {
     @carriage.poured == old @carriage.poured
   }
 
+  // A glass that has been filled correctly is never left standing.
+  claim if is_allowed { @has_nothing_ready() }
+
   if not @allows(move) { return [] }
   var news = @work_machine(move)
-  for holder in 0..holder_count { @serve_if_right(holder, edit news) }
+  for holder in 0..holder_count {
+    invariant every earlier in 0..holder { not @is_ready(earlier) }
+
+    @serve_if_right(holder, edit news)
+  }
 
   @clock += ticks_for(move)
-  for holder in 0..holder_count { @close_if_late(holder, edit news) }
+  for holder in 0..holder_count {
+    invariant @has_nothing_ready()
+
+    @close_if_late(holder, edit news)
+  }
+
   @thin_queue(edit news)
   @admit_arrivals()
   @fill_holders()
   news
+}
+
+spec fn Shift.has_nothing_ready(self) -> Bool {
+  every holder in 0..holder_count { not @is_ready(holder) }
+}
+
+spec fn Shift.is_ready(self, holder: Holder) -> Bool {
+  @carriage.glasses[holder] is some(glass)
+    and @tickets[holder] is some(ticket)
+    and not glass.layers.is_empty()
+    and ticket.customer.order.accepts(glass.layers)
 }
 
 fn Shift.work_machine(edit self, move: Move) -> List<News> {
@@ -181,8 +204,14 @@ fn Shift.is_empty(self) -> Bool { @queue.is_empty() and not @has_open_ticket() }
 
 // Glasses are only loaded while the carriage is at the start, so each one meets every spout.
 fn Shift.fill_holders(edit self) {
+  claim if (old self).has_nothing_ready() { @has_nothing_ready() }
+
   if @carriage.position > 0 { return }
-  for holder in 0..holder_count { @fill(holder) }
+  for holder in 0..holder_count {
+    invariant if (old self).has_nothing_ready() { @has_nothing_ready() }
+
+    @fill(holder)
+  }
 }
 
 fn Shift.fill(edit self, holder: Holder) {
