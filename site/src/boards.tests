@@ -20,6 +20,7 @@ test "the queue shows who has arrived and what they want" {
   expect tab.texts(css(".queue b")) == ["Pearl", "Gus"]
   expect tab.texts(css(".queue .patience")) == ["57 ticks of patience", "60 ticks of patience"]
   expect tab.attribute(css(".queue li:last-child .wish"), "aria-label") == "hazelnut and damson"
+  expect tab.count(css(".queue li:last-child .flavor-hazelnut:first-child")) == 1
   expect tab.is_visible("1 still to come.")
 }
 
@@ -82,4 +83,19 @@ test "a return sloshes a tall drink down to the red line" {
   expect drawn_layers(tab, 1) == ["hazelnut", "julep", "ginger"]
     and figures(tab) == ["9", "0/8", "1"]
   expect player.remarks(tab) == "Glass 1 sloshed out its ice."
+}
+
+test "two days that were both left at the bell each get their own return" {
+  tab = open_tab("/")
+  for day in ["Mon", "Tue"] {
+    tab.click(day)
+    for _ in 0..10 { tab.press("space") }
+  }
+
+  wait(400ms)
+  tab.click("Mon")
+  wait(400ms)
+  expect place(tab) == 10
+  wait(200ms)
+  expect place(tab) == 0
 }

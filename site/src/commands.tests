@@ -65,3 +65,11 @@ test "the lit key is the one that the glass beneath needs" {
   expect tab.attribute(css(".lit"), "aria-label") == "Space"
   expect remarks(tab) == "Hazelnut into glass 1. One Jibhum for Mabel!"
 }
+
+test "a key that's held down strikes only once" {
+  tab = open_tab("/")
+  tab.key_down("j")
+  tab.key_repeat("j")
+  tab.key_up("j")
+  expect place(tab) == 1
+}

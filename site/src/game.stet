@@ -16,7 +16,7 @@ const return_time = 1500ms
 const closing_pause = 1400ms
 
 // A move and what came of it. Each has a new number, so that its animations start afresh.
-pub data Stroke { key number: Int, move: Move, news: List<News> }
+pub data Stroke { number: Int, move: Move, news: List<News> }
 
 type Session { shift: Shift, history: History<Shift> }
 

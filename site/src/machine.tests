@@ -48,3 +48,10 @@ test "a new word rises from the glass that was served" {
   expect tab.texts(css(".holder:nth-of-type(2) .word")) == ["Glosip!"]
   expect tab.count(css(".holder .word")) == 1
 }
+
+test "a puddle grows with each measure of its own flavor" {
+  tab = open_tab("/")
+  type_moves(tab, "AAS")
+  expect tab.attribute(css(".puddle.flavor-apricot"), "rx") == "28"
+  expect tab.attribute(css(".puddle.flavor-strawberry"), "rx") == "21"
+}

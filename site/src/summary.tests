@@ -75,3 +75,29 @@ test "the rush ends when three customers have walked out" {
   expect tab.is_visible("0 drinks in 100 ticks, with 0 measures spilled and 3 walkouts.")
   expect tab.is_focused("Play again")
 }
+
+test "the summary's headline follows the stars, and its glasses have the layers that were poured" {
+  tab = open_tab("/")
+  type_moves(tab, "JA_/_HJGH/J___DSSDA")
+  wait(2s)
+  expect tab.texts(css("dialog h2")) == ["Very nicely poured"]
+  expect tab.attribute(css(".drinks li:first-child .standalone"), "aria-label")
+    == "hazelnut and julep"
+}
+
+test "the summary doesn't push aside a menu that has just been opened" {
+  tab = open_tab("/")
+  type_moves(tab, solution(:monday))
+  tab.click("Keepsake menu")
+  wait(2s)
+  expect tab.texts(css("dialog h2")) == ["Keepsake Menu"]
+}
+
+test "the rush's summary gives the best rush so far, even after a worse one" {
+  tab = open_tab("/")
+  tab.store(:local, "soda-fountain-keepsakes", `{"best_rush": 14}`)
+  tab.click("Sun")
+  type_moves(tab, "_")
+  wait(110s)
+  expect tab.is_visible("Your best rush is 14 drinks.")
+}

@@ -49,3 +49,13 @@ test "a customer who's kept waiting frowns, and then walks out" {
   expect tab.texts(css("#ticket-1 p")) == ["Walked out"]
   expect tab.count(css(".glass")) == 2
 }
+
+test "the patience bar is the share that's left, and the face falls at 28 ticks" {
+  tab = open_tab("/")
+  player.type_moves(tab, "_/".repeat(5))
+  expect (tab.attribute(css("#ticket-1 .patience"), "style") else "").contains("50%")
+  player.type_moves(tab, "_")
+  expect tab.count(css("#ticket-1 .mouth.content")) == 1
+  player.type_moves(tab, "_")
+  expect tab.count(css("#ticket-1 .mouth.restless")) == 1
+}
