@@ -43,5 +43,8 @@ pub fn Goal.standing(self, shift: Shift) -> Standing {
 }
 
 pub fn stars(day: Day, shift: Shift) -> Size {
+  claim result <= 3
+  claim if result > 0 and not day.is_rush() { shift.drinks.size == shift.customer_count }
+
   goals_for(day).count(goal => goal.standing(shift) == :earned)
 }
