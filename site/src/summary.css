@@ -1,4 +1,5 @@
 .summary { width: min(640px, 100vw - 24px); max-width: none; text-align: center }
+.summary:has(.drinks li:nth-child(9)) { width: min(920px, 100vw - 24px) }
 .day { margin: 0; color: var(--teal); font: bold 14px var(--font-typed); text-transform: uppercase }
 h2 { margin: 0; padding: 0; color: var(--deep-cherry); font: italic bold 34px / 1.1 var(--font-heading) }
 ul, li { margin: 0; padding: 0; list-style: none }
@@ -10,7 +11,7 @@ ul, li { margin: 0; padding: 0; list-style: none }
 .earned .star { color: #b9821a; fill: #ffd84d; animation: award 400ms calc(var(--order) * 220ms) backwards ease-out }
 
 .tally { margin: 0; color: var(--ink) }
-.drinks { display: flex; flex-wrap: wrap; justify-content: center; gap: 10px 4px; margin-top: 16px; max-height: 40dvh; overflow-y: auto }
+.drinks { display: flex; flex-wrap: wrap; justify-content: center; gap: 10px 4px; margin-top: 16px; max-height: max(100dvh - 440px, 150px); overflow-y: auto }
 .drinks li { display: grid; justify-items: center; align-content: start; width: 136px; font: bold 13px / 1.15 var(--font-typed) }
 footer { display: flex; flex-wrap: wrap; justify-content: center; gap: 10px }
 
