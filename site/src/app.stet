@@ -11,13 +11,14 @@ import ./keyboard { Keyboard }
 import ./machine { Machine }
 import ./menu { Menu, TodaysCard }
 import ./panels
+import ./printer { PrintDialog, Printer }
 import ./saved
 import ./sound
 import ./speaker { Speaker, WebAudio }
 import ./summary { Summary }
 import ./tickets { Tickets }
 
-with Speaker = WebAudio {}
+with Speaker = WebAudio {}, Printer = PrintDialog {}
 
 view Page() {
   <div class="page light" on.keydown={commands.hear_key(event)}>

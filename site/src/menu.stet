@@ -7,6 +7,7 @@ import ./glass_picture { Standalone }
 import ./keepsakes { Entry }
 import ./layers { describe }
 import ./panels
+import ./printer { Printer }
 import ./saved
 import ./word { Word }
 
@@ -23,7 +24,7 @@ pub view Menu() {
         <p>"{@entries.size.with_noun("drink", "drinks")}, typed fresh at the Soda Fountain"</p>
       </hgroup>
       <div class="actions">
-        <button disabled={@entries.is_empty()} on.click={Window.print()}>
+        <button disabled={@entries.is_empty()} on.click={Printer.print_page()}>
           <Icon name={icons.printer}/>"Print"
         </button>
         <button autofocus on.click={panels.close()}>"Close"</button>
