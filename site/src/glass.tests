@@ -32,3 +32,13 @@ test "returns leave no hyphen in an empty glass, and never two in a row" {
   expect spell(Glass.from_word(word).word) == "Friz-dee"
   expect spell([]) == ""
 }
+
+// The menu compares words by their marks, so two that differ mustn't look the same in print.
+test "each syllable begins with its key's letter, and so no two begin alike" {
+  for flavor in Flavor.all {
+    expect flavor.syllable.starts_with(flavor.letter.lower_ascii())
+    expect not flavor.syllable.has('-')
+  }
+
+  expect spell(Flavor.all.map(flavor => Mark.syllable(flavor))) == "Aloosipdeefrizglohumjib"
+}

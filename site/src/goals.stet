@@ -46,5 +46,14 @@ pub fn stars(day: Day, shift: Shift) -> Size {
   claim result <= 3
   claim if result > 0 and not day.is_rush() { shift.drinks.size == shift.customer_count }
 
+  // A puzzle gives a star for serving everyone, and then one each for a dry tray and for par.
+  claim if day != :sunday and shift.drinks.size == shift.customer_count {
+    day.par is some(par)
+      and result == 1 + Int(shift.carriage.tray.is_empty()) + Int(shift.clock <= par)
+  }
+
+  // The rush gives one for every ten drinks.
+  claim if day == :sunday { result == min(shift.drinks.size / 10, 3) }
+
   goals_for(day).count(goal => goal.standing(shift) == :earned)
 }

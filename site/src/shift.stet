@@ -37,7 +37,7 @@ pub type Shift {
   pub readonly walkouts: Int,
   pub readonly walkout_limit: Int?,
 }
-  claim @tickets.size == holder_count
+  claim @tickets.size == holder_count and @walkouts >= 0
   // There's a glass for each open ticket, and no other.
   claim every holder: Holder {
     is_open(@tickets[holder]) == (@carriage.glasses[holder] is not none)
