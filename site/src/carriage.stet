@@ -117,6 +117,7 @@ pub fn Carriage.go_back(edit self) -> List<List<Flavor>> {
 
 spec fn kept_up_to_line(before: Glass, after: Glass) -> Bool {
   after.layers == before.layers[..min(before.layers.size, slosh_line)]
+    and after.word == glass.hyphenated(before.word)
 }
 
 fn Carriage.slosh(edit self, holder: Holder) -> List<Flavor> {

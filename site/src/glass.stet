@@ -13,7 +13,7 @@ pub const slosh_line = 3
 pub type Mark = syllable(Flavor) | hyphen
 Mark is Json
 
-spec fn lowest(layers: [Flavor], count: Size) -> [Flavor] { layers[..min(layers.size, count)] }
+pub spec fn lowest(layers: [Flavor], count: Size) -> [Flavor] { layers[..min(layers.size, count)] }
 
 // What a word makes when it's typed into an empty glass.
 pub spec fn drink_of(word: [Mark]) -> [Flavor] {
@@ -54,8 +54,8 @@ pub fn Glass.is_too_full(self) -> Bool { @layers.size > slosh_line }
 pub fn Glass.ride_back(edit self) -> List<Flavor> {
   claim @layers + result == old @layers
   claim @layers.size == min(old @layers.size, slosh_line)
+  claim @word == hyphenated(old @word)
 
-  // A word doesn't begin with a hyphen, or have two in a row.
   if @word.last() is not some(:syllable(_)) { return [] }
 
   kept = min(@layers.size, slosh_line)
@@ -63,6 +63,11 @@ pub fn Glass.ride_back(edit self) -> List<Flavor> {
   @layers.truncate(kept)
   @word.push(:hyphen)
   sloshed
+}
+
+// A word doesn't begin with a hyphen, or have two in a row.
+pub spec fn hyphenated(word: [Mark]) -> [Mark] {
+  if word.is_empty() or word[word.size - 1] == :hyphen { word } else { word + [Mark.hyphen] }
 }
 
 // Makes a drink again from its word.

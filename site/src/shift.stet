@@ -3,6 +3,7 @@ import ./carriage { Carriage, Holder, Landing, holder_count }
 import ./customer { Customer }
 import ./flavor { Flavor }
 import ./glass { Glass }
+import ./rulebook { is_glass_after, outcome, position_after }
 
 pub const return_ticks = 5
 pub const rinse_ticks = 2
@@ -106,28 +107,42 @@ pub fn Shift.play(edit self, move: Move) -> List<News> {
     @carriage.poured == old @carriage.poured
   }
 
+  claim if is_allowed { @carriage.position == position_after(old self, move) }
+
+  // Whoever is still waiting keeps their holder and their glass, with just what the move did to it.
+  // Any other holder is left with no glass, or with a clean one.
+  claim if is_allowed {
+    every holder: Holder {
+      if outcome(old self, move, holder) == :still_waiting {
+        identical(@tickets[holder], old @tickets[holder])
+          and @carriage.glasses[holder] is some(glass)
+          and is_glass_after(old self, move, holder, glass)
+      } else {
+        @has_no_used_glass(holder)
+      }
+    }
+  }
+
   // A glass that has been filled correctly is never left standing.
   claim if is_allowed { @has_nothing_ready() }
 
   if not @allows(move) { return [] }
   var news = @work_machine(move)
-  for holder in 0..holder_count {
-    invariant every earlier in 0..holder { not @is_ready(earlier) }
-
-    @serve_if_right(holder, edit news)
-  }
-
+  @serve_right_drinks(edit news)
   @clock += ticks_for(move)
-  for holder in 0..holder_count {
-    invariant @has_nothing_ready()
-
-    @close_if_late(holder, edit news)
-  }
-
+  @close_late_tickets(edit news)
   @thin_queue(edit news)
   @admit_arrivals()
   @fill_holders()
   news
+}
+
+spec fn Shift.has_no_used_glass(self, holder: Holder) -> Bool {
+  if @carriage.glasses[holder] is some(glass) {
+    @carriage.position == 0 and glass.layers.is_empty() and glass.word.is_empty()
+  } else {
+    true
+  }
 }
 
 spec fn Shift.has_nothing_ready(self) -> Bool {
@@ -143,6 +158,12 @@ spec fn Shift.is_ready(self, holder: Holder) -> Bool {
 
 fn Shift.work_machine(edit self, move: Move) -> List<News> {
   proved require @allows(move)
+  claim identical(self, Shift { ..old self, carriage: @carriage })
+  claim @carriage.position == position_after(old self, move)
+  claim @carriage.poured == old @carriage.poured + Int(move is :key(_))
+  claim every holder: Holder {
+    if @carriage.glasses[holder] is some(glass) { is_glass_after(old self, move, holder, glass) }
+  }
 
   var news = List<News>()
   match move {
@@ -161,6 +182,55 @@ fn Shift.work_machine(edit self, move: Move) -> List<News> {
   news
 }
 
+spec fn Shift.is_right(self, holder: Holder) -> Bool {
+  @carriage.glasses[holder] is some(glass)
+    and @tickets[holder] is some(ticket)
+    and ticket.customer.order.accepts(glass.layers)
+}
+
+spec fn Shift.is_late(self, holder: Holder) -> Bool {
+  @tickets[holder] is some(ticket)
+    and ticket.status is :open
+    and @clock >= ticket.customer.arrives + ticket.customer.patience
+}
+
+// Whether the holder has the same glass and ticket as before.
+spec fn Shift.has_kept(self, before: Shift, holder: Holder) -> Bool {
+  identical(@carriage.glasses[holder], before.carriage.glasses[holder])
+    and identical(@tickets[holder], before.tickets[holder])
+}
+
+// Whether no time has passed, and the machine hasn't moved or poured.
+spec fn Shift.has_stood_still(self, before: Shift) -> Bool {
+  @clock == before.clock
+    and @carriage.position == before.carriage.position
+    and @carriage.poured == before.carriage.poured
+}
+
+fn Shift.serve_right_drinks(edit self, edit news: List<News>) {
+  claim @has_stood_still(old self)
+  claim every holder: Holder {
+    if (old self).is_right(holder) {
+      @carriage.glasses[holder] is none
+    } else {
+      @has_kept(old self, holder)
+    }
+  }
+
+  for at in 0..holder_count {
+    invariant @has_stood_still(old self)
+    invariant every holder: Holder {
+      if holder < at and (old self).is_right(holder) {
+        @carriage.glasses[holder] is none
+      } else {
+        @has_kept(old self, holder)
+      }
+    }
+
+    @serve_if_right(at, edit news)
+  }
+}
+
 fn Shift.serve_if_right(edit self, holder: Holder, edit news: List<News>) {
   glass = @carriage.glasses[holder] else return
   if edit @tickets[holder] is some(ticket) and ticket.customer.order.accepts(glass.layers) {
@@ -169,6 +239,30 @@ fn Shift.serve_if_right(edit self, holder: Holder, edit news: List<News>) {
     @carriage.hand_out(holder)
     @drinks.push(drink)
     news.push(:served(drink))
+  }
+}
+
+fn Shift.close_late_tickets(edit self, edit news: List<News>) {
+  claim @has_stood_still(old self)
+  claim every holder: Holder {
+    if (old self).is_late(holder) {
+      @carriage.glasses[holder] is none
+    } else {
+      @has_kept(old self, holder)
+    }
+  }
+
+  for at in 0..holder_count {
+    invariant @has_stood_still(old self)
+    invariant every holder: Holder {
+      if holder < at and (old self).is_late(holder) {
+        @carriage.glasses[holder] is none
+      } else {
+        @has_kept(old self, holder)
+      }
+    }
+
+    @close_if_late(at, edit news)
   }
 }
 
@@ -183,6 +277,8 @@ fn Shift.close_if_late(edit self, holder: Holder, edit news: List<News>) {
 }
 
 fn Shift.thin_queue(edit self, edit news: List<News>) {
+  claim identical(self, Shift { ..old self, queue: @queue, walkouts: @walkouts })
+
   clock = @clock
   leaving = @queue.filter(customer => customer.ticks_left(clock) <= 0)
   @queue.retain(customer => customer.ticks_left(clock) > 0)
@@ -193,6 +289,8 @@ fn Shift.thin_queue(edit self, edit news: List<News>) {
 // The player is never left with nothing to do, since the next customer comes early to an empty
 // shop.
 fn Shift.admit_arrivals(edit self) {
+  claim identical(self, Shift { ..old self, queue: @queue, expected: @expected })
+
   while @expected.first() is some(next) and (next.arrives <= @clock or @is_empty()) {
     var customer = @expected.remove(0)
     customer.arrives = min(customer.arrives, @clock)
@@ -205,12 +303,27 @@ fn Shift.is_empty(self) -> Bool { @queue.is_empty() and not @has_open_ticket() }
 // Glasses are only loaded while the carriage is at the start, so each one meets every spout.
 fn Shift.fill_holders(edit self) {
   claim if (old self).has_nothing_ready() { @has_nothing_ready() }
+  claim @has_stood_still(old self)
+  claim every holder: Holder {
+    if is_open(old @tickets[holder]) {
+      @has_kept(old self, holder)
+    } else {
+      @has_no_used_glass(holder)
+    }
+  }
 
   if @carriage.position > 0 { return }
-  for holder in 0..holder_count {
-    invariant if (old self).has_nothing_ready() { @has_nothing_ready() }
+  for at in 0..holder_count {
+    invariant @has_stood_still(old self)
+    invariant every holder: Holder {
+      if is_open(old @tickets[holder]) {
+        @has_kept(old self, holder)
+      } else {
+        @has_no_used_glass(holder)
+      }
+    }
 
-    @fill(holder)
+    @fill(at)
   }
 }
 
