@@ -1,10 +1,10 @@
 // What a move should do, in the terms that the claims on Shift.play use. None of this runs.
 // `before` is always the shift just before the move.
-import ./carriage { Holder, column_of }
+import ./carriage { Holder, column_of, holder_count }
 import ./flavor { Flavor }
 import ./glass { Glass, Mark, capacity, hyphenated, lowest, slosh_line }
 import ./layers { with_measure }
-import ./shift { Move, Shift }
+import ./shift { Drink, Move, News, Shift }
 
 pub spec fn position_after(before: Shift, move: Move) -> Int {
   match move {
@@ -56,4 +56,20 @@ pub spec fn outcome(before: Shift, move: Move, holder: Holder) -> Outcome {
   if ticket.customer.order.accepts(layers_after(before, move, holder)) { return :served }
   deadline = ticket.customer.arrives + ticket.customer.patience
   if before.clock + shift.ticks_for(move) >= deadline { :walked_out } else { :still_waiting }
+}
+
+// Whether this is the holder's own glass, handed to the holder's own customer.
+pub spec fn is_drink_from(before: Shift, move: Move, holder: Holder, drink: Drink) -> Bool {
+  outcome(before, move, holder) == :served
+    and before.tickets[holder]?.customer == drink.customer
+    and is_glass_after(before, move, holder, drink.glass)
+}
+
+// The drinks that the page hears of, and so puts on the menu.
+pub spec fn announced(news: [News]) -> [Drink] {
+  news.flat_map(item => if item is :served(drink) { [drink] } else { [] })
+}
+
+pub spec fn holders_with(before: Shift, move: Move, wanted: Outcome) -> [Int] {
+  range_list(0, holder_count).filter(holder => outcome(before, move, holder) == wanted)
 }

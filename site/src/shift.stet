@@ -3,7 +3,11 @@ import ./carriage { Carriage, Holder, Landing, holder_count }
 import ./customer { Customer }
 import ./flavor { Flavor }
 import ./glass { Glass }
-import ./rulebook { is_glass_after, outcome, position_after }
+import ./rulebook {
+  announced, holders_with, is_drink_from, is_glass_after, outcome, position_after,
+}
+
+part shift_stages
 
 pub const return_ticks = 5
 pub const rinse_ticks = 2
@@ -43,6 +47,8 @@ pub type Shift {
   claim every holder: Holder {
     is_open(@tickets[holder]) == (@carriage.glasses[holder] is not none)
   }
+  // Syrup is only handed out in drinks.
+  claim @carriage.handed_out == @drinks.sum(drink => drink.glass.layers.size)
   // No customer is lost or counted twice.
   claim @customer_count
     == @expected.size + @queue.size + @tickets.count(is_open) + @drinks.size + @walkouts
@@ -123,6 +129,18 @@ pub fn Shift.play(edit self, move: Move) -> List<News> {
     }
   }
 
+  // Earlier drinks stay as they were, and the page hears of each new one.
+  spec served = announced(result)
+  claim @drinks == old @drinks + served
+
+  // Each glass that the move made right is served, once, to the customer whose holder it stood in.
+  // No other drink is served.
+  spec finished = holders_with(old self, move, :served)
+  claim if is_allowed {
+    served.size == finished.size
+      and every i in 0..served.size { is_drink_from(old self, move, finished[i], served[i]) }
+  }
+
   // A glass that has been filled correctly is never left standing.
   claim if is_allowed { @has_nothing_ready() }
 
@@ -159,6 +177,7 @@ spec fn Shift.is_ready(self, holder: Holder) -> Bool {
 fn Shift.work_machine(edit self, move: Move) -> List<News> {
   proved require @allows(move)
   claim identical(self, Shift { ..old self, carriage: @carriage })
+  claim announced(result).is_empty()
   claim @carriage.position == position_after(old self, move)
   claim @carriage.poured == old @carriage.poured + Int(move is :key(_))
   claim every holder: Holder {
@@ -182,52 +201,14 @@ fn Shift.work_machine(edit self, move: Move) -> List<News> {
   news
 }
 
-spec fn Shift.is_right(self, holder: Holder) -> Bool {
-  @carriage.glasses[holder] is some(glass)
-    and @tickets[holder] is some(ticket)
-    and ticket.customer.order.accepts(glass.layers)
-}
-
-spec fn Shift.is_late(self, holder: Holder) -> Bool {
-  @tickets[holder] is some(ticket)
-    and ticket.status is :open
-    and @clock >= ticket.customer.arrives + ticket.customer.patience
-}
-
-// Whether the holder has the same glass and ticket as before.
-spec fn Shift.has_kept(self, before: Shift, holder: Holder) -> Bool {
-  identical(@carriage.glasses[holder], before.carriage.glasses[holder])
-    and identical(@tickets[holder], before.tickets[holder])
-}
-
-// Whether no time has passed, and the machine hasn't moved or poured.
-spec fn Shift.has_stood_still(self, before: Shift) -> Bool {
-  @clock == before.clock
-    and @carriage.position == before.carriage.position
-    and @carriage.poured == before.carriage.poured
-}
-
 fn Shift.serve_right_drinks(edit self, edit news: List<News>) {
-  claim @has_stood_still(old self)
-  claim every holder: Holder {
-    if (old self).is_right(holder) {
-      @carriage.glasses[holder] is none
-    } else {
-      @has_kept(old self, holder)
-    }
-  }
+  proved require announced(news).is_empty()
+  claim @has_served(old self, holder_count, announced(news))
 
-  for at in 0..holder_count {
-    invariant @has_stood_still(old self)
-    invariant every holder: Holder {
-      if holder < at and (old self).is_right(holder) {
-        @carriage.glasses[holder] is none
-      } else {
-        @has_kept(old self, holder)
-      }
-    }
+  for holder in 0..holder_count {
+    invariant @has_served(old self, holder, announced(news))
 
-    @serve_if_right(at, edit news)
+    @serve_if_right(holder, edit news)
   }
 }
 
@@ -243,26 +224,12 @@ fn Shift.serve_if_right(edit self, holder: Holder, edit news: List<News>) {
 }
 
 fn Shift.close_late_tickets(edit self, edit news: List<News>) {
-  claim @has_stood_still(old self)
-  claim every holder: Holder {
-    if (old self).is_late(holder) {
-      @carriage.glasses[holder] is none
-    } else {
-      @has_kept(old self, holder)
-    }
-  }
+  claim @has_closed(old self, holder_count) and announced(news) == announced(old news)
 
-  for at in 0..holder_count {
-    invariant @has_stood_still(old self)
-    invariant every holder: Holder {
-      if holder < at and (old self).is_late(holder) {
-        @carriage.glasses[holder] is none
-      } else {
-        @has_kept(old self, holder)
-      }
-    }
+  for holder in 0..holder_count {
+    invariant @has_closed(old self, holder) and announced(news) == announced(old news)
 
-    @close_if_late(at, edit news)
+    @close_if_late(holder, edit news)
   }
 }
 
@@ -278,6 +245,7 @@ fn Shift.close_if_late(edit self, holder: Holder, edit news: List<News>) {
 
 fn Shift.thin_queue(edit self, edit news: List<News>) {
   claim identical(self, Shift { ..old self, queue: @queue, walkouts: @walkouts })
+  claim announced(news) == announced(old news)
 
   clock = @clock
   leaving = @queue.filter(customer => customer.ticks_left(clock) <= 0)
@@ -303,27 +271,13 @@ fn Shift.is_empty(self) -> Bool { @queue.is_empty() and not @has_open_ticket() }
 // Glasses are only loaded while the carriage is at the start, so each one meets every spout.
 fn Shift.fill_holders(edit self) {
   claim if (old self).has_nothing_ready() { @has_nothing_ready() }
-  claim @has_stood_still(old self)
-  claim every holder: Holder {
-    if is_open(old @tickets[holder]) {
-      @has_kept(old self, holder)
-    } else {
-      @has_no_used_glass(holder)
-    }
-  }
+  claim @has_only_loaded(old self)
 
   if @carriage.position > 0 { return }
-  for at in 0..holder_count {
-    invariant @has_stood_still(old self)
-    invariant every holder: Holder {
-      if is_open(old @tickets[holder]) {
-        @has_kept(old self, holder)
-      } else {
-        @has_no_used_glass(holder)
-      }
-    }
+  for holder in 0..holder_count {
+    invariant @has_only_loaded(old self)
 
-    @fill(at)
+    @fill(holder)
   }
 }
 
