@@ -1,6 +1,6 @@
 // The three stars that a day can earn.
 import ./day { Day }
-import ./shift { Shift }
+import ./shift { Move, Shift }
 
 pub type Goal = serve_everyone | spill_nothing | make_par(ticks: Int) | serve(drinks: Int)
 
@@ -56,4 +56,23 @@ pub fn stars(day: Day, shift: Shift) -> Size {
   claim if day == :sunday { result == min(shift.drinks.size / 10, 3) }
 
   goals_for(day).count(goal => goal.standing(shift) == :earned)
+}
+
+// This is only here to be proved. The page saves stars just when a drink is served, which is
+// enough, since no other move changes them.
+pub fn stars_wait_for_a_drink(day: Day, before: Shift, move: Move) -> Bool {
+  claim result
+
+  var after = copy before
+  _ = after.play(move)
+  after.drinks.size > before.drinks.size or stars(day, after) == stars(day, before)
+}
+
+// So is this. A goal that the chalkboard has lit or struck out stays that way, whatever is typed.
+pub fn standing_is_final(goal: Goal, before: Shift, move: Move) -> Bool {
+  claim result
+
+  var after = copy before
+  _ = after.play(move)
+  goal.standing(before) == :possible or goal.standing(after) == goal.standing(before)
 }

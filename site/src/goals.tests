@@ -2,7 +2,7 @@ import ./coach
 import ./flavor { Flavor }
 import ./layers { with_measure }
 import ./moves { play_all, solution }
-import ./shift { Move, Ticket }
+import ./shift { Ticket }
 
 fn after(day: Day, letters: Str) -> Shift {
   var shift = day.open(0)

@@ -18,6 +18,20 @@ pub spec fn is_beneath(before: Shift, holder: Holder, flavor: Flavor) -> Bool {
   column_of(holder, before.carriage.position) == flavor.spout()
 }
 
+// The measure that the move pours with no glass beneath it, if there is one.
+pub spec fn missed_by(before: Shift, move: Move) -> [Flavor] {
+  :key(flavor) = move else return []
+  is_caught = any holder: Holder {
+    is_beneath(before, holder, flavor) and before.carriage.glasses[holder] is not none
+  }
+
+  if is_caught { [] } else { [flavor] }
+}
+
+pub spec fn is_start_of(start: [Flavor], whole: [Flavor]) -> Bool {
+  start.size <= whole.size and whole[..start.size] == start
+}
+
 // What the move makes of the layers in a holder's glass, before that's judged.
 pub spec fn layers_after(before: Shift, move: Move, holder: Holder) -> [Flavor] {
   glass = before.carriage.glasses[holder] else return []

@@ -4,7 +4,8 @@ import ./customer { Customer }
 import ./flavor { Flavor }
 import ./glass { Glass }
 import ./rulebook {
-  announced, holders_with, is_drink_from, is_glass_after, outcome, position_after,
+  announced, holders_with, is_drink_from, is_glass_after, is_start_of, missed_by, outcome,
+  position_after,
 }
 
 part shift_stages
@@ -58,6 +59,11 @@ fn is_open(ticket: Ticket?) -> Bool { ticket?.status is some(:open) }
 // `customers` are in the order that they arrive. The day ends early if `walkout_limit` of them
 // leave.
 pub fn Shift.new(take customers: List<Customer>, walkout_limit: Int? = none) -> Shift {
+  claim result.customer_count == customers.size and result.walkout_limit == walkout_limit
+  claim result.clock == 0 and result.carriage.position == 0 and result.carriage.poured == 0
+  claim result.drinks.is_empty() and result.walkouts == 0
+  claim result.has_open_ticket() or result.is_over()
+
   var shift = Shift {
     carriage: Carriage(),
     clock: 0,
@@ -78,12 +84,30 @@ pub fn Shift.new(take customers: List<Customer>, walkout_limit: Int? = none) -> 
 pub fn Shift.has_open_ticket(self) -> Bool { @tickets.any(is_open) }
 
 pub fn Shift.is_over(self) -> Bool {
+  // The shop stays open for as long as anyone is left to serve, unless too many have walked out.
+  claim result
+    == ((@expected.is_empty() and @is_empty())
+      or (@walkout_limit is some(limit) and @walkouts >= limit))
+
   @drinks.size + @walkouts == @customer_count
     or (@walkout_limit is some(limit) and @walkouts >= limit)
 }
 
 // At the margin the carriage has nowhere to go but back.
 pub fn Shift.allows(self, move: Move) -> Bool {
+  // While the shop is open, the carriage can always go one way or the other, and any glass with
+  // something in it can be rinsed.
+  claim if not @is_over() {
+    match move {
+      :key(_) | :space => result == (@carriage.position < 10)
+      :carriage_return => result == (@carriage.position > 0)
+      :rinse(holder) => result == ((@carriage.glasses[holder]?.layers.size else 0) > 0)
+      :wait => result
+    }
+  } else {
+    not result
+  }
+
   if @is_over() { return false }
   match move {
     :key(_) | :space => not @carriage.is_at_margin()
@@ -129,6 +153,24 @@ pub fn Shift.play(edit self, move: Move) -> List<News> {
     }
   }
 
+  // What's spilled stays in the tray, and a key with no glass beneath its spout pours there.
+  claim if is_allowed {
+    is_start_of(old @carriage.tray + missed_by(old self, move), @carriage.tray)
+  }
+
+  // Whoever is out of patience walks out, and nobody else does.
+  claim if is_allowed {
+    @walkouts
+      == old @walkouts
+        + holders_with(old self, move, :walked_out).size
+        + (old @queue).count(customer => customer.arrives + customer.patience <= @clock)
+  }
+
+  claim @customer_count == old @customer_count and @walkout_limit == old @walkout_limit
+
+  // The player is never left at the start of a line with no glass to fill.
+  claim if is_allowed and @carriage.position == 0 { @has_open_ticket() or @is_over() }
+
   // Earlier drinks stay as they were, and the page hears of each new one.
   spec served = announced(result)
   claim @drinks == old @drinks + served
@@ -146,8 +188,26 @@ pub fn Shift.play(edit self, move: Move) -> List<News> {
 
   if not @allows(move) { return [] }
   var news = @work_machine(move)
+
+  // The rulebook and the stages agree on which drinks are right.
+  prove every holder: Holder {
+    @is_right(holder) == (outcome(old self, move, holder) == :served)
+  }
+
+  prove range_list(0, holder_count).filter(holder => @is_right(holder))
+    == holders_with(old self, move, :served)
+
   @serve_right_drinks(edit news)
   @clock += ticks_for(move)
+
+  // They also agree on who's out of patience.
+  prove every holder: Holder {
+    @is_late(holder) == (outcome(old self, move, holder) == :walked_out)
+  }
+
+  prove range_list(0, holder_count).count(holder => @is_late(holder))
+    == holders_with(old self, move, :walked_out).size
+
   @close_late_tickets(edit news)
   @thin_queue(edit news)
   @admit_arrivals()
@@ -178,6 +238,7 @@ fn Shift.work_machine(edit self, move: Move) -> List<News> {
   proved require @allows(move)
   claim identical(self, Shift { ..old self, carriage: @carriage })
   claim announced(result).is_empty()
+  claim is_start_of(old @carriage.tray + missed_by(old self, move), @carriage.tray)
   claim @carriage.position == position_after(old self, move)
   claim @carriage.poured == old @carriage.poured + Int(move is :key(_))
   claim every holder: Holder {
@@ -245,6 +306,9 @@ fn Shift.close_if_late(edit self, holder: Holder, edit news: List<News>) {
 
 fn Shift.thin_queue(edit self, edit news: List<News>) {
   claim identical(self, Shift { ..old self, queue: @queue, walkouts: @walkouts })
+  claim @walkouts
+    == old @walkouts
+      + (old @queue).count(customer => customer.arrives + customer.patience <= @clock)
   claim announced(news) == announced(old news)
 
   clock = @clock
@@ -258,6 +322,7 @@ fn Shift.thin_queue(edit self, edit news: List<News>) {
 // shop.
 fn Shift.admit_arrivals(edit self) {
   claim identical(self, Shift { ..old self, queue: @queue, expected: @expected })
+  claim @expected.is_empty() or not @is_empty()
 
   while @expected.first() is some(next) and (next.arrives <= @clock or @is_empty()) {
     var customer = @expected.remove(0)
@@ -272,10 +337,19 @@ fn Shift.is_empty(self) -> Bool { @queue.is_empty() and not @has_open_ticket() }
 fn Shift.fill_holders(edit self) {
   claim if (old self).has_nothing_ready() { @has_nothing_ready() }
   claim @has_only_loaded(old self)
+  claim if @carriage.position == 0 and not (old self).is_empty() { @has_open_ticket() }
+  claim if (old self).is_empty() { @is_empty() }
 
   if @carriage.position > 0 { return }
   for holder in 0..holder_count {
     invariant @has_only_loaded(old self)
+    invariant if holder == 0 {
+      identical(self, old self)
+    } else {
+      @has_open_ticket() == not (old self).is_empty()
+    }
+
+    invariant if (old self).is_empty() { @is_empty() }
 
     @fill(holder)
   }

@@ -21,28 +21,38 @@ spec fn Shift.has_kept(self, before: Shift, holder: Holder) -> Bool {
     and identical(@tickets[holder], before.tickets[holder])
 }
 
-// Whether no time has passed, and the machine hasn't moved or poured.
+// Whether no time has passed, the machine hasn't moved or poured, and it's still the same day.
 spec fn Shift.has_stood_still(self, before: Shift) -> Bool {
   @clock == before.clock
     and @carriage.position == before.carriage.position
     and @carriage.poured == before.carriage.poured
+    and is_start_of(before.carriage.tray, @carriage.tray)
+    and @customer_count == before.customer_count
+    and @walkout_limit == before.walkout_limit
+    and identical(@expected, before.expected)
 }
 
+type Count = Int where 0 <= it <= holder_count
+
 // Whether the right drinks in the first `count` holders have been served, as `served`.
-spec fn Shift.has_served(self, before: Shift, count: Int, served: [Drink]) -> Bool {
-  right =
-    range_list(0, count).filter(holder => 0 <= holder < holder_count and before.is_right(holder))
+spec fn Shift.has_served(self, before: Shift, count: Count, served: [Drink]) -> Bool {
+  right = range_list(0, count).filter(holder => before.is_right(holder))
+  are_their_drinks = served.size == right.size
+    and every i, drink in served { before.is_in_holder(right[i], drink) }
+  are_just_those_gone = every holder: Holder {
+    @has_cleared_if(holder < count and before.is_right(holder), before, holder)
+  }
+
   @has_stood_still(before)
+    and identical(@queue, before.queue)
+    and @walkouts == before.walkouts
     and @drinks == before.drinks + served
-    and served.size == right.size
-    and (every i, drink in served { before.is_in_holder(right[i], drink) })
-    and every holder: Holder {
-      if holder < count and before.is_right(holder) {
-        @carriage.glasses[holder] is none
-      } else {
-        @has_kept(before, holder)
-      }
-    }
+    and are_their_drinks
+    and are_just_those_gone
+}
+
+spec fn Shift.has_cleared_if(self, is_cleared: Bool, before: Shift, holder: Holder) -> Bool {
+  if is_cleared { @carriage.glasses[holder] is none } else { @has_kept(before, holder) }
 }
 
 spec fn Shift.is_in_holder(self, holder: Holder, drink: Drink) -> Bool {
@@ -50,22 +60,29 @@ spec fn Shift.is_in_holder(self, holder: Holder, drink: Drink) -> Bool {
 }
 
 // Whether the late tickets in the first `count` holders have been closed.
-spec fn Shift.has_closed(self, before: Shift, count: Int) -> Bool {
-  @has_stood_still(before) and @drinks == before.drinks and every holder: Holder {
-    if holder < count and before.is_late(holder) {
-      @carriage.glasses[holder] is none
-    } else {
-      @has_kept(before, holder)
-    }
+spec fn Shift.has_closed(self, before: Shift, count: Count) -> Bool {
+  are_just_those_gone = every holder: Holder {
+    @has_cleared_if(holder < count and before.is_late(holder), before, holder)
   }
+
+  @has_stood_still(before)
+    and identical(@queue, before.queue)
+    and @walkouts == before.walkouts + range_list(0, count).count(holder => before.is_late(holder))
+    and @drinks == before.drinks
+    and are_just_those_gone
 }
 
 spec fn Shift.has_only_loaded(self, before: Shift) -> Bool {
-  @has_stood_still(before) and @drinks == before.drinks and every holder: Holder {
+  are_new_glasses_clean = every holder: Holder {
     if is_open(before.tickets[holder]) {
       @has_kept(before, holder)
     } else {
       @has_no_used_glass(holder)
     }
   }
+
+  @has_stood_still(before)
+    and @walkouts == before.walkouts
+    and @drinks == before.drinks
+    and are_new_glasses_clean
 }
