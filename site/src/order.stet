@@ -1,5 +1,8 @@
 // What a customer asks for, and how a glass is judged against it.
 import ./flavor { Flavor }
+import ./layers { is_settled, with_measure }
+
+part order_lemmas
 
 // A layered order's layers have to be in this sequence, from the bottom up. A mixed order's may be
 // in any.
@@ -28,19 +31,76 @@ pub fn Order.accepts(self, layers: [Flavor]) -> Bool {
 
 // For each of the order's layers, whether the glass has it yet.
 pub fn Order.checklist(self, layers: [Flavor]) -> List<Bool> {
+  claim result.size == @layers.size
+
+  // On a mixed ticket, a flavor has a tick for each of its measures in the glass, while lines last.
+  claim if @style == :mixed {
+    every flavor: Flavor {
+      ticks_of(flavor, @layers, result)
+        == min(measures_of(@layers, flavor), measures_of(layers, flavor))
+    }
+  }
+
+  // On a layered one, the ticked lines are the glass's lowest layers, in their real sequence.
+  claim if @style == :layered { are_lowest_layers(@layers, result, layers) }
+
+  claim (result.count(it => it) == layers.size) == @has_room_for(layers)
+
   match @style {
     :layered => checklist_in_sequence(@layers, layers)
-    :mixed => List.filled_by(@layers.size, i => {
-      measures_of(@layers[..i], @layers[i]) < measures_of(layers, @layers[i])
-    })
+    :mixed => checklist_in_any_order(@layers, layers)
+  }
+}
+
+fn checklist_in_any_order(wanted: [Flavor], layers: [Flavor]) -> List<Bool> {
+  claim result.size == wanted.size
+  claim every flavor: Flavor {
+    ticks_of(flavor, wanted, result) == shared(flavor, wanted, layers)
+  }
+
+  claim (result.count(it => it) == layers.size) == is_part_of(layers, wanted)
+
+  checks = List.filled_by(wanted.size, i => {
+    measures_of(wanted[..i], wanted[i]) < measures_of(layers, wanted[i])
+  })
+
+  prove every flavor: Flavor {
+    ticks_of(flavor, wanted, checks) == shared(flavor, wanted, layers)
+  } by {
+    counts_ticks_of(flavor, wanted, layers, checks, wanted.size)
+  }
+
+  proof counts_all_ticks(wanted, layers, checks, wanted.size)
+  proof shares_all(wanted, layers)
+  checks
+}
+
+spec fn ticks_of(flavor: Flavor, wanted: [Flavor], checks: [Bool]) -> Int {
+  range_list(0, min(wanted.size, checks.size)).count(i => checks[i] and wanted[i] == flavor)
+}
+
+spec fn are_lowest_layers(wanted: [Flavor], checks: [Bool], layers: [Flavor]) -> Bool {
+  every i, is_checked in checks {
+    if is_checked {
+      wanted.get(i) is some(flavor) and layers.get(checks[..i].count(it => it)) == flavor
+    }
   }
 }
 
 // A missing syrup can still sink into place, so it's skipped. But nothing gets past ice, so ice
 // only counts once everything beneath it is there.
 fn checklist_in_sequence(wanted: [Flavor], layers: [Flavor]) -> List<Bool> {
+  claim result.size == wanted.size and are_lowest_layers(wanted, result, layers)
+  claim (result.count(it => it) == layers.size) == fits(wanted, layers, false)
+
   var checks = List.filled(wanted.size, false), found = 0
   for i, flavor in wanted {
+    invariant checks.size == wanted.size and 0 <= found <= min(i, layers.size)
+    invariant every later in i..checks.size { not checks[later] }
+    invariant checks.count(it => it) == found and checks[..i].count(it => it) == found
+    invariant are_lowest_layers(wanted, checks, layers)
+    invariant fits(wanted, layers, false) == fits(wanted[i..], layers[found..], found < i)
+
     is_there = layers.get(found) == flavor
     if flavor == :ice and not (is_there and found == i) { break }
     if is_there {
@@ -54,5 +114,7 @@ fn checklist_in_sequence(wanted: [Flavor], layers: [Flavor]) -> List<Bool> {
 
 // Whether more pouring, and nothing else, can turn these layers into the order.
 pub fn Order.is_within_reach(self, layers: [Flavor]) -> Bool {
+  claim result == @has_room_for(layers)
+
   @checklist(layers).count(is_checked => is_checked) == layers.size
 }
