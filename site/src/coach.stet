@@ -3,6 +3,7 @@ import ./carriage { Holder, column_of, holder_count }
 import ./flavor { Flavor }
 import ./glass { spell }
 import ./layers { with_measure }
+import ./rulebook
 import ./shift { Move, News, Shift }
 
 // Whether a measure of this flavor would bring the holder's glass closer to its order.
@@ -26,6 +27,12 @@ fn has_work_ahead(shift: Shift) -> Bool {
 }
 
 fn spoiled_holder(shift: Shift) -> Holder? {
+  claim if result is some(holder) {
+    is_spoiled(shift, holder)
+  } else {
+    every holder: Holder { not is_spoiled(shift, holder) }
+  }
+
   for holder in 0..holder_count {
     glass = shift.carriage.glasses[holder] else continue
     ticket = shift.tickets[holder] else continue
@@ -35,8 +42,33 @@ fn spoiled_holder(shift: Shift) -> Holder? {
   none
 }
 
+spec fn is_spoiled(shift: Shift, holder: Holder) -> Bool {
+  shift.carriage.glasses[holder] is some(glass)
+    and shift.tickets[holder] is some(ticket)
+    and not ticket.customer.order.is_within_reach(glass.layers)
+}
+
+// Whether the flavor's key would pour into a glass, and leave it unspoiled.
+spec fn is_good_pour(shift: Shift, flavor: Flavor) -> Bool {
+  any holder: Holder {
+    rulebook.is_beneath(shift, holder, flavor)
+      and shift.carriage.glasses[holder] is some(glass)
+      and shift.tickets[holder] is some(ticket)
+      and ticket.customer.order.is_within_reach(with_measure(glass.layers, flavor))
+  }
+}
+
 // The lamps look only one stroke ahead. They lead to right drinks, but not by the quickest way.
 pub fn is_lit(shift: Shift, move: Move) -> Bool {
+  claim if move is :key(flavor) {
+    result == (shift.allows(move) and is_good_pour(shift, flavor))
+  }
+
+  // The lamps never pass up a good pour.
+  claim if result and move is not :key(_) {
+    every flavor: Flavor { not is_good_pour(shift, flavor) }
+  }
+
   if not shift.allows(move) { return false }
   match move {
     :key(flavor) => is_needed_now(shift, flavor)

@@ -1,6 +1,6 @@
 // What a customer asks for, and how a glass is judged against it.
 import ./flavor { Flavor }
-import ./layers { is_settled, with_measure }
+import ./layers { is_settled, resting_place, with_measure }
 
 part order_lemmas
 
@@ -117,4 +117,46 @@ pub fn Order.is_within_reach(self, layers: [Flavor]) -> Bool {
   claim result == @has_room_for(layers)
 
   @checklist(layers).count(is_checked => is_checked) == layers.size
+}
+
+// A glass that's called spoiled isn't right, and no pour mends it.
+pub proof fn spoiled_stays_spoiled(order: Order, layers: [Flavor], flavor: Flavor) {
+  require not order.is_within_reach(layers)
+  claim not order.accepts(layers)
+  claim not order.is_within_reach(with_measure(layers, flavor))
+
+  if order.style == :layered {
+    fits_itself(order.layers)
+    place = resting_place(layers, flavor)
+    fits_without(order.layers, layers[..place], flavor, layers[place..], false)
+  }
+}
+
+// Any other glass is right if it has as many measures as its order. If it has fewer, some pour
+// brings it closer. An order whose syrups would sink out of sequence can't be made at all.
+pub proof fn unspoiled_can_be_finished(order: Order, layers: [Flavor]) {
+  require order.is_within_reach(layers), order.style == :mixed or is_settled(order.layers)
+  claim layers.size <= order.layers.size
+  claim order.accepts(layers) == (layers.size == order.layers.size)
+  claim order.accepts(layers)
+    or any flavor: Flavor { order.is_within_reach(with_measure(layers, flavor)) }
+
+  if order.style == :layered {
+    fits_in_size(order.layers, layers, false)
+    if layers != order.layers {
+      place = first_gap(order.layers, layers)
+      flavor = order.layers[place]
+      fills_first_gap(order.layers, layers)
+      prove resting_place(layers, flavor) == place
+      prove order.is_within_reach(with_measure(layers, flavor))
+    }
+  } else {
+    every_measure_has_a_flavor(layers)
+    every_measure_has_a_flavor(order.layers)
+    prove every flavor: Flavor {
+      if measures_of(layers, flavor) < measures_of(order.layers, flavor) {
+        order.is_within_reach(with_measure(layers, flavor))
+      }
+    }
+  }
 }

@@ -1,4 +1,5 @@
-import ./layers { with_measure }
+import ./day { Day }
+import ./glass { capacity }
 
 test "a layered order wants its exact sequence, and a mixed one takes any" {
   wanted: List<Flavor> = [:julep, :ice, :damson]
@@ -52,4 +53,73 @@ test "within reach means that some more pours finish the drink" (
   order = Order { style, layers: settled(wanted) }
   layers = settled(poured)
   expect order.is_within_reach(layers) == can_finish_by_trying_everything(order, layers)
+}
+
+// Every glass from which more pours can make the order, found by pouring its measures in every
+// sequence.
+fn glasses_on_the_way(order: Order, layers: [Flavor], unpoured: [Flavor]) -> List<List<Flavor>> {
+  if unpoured.is_empty() {
+    return if order.accepts(layers) { [layers.list()] } else { [] }
+  }
+
+  var glasses = List<List<Flavor>>()
+  for i, flavor in unpoured {
+    glasses.append(
+      glasses_on_the_way(
+        order,
+        with_measure(layers, flavor),
+        unpoured[..i].list() + unpoured[i + 1..].list(),
+      )
+    )
+  }
+
+  if not glasses.is_empty() { glasses.push(layers.list()) }
+  glasses
+}
+
+// Tries every pour into every glass that's on the way, and so every first mistake.
+fn expect_true_ticket(order: Order) {
+  on_the_way = Set.of(glasses_on_the_way(order, [], order.layers))
+  expect on_the_way.has([])
+  for layers in on_the_way {
+    checks = order.checklist(layers)
+    var ticked = List<Flavor>()
+    for i, flavor in order.layers {
+      if checks[i] { ticked.push(flavor) }
+    }
+
+    expect Order { style: order.style, layers: ticked }.accepts(layers)
+
+    for flavor in Flavor.all {
+      next = with_measure(layers, flavor)
+      expect order.is_within_reach(next) == on_the_way.has(next)
+    }
+  }
+}
+
+test "with all seven flavors, the ticks and the warning are right for every order of up to four" {
+  var stacks: List<List<Flavor>> = [[]]
+  for count in [7, 34, 153, 686] {
+    stacks = stacks
+      .flat_map(stack => Flavor.all.map(flavor => stack + [flavor]))
+      .filter(stack => is_settled(stack))
+    expect stacks.size == count
+    for layers in stacks {
+      expect_true_ticket(layered(layers))
+      expect_true_ticket(mixed(layers))
+    }
+  }
+}
+
+test "they're right for the week's own orders too, none of which is too tall or would sink" {
+  for day in Day.all {
+    shift = day.open(0)
+    for customer in shift.tickets.filter_map(ticket => ticket?.customer)
+        + shift.queue
+        + shift.expected {
+      expect customer.order.style == :mixed or is_settled(customer.order.layers)
+      expect 2 <= customer.order.layers.size <= capacity
+      expect_true_ticket(customer.order)
+    }
+  }
 }

@@ -70,3 +70,104 @@ proof fn shares_all(wanted: [Flavor], layers: [Flavor]) {
 
   every_measure_has_a_flavor(layers)
 }
+
+proof fn fits_itself(wanted: [Flavor]) {
+  claim fits(wanted, wanted, false)
+
+  if wanted.size > 0 { fits_itself(wanted[1..]) }
+}
+
+proof fn fits_in_size(wanted: [Flavor], layers: [Flavor], has_gap: Bool) {
+  require fits(wanted, layers, has_gap)
+  claim layers.size < wanted.size or layers == wanted
+
+  if layers.size > 0 {
+    if wanted[0] == layers[0] {
+      fits_in_size(wanted[1..], layers[1..], has_gap)
+    } else {
+      fits_in_size(wanted[1..], layers, true)
+    }
+  }
+}
+
+// A gap only matters to ice.
+proof fn gap_is_for_ice(wanted: [Flavor], layers: [Flavor]) {
+  claim fits(wanted, layers, true) == (fits(wanted, layers, false) and not layers.has(:ice))
+
+  if wanted.size > 0 and layers.size > 0 {
+    gap_is_for_ice(wanted[1..], layers[1..])
+    gap_is_for_ice(wanted[1..], layers)
+  }
+}
+
+proof fn fits_without_lowest(wanted: [Flavor], layers: [Flavor]) {
+  require layers.size > 0, fits(wanted, layers, true)
+  claim fits(wanted[1..], layers[1..], true) and fits(wanted, layers[1..], true)
+
+  if wanted[0] != layers[0] { fits_without_lowest(wanted[1..], layers) }
+  if layers.size > 1 { fits_without_lowest(wanted[1..], layers[1..]) }
+}
+
+// Taking out a measure that has sunk through `above` leaves layers that still fit.
+proof fn fits_without(
+  wanted: [Flavor],
+  below: [Flavor],
+  flavor: Flavor,
+  above: [Flavor],
+  has_gap: Bool,
+) {
+  require every layer in above { flavor.sinks_through(layer) }
+  claim if fits(wanted, below + [flavor] + above, has_gap) { fits(wanted, below + above, has_gap) }
+
+  if wanted.size > 0 and below.size > 0 {
+    prove (below + [flavor] + above)[1..] == below[1..] + [flavor] + above
+    prove (below + above)[1..] == below[1..] + above
+    fits_without(wanted[1..], below[1..], flavor, above, has_gap)
+    fits_without(wanted[1..], below, flavor, above, true)
+  } else if wanted.size > 0 and above.size > 0 and fits(wanted, [flavor] + above, has_gap) {
+    prove ([flavor] + above)[1..] == above
+    gap_is_for_ice(wanted, [flavor] + above)
+    fits_without_lowest(wanted, [flavor] + above)
+    gap_is_for_ice(wanted, above)
+  }
+}
+
+// How many layers at the bottom are already as they're wanted.
+spec fn first_gap(wanted: [Flavor], layers: [Flavor]) -> Int {
+  claim 0 <= result <= min(wanted.size, layers.size)
+  claim wanted[..result] == layers[..result]
+
+  if wanted.is_empty() or layers.is_empty() or wanted[0] != layers[0] { return 0 }
+  1 + first_gap(wanted[1..], layers[1..])
+}
+
+// The lowest missing layer sinks through all that's above its place, and then the layers still fit.
+proof fn fills_first_gap(wanted: [Flavor], layers: [Flavor]) {
+  require is_settled(wanted), fits(wanted, layers, false), layers.size < wanted.size
+
+  spec place = first_gap(wanted, layers)
+  claim every i in place..layers.size { wanted[place].sinks_through(layers[i]) }
+  claim fits(wanted, layers[..place] + [wanted[place]] + layers[place..], false)
+
+  if place > 0 {
+    fills_first_gap(wanted[1..], layers[1..])
+    prove (layers[..place] + [wanted[place]] + layers[place..])[1..]
+      == layers[1..][..place - 1] + [wanted[place]] + layers[1..][place - 1..]
+  } else {
+    prove ([wanted[0]] + layers)[1..] == layers
+    gap_is_for_ice(wanted[1..], layers)
+    if layers.size > 0 { only_gets_lighter(wanted, layers) }
+  }
+}
+
+proof fn only_gets_lighter(wanted: [Flavor], layers: [Flavor]) {
+  require is_settled(wanted), layers.size > 0, fits(wanted, layers, true)
+  claim every layer in layers { layer == layers[0] or layers[0].sinks_through(layer) }
+  claim wanted[0] == layers[0] or wanted[0].sinks_through(layers[0])
+
+  if wanted[0] != layers[0] {
+    only_gets_lighter(wanted[1..], layers)
+  } else if layers.size > 1 {
+    only_gets_lighter(wanted[1..], layers[1..])
+  }
+}
