@@ -1,4 +1,5 @@
 // The week's games, and how their moves play out in real time.
+import tab
 import extra/undo { History }
 import ./day { Day }
 import ./panels
@@ -26,12 +27,18 @@ pub var day = saved.keepsakes.day_to_resume()
 pub var stroke: Stroke? = none
 var stroke_count = 0
 
+// Whether the player has made a move since coming to this day. The margin's own return isn't one.
+var has_typed = false
+
 pub live shift = @sessions[Int(@day)].shift
 pub live can_undo = not @day.is_rush() and @sessions[Int(@day)].history.can_undo()
 
 // The keys are locked from the bell until the carriage is home.
 pub live is_locked = @shift.carriage.is_at_margin() or roll_back.running
 pub live is_rolling_back = roll_back.running
+
+// The rush stands still behind a dialog or in a hidden tab.
+live is_paused = @day.is_rush() and (panels.current is not none or not tab.visible)
 
 fn fresh_session(day: Day) -> Session {
   Session { shift: day.open(Random.below(1_000_000_000)), history: History<Shift>.new() }
@@ -55,6 +62,7 @@ pub fn can_play(move: Move) -> Bool { not @is_locked and @shift.allows(move) }
 pub fn play(move: Move) {
   if not can_play(move) { return }
   if not @day.is_rush() { @sessions[Int(@day)].history.record(@shift) }
+  @has_typed = true
   apply(move)
 }
 
@@ -69,6 +77,7 @@ pub fn undo() {
 fn come_to_rest() {
   roll_back.stop()
   @stroke = none
+  @has_typed = false
 }
 
 fn apply(move: Move) {
@@ -94,23 +103,19 @@ action roll_back() {
 }
 
 task return_at_margin {
-  run while @shift.carriage.is_at_margin() and not @shift.is_over()
+  run while @shift.carriage.is_at_margin() and not @shift.is_over() and not @is_paused
   restart on @day
 
   await sleep(bell_pause)
   apply(:carriage_return)
 }
 
-// The rush waits for a first stroke, and stands still behind a dialog or in a hidden tab.
 task rush_clock {
-  run while @day.is_rush()
-    and @stroke is not none
-    and not @shift.is_over()
-    and panels.current is none
+  run while @day.is_rush() and @has_typed and not @shift.is_over() and not @is_paused
 
   loop {
     await sleep(1s)
-    if Window.is_visible() { apply(:wait) }
+    apply(:wait)
   }
 }
 

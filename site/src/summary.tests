@@ -101,3 +101,29 @@ test "the rush's summary gives the best rush so far, even after a worse one" {
   wait(110s)
   expect tab.is_visible("Your best rush is 14 drinks.")
 }
+
+test "a rush that was left at the bell waits for a stroke, once its carriage has come home" {
+  tab = open_tab("/")
+  tab.click("Sun")
+  for _ in 0..10 { tab.press("space") }
+  tab.click("Mon")
+  tab.click("Sun")
+  wait(30s)
+  expect figures(tab)[0] == "15"
+  type_moves(tab, "_")
+  wait(2500ms)
+  expect figures(tab)[0] == "18"
+}
+
+test "the rush stands still at the bell too, behind a dialog or in a hidden tab" {
+  tab = open_tab("/")
+  is_hidden = each(false, true)
+  tab.click("Sun")
+  for _ in 0..10 { tab.press("space") }
+  if is_hidden { tab.hide() } else { tab.click("How to play") }
+  wait(30s)
+  expect figures(tab)[0] == "10"
+  if is_hidden { tab.show() } else { tab.click("Close") }
+  wait(700ms)
+  expect player.place(tab) == 0
+}
