@@ -73,3 +73,10 @@ test "a key that's held down strikes only once" {
   tab.key_up("j")
   expect place(tab) == 1
 }
+
+test "Space or Enter on one of the header's buttons presses it, and doesn't move the carriage" {
+  tab = open_tab("/")
+  type_moves(tab, "J")
+  tab.press_in("Keepsake menu", each("space", "enter"))
+  expect tab.count(css("dialog")) == 1 and place(tab) == 1
+}

@@ -1,0 +1,77 @@
+import test_tabs { css, open_tab, wait }
+import ./player { Silence, figures, remarks, type_moves }
+import ./speaker { Speaker }
+
+with test_tabs, Speaker = Silence {}
+
+test "each digit rinses its own glass, and Undo takes back a rinse or a return by itself" {
+  tab = open_tab("/")
+  tab.click("Sat")
+  type_moves(tab, "JJJJ")
+  for holder in 1..=4 {
+    type_moves(tab, "{holder}")
+    expect tab.count(css(".holder:nth-of-type({holder}) .layer")) == 0
+    expect tab.count(css(".holder .layer")) == 4 - holder
+  }
+
+  type_moves(tab, "/")
+  tab.press("backspace")
+  expect figures(tab) == ["12", "0/12", "4"]
+  tab.press("backspace")
+  expect figures(tab) == ["10", "0/12", "3"]
+}
+
+test "at the bell a rinse is dropped too, and no lamp is lit until the carriage is home" {
+  tab = open_tab("/")
+  type_moves(tab, "J________")
+  tab.press("space")
+  tab.press("1")
+  expect figures(tab) == ["10", "0/5", "0"] and tab.count(css(".lit")) == 0
+  wait(1s)
+  expect tab.count(css(".lit")) == 0
+  wait(1100ms)
+  expect tab.count(css(".lit")) == 1
+}
+
+test "Start over frees the keys at once, and leaves the other days alone" {
+  tab = open_tab("/")
+  type_moves(tab, "J")
+  tab.click("Tue")
+  tab.press("j")
+  tab.press("enter")
+  tab.click("Start over")
+  expect tab.is_enabled("Julep") and remarks(tab) == "Click a key, or type its letter."
+  tab.click("Mon")
+  expect figures(tab)[0] == "1"
+}
+
+test "nothing but a dialog, another day or a hidden tab stops the rush" {
+  tab = open_tab("/")
+  tab.click("Sun")
+  type_moves(tab, "A")
+  tab.press("backspace")
+  tab.click("Sun")
+  wait(3500ms)
+  expect figures(tab)[0] == "4"
+  expect remarks(tab) == "No glass was there, so the apricot went in the tray."
+  wait(96s)
+  expect remarks(tab).starts_with("Mabel got tired of waiting, and left. Otis got tired")
+}
+
+test "each rush has new orders" {
+  tab = open_tab("/")
+  tab.click("Sun")
+  first = tab.texts(css(".slip .flavor"))
+  type_moves(tab, "_")
+  tab.click("Start over")
+  expect tab.texts(css(".slip .flavor")) != first
+}
+
+test "no key works the machine from behind a dialog" {
+  tab = open_tab("/")
+  type_moves(tab, "J")
+  tab.click(each("Keepsake menu", "How to play"))
+  for key in ["h", "1", "backspace"] { tab.press(key) }
+  tab.press("escape")
+  expect figures(tab) == ["1", "0/5", "0"]
+}
