@@ -48,7 +48,12 @@ pub fn Glass.pour(edit self, flavor: Flavor) -> Flavor? {
   if @layers.size > capacity { @layers.pop() } else { none }
 }
 
-pub fn Glass.is_too_full(self) -> Bool { @layers.size > slosh_line }
+// Whether a return would throw anything out.
+pub fn Glass.is_too_full(self) -> Bool {
+  claim result == (lowest(@layers, slosh_line) != @layers)
+
+  @layers.size > slosh_line
+}
 
 // Takes the glass through a carriage return, and gives the measures that slosh out.
 pub fn Glass.ride_back(edit self) -> List<Flavor> {

@@ -20,6 +20,9 @@ test "every day up to Saturday can be played for three stars" {
     day = Day.all[i]
     shift = after(day, solution(day))
     expect shift.is_over() and shift.clock == ticks and stars(day, shift) == 3
+
+    // Par is only a little above the best play that's known.
+    expect day.par is some(par) and par <= ticks * 13 / 10
   }
 }
 

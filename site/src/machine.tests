@@ -55,3 +55,25 @@ test "a puddle grows with each measure of its own flavor" {
   expect tab.attribute(css(".puddle.flavor-apricot"), "rx") == "28"
   expect tab.attribute(css(".puddle.flavor-strawberry"), "rx") == "21"
 }
+
+test "the glasses stand one spout apart" {
+  tab = open_tab("/")
+  for holder in 0..4 {
+    expect tab.attribute(css(".holder:nth-of-type({holder + 1})"), "transform")
+      == "translate({holder * 100} 0)"
+  }
+
+  for i, flavor in Flavor.all {
+    expect tab.attribute(css(".bottle.flavor-{flavor.name}"), "transform")
+      == "translate({400 + i * 100} 0)"
+  }
+}
+
+test "drops fly from the glass that runs over" {
+  tab = open_tab("/")
+  type_moves(tab, "_JHGFD")
+  expect tab.count(css(".drop")) == 0
+  type_moves(tab, "S")
+  expect tab.count(css(".holder:nth-of-type(2) .drop.flavor-strawberry")) == 5
+    and tab.count(css(".drop")) == 5
+}

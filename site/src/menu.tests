@@ -1,4 +1,7 @@
 import test_tabs { css, open_tab, wait }
+import ./day { Day }
+import ./flavor { Flavor }
+import ./moves { play_all, solution }
 import ./player { Silence, figures, type_moves }
 import ./speaker { Speaker }
 
@@ -90,4 +93,57 @@ test "the game goes on when nothing can be saved" {
   tab.set_storage_full(true)
   type_moves(tab, "JH_G__S")
   expect figures(tab) == ["7", "2/5", "0"]
+}
+
+test "a perfect day puts each of its drinks on the menu, and saves three stars for that day alone" {
+  set_time_limit(120s)
+  day = Day.all[each(0..6)]
+  tab = open_tab("/")
+  tab.click(day.label[..3])
+  type_moves(tab, solution(day))
+  tab.reload()
+  expect tab.texts(css(".tab-stars"))
+    == Day.all.map(it => Text(if it == day { "★★★" } else { "☆☆☆" }))
+
+  var shift = day.open(0)
+  play_all(edit shift, solution(day))
+  drinks = shift.drinks.reversed()
+  tab.click("Keepsake menu")
+  expect tab.texts(css(".items h3")) == drinks.map(drink => spell(drink.glass.word))
+  expect tab.texts(css(".items .recipe"))
+    == drinks.map(drink => "From the bottom: {describe(drink.glass.layers)}.")
+  expect tab.texts(css(".items .credit"))
+    == drinks.map(drink => "First poured for {drink.customer.name()}, on a {day.label}")
+}
+
+test "two drinks that one return sloshes right both go on the menu, without what sloshed out" {
+  tab = open_tab("/")
+  tab.click("Tue")
+  type_moves(tab, "__G/__G/JH_G_DSA")
+  expect tab.texts(css(".count")) == ["0"]
+  type_moves(tab, "/")
+  tab.click("Keepsake menu")
+  expect tab.texts(css(".items h3")) == ["Glodeesipaloo-", "Glo-glo-jibhum-"]
+  expect tab.texts(css(".items .recipe")) == [
+    "From the bottom: damson, strawberry and apricot.",
+    "From the bottom: hazelnut, julep and ginger.",
+  ]
+}
+
+test "a drink from the rush goes on the menu, and counts toward the best rush" {
+  tab = open_tab("/")
+  tab.click("Sun")
+
+  // The first ticket has three lines at most, so each can be poured on a pass of its own.
+  for label in tab.texts(css("#ticket-1 .flavor")).reversed() {
+    flavor = Flavor.all.first_where(it => it.label == label) else panic("no flavor has this label")
+    type_moves(tab, "_".repeat(6 - flavor.spout()) + flavor.letter + "/")
+  }
+
+  expect figures(tab)[1] == "1"
+  wait(5m)
+  expect tab.is_visible("Your best rush is 1 drink.")
+  tab.reload()
+  tab.click("Keepsake menu")
+  expect tab.texts(css(".items .credit")) == ["First poured for Mabel, on a Sunday"]
 }
