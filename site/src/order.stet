@@ -95,10 +95,9 @@ fn checklist_in_sequence(wanted: [Flavor], layers: [Flavor]) -> List<Bool> {
 
   var checks = List.filled(wanted.size, false), found = 0
   for i, flavor in wanted {
-    invariant checks.size == wanted.size and 0 <= found <= min(i, layers.size)
-    invariant every later in i..checks.size { not checks[later] }
-    invariant checks.count(it => it) == found and checks[..i].count(it => it) == found
+    // The ticks so far stand for the glass's lowest `found` layers.
     invariant are_lowest_layers(wanted, checks, layers)
+    invariant checks.count(it => it) == found and checks[..i].count(it => it) == found
     invariant fits(wanted, layers, false) == fits(wanted[i..], layers[found..], found < i)
 
     is_there = layers.get(found) == flavor

@@ -120,13 +120,9 @@ proof fn fits_without(
   claim if fits(wanted, below + [flavor] + above, has_gap) { fits(wanted, below + above, has_gap) }
 
   if wanted.size > 0 and below.size > 0 {
-    prove (below + [flavor] + above)[1..] == below[1..] + [flavor] + above
-    prove (below + above)[1..] == below[1..] + above
     fits_without(wanted[1..], below[1..], flavor, above, has_gap)
     fits_without(wanted[1..], below, flavor, above, true)
   } else if wanted.size > 0 and above.size > 0 and fits(wanted, [flavor] + above, has_gap) {
-    prove ([flavor] + above)[1..] == above
-    gap_is_for_ice(wanted, [flavor] + above)
     fits_without_lowest(wanted, [flavor] + above)
     gap_is_for_ice(wanted, above)
   }
@@ -151,10 +147,7 @@ proof fn fills_first_gap(wanted: [Flavor], layers: [Flavor]) {
 
   if place > 0 {
     fills_first_gap(wanted[1..], layers[1..])
-    prove (layers[..place] + [wanted[place]] + layers[place..])[1..]
-      == layers[1..][..place - 1] + [wanted[place]] + layers[1..][place - 1..]
   } else {
-    prove ([wanted[0]] + layers)[1..] == layers
     gap_is_for_ice(wanted[1..], layers)
     if layers.size > 0 { only_gets_lighter(wanted, layers) }
   }
