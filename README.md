@@ -38,6 +38,7 @@ Where the brief is silent:
 - From heaviest to lightest, the syrups are hazelnut, damson, strawberry, julep, apricot and ginger. Ice takes up one measure, and stays where it lands.
 - A glass holds five measures. A sixth settles, and then the top one runs over. A return throws out all but the lowest three.
 - A ticket that says "stack as shown" needs that exact sequence, and one that says "any order" needs just those measures. A drink is served as soon as it matches, even if a slosh did it. A wrong one is never served.
+- A glass is called spoiled when adding measures can't make it match its ticket. That doesn't count on losing any, so a slosh or an overflow can still save one.
 - A word has a syllable for each key that poured into its glass, and a hyphen where the glass rode back. A rinse starts a new word.
 - Whatever reaches the drip tray counts as spilled, including a rinsed glass and the glass of someone who walked out. No star before Sunday is earned unless everyone is served.
 - The menu has each word once, and Undo doesn't take one off. The menu, the stars, the best rush and the sound setting are saved in the browser. A day that's under way is kept while you look at another, but not over a reload.
@@ -45,25 +46,47 @@ Where the brief is silent:
 
 ## What's proved
 
-These hold for every input to the rules' code.
+These hold for every input to the rules' code. The proofs stop at the page: that it passes on the key that was pressed, and draws and saves what the rules give it, is only tested.
 
-- While the day is on and the carriage is short of the margin, a flavor key pours one measure and advances one place, and no other move pours. The carriage puts that measure in the glass beneath the spout, or in the tray if there's none, and changes no other glass.
+**Moves**
+
+- While the day is on and the carriage is short of the margin, a flavor key pours one measure and advances one place, and no other move pours. The flavor that was typed lands in the glass beneath its spout, or in the tray if there's none, and goes into no other glass.
+- Space advances one place, and changes no glass. A return takes the carriage to the start, and leaves each glass its lowest three measures. A rinse empties just its own glass, and doesn't move the carriage.
+- Whoever is still waiting after a move has the same holder, and the same glass with just those changes. Any other holder is left with no glass, or with a clean one at the start of a line.
+- The rules refuse only a key or Space at the margin, a return at the start, a rinse of nothing, and any move once the day is over. A move that's refused changes nothing.
 - A new measure sinks past every lighter syrup until it meets ice, the bottom, or a syrup that's at least as heavy. It never gets beneath ice, and the other layers keep their order.
-- A return leaves the lowest three measures of each glass as they were, and removes the rest.
-- The number of measures poured is always the number in the glasses, in the tray and handed out.
-- Every drink that's served matches its order, as the two kinds of ticket are described above. No move leaves a filled glass standing if it matches its ticket.
-- A glass's layers are always what its word makes when it's typed into an empty glass, which is how the menu draws them.
-- The customers who are yet to come, waiting, seated, served and gone always add up to the day's total.
-- No star before Sunday is earned unless everyone was served. Recording a result never lowers a day's stars or the best rush, and adding to the menu never drops an entry.
+- The number of measures poured is always the number in the glasses, in the tray and in the drinks that were served. No move takes anything out of the tray.
+
+**Drinks and customers**
+
+- A drink is served just when a move makes a glass match its ticket, as the two kinds are described above. It's served once, to the customer whose holder it stood in, with that glass's own layers and word. The page is told of each such drink, and of no other.
+- A glass's word gains a syllable for each key that pours into it, and a hyphen when it rides back after one, and starts afresh at a rinse. Its layers are always what that word makes when it's typed into an empty glass, which is how the menu draws them.
+- A seated customer walks out just when their patience is gone and their drink isn't right. The count of walkouts rises by those, and by the number in the queue whose patience is gone.
+- The customers who are yet to come, waiting, seated, served and gone always add up to the day's total. The day is over just when none is left to serve, or the rush has had its walkouts. Until then, a line never starts without a glass to fill.
+
+**Tickets and lamps**
+
+- On an "any order" ticket, a flavor has a tick for each of its measures in the glass, up to the number ordered. On a "stack as shown" ticket, the ticked lines are the glass's lowest layers, in their real sequence. On both, every measure has a tick unless the glass is spoiled.
+- A glass that's called spoiled isn't right, and is still spoiled with any measure added. Any other is right, or is short of measures and has a pour that leaves it unspoiled. That last part needs an order whose syrups don't sink out of sequence, and it's only tested that the week's orders are like that.
+- On a day with lamps, a flavor's is lit just when its key would pour into a glass and leave it unspoiled. Space and Return are never lit while there's such a pour.
+
+**Stars and the menu**
+
+- A puzzle gives no star unless everyone was served. Then it gives one, another if nothing was spilled, and another for making par. The rush gives one for every ten drinks, up to three.
+- Only a move that serves a drink changes the stars, and no move changes a goal that's been earned or missed.
+- Recording a result keeps the better of the old and new stars for that day, and on Sunday the better rush. It changes nothing else.
+- Adding a drink to the menu adds one entry, with its word, customer and day, unless the word is there already. So it never repeats a word, and never drops or changes an entry. A saved menu that was edited by hand isn't checked for repeats.
 
 ## What's only tested
 
-- That each move is passed on to the carriage as it was typed, that a customer's drink is the very glass from their holder, who gets which holder, and when people arrive and leave.
+- When people arrive, who gets which holder, which people leave the queue, which flavors reach the tray other than by a miss, and what the page is told of pours, spills and walkouts. Generated days are compared, move by move, with a plain version of the rules.
+- The tables and numbers that the claims share with the code: the syrups' weights, where the spouts and holders stand, a glass's five measures and its red line at three, the ticks that each move takes, and each day's par.
 - That each of the six puzzles can be played for three stars, that following the lamps always serves everyone without a spill, and that the rush's orders can be made. Par is a little above the best play that a search found, which may not be the best there is.
-- The ticks on a ticket, the "spoiled" warning, and how a word is spelled.
-- Everything on the page: the keys, the locking and the automatic return, Undo, the drawings and figures, saving, and the layout on a phone.
+- The choice between Space's lamp and Return's, the advice on the counter, and how a word is spelled.
+- Everything on the page: the keys, the locking and the automatic return, Undo, Sunday's clock, the drawings and figures, saving, and the layout on a phone. One test plays the page beside the rules, and reads the glasses, tickets and lamps back after every move.
+- That Print asks for one printout, and that with print styles on, the menu has every drink, no buttons, and nothing cut off at the width of an A4 sheet. The one line that then opens the browser's print dialog is proved to do so.
 
-The animations and the printed menu were only looked at. The sounds play without a fault in Chromium, but nobody has listened to them.
+No test sees the animations, how the menu breaks across sheets, or that the shop stays off the paper. Those were only looked at, the last two in PDFs from Chromium. The sounds play without a fault in Chromium, but nobody has listened to them.
 
 ## The code
 
@@ -72,7 +95,8 @@ It's all in site/src/. A view's styles are in the .css file of the same name.
 | | Files |
 |-|-|
 | The rules, which have no vars or views | flavor, layers, glass, carriage, order, customer, shift, day, rush, goals, coach, keepsakes |
-| The state | game, saved, panels, commands, sound, speaker |
+| What a move should do, and the proofs' lemmas, none of which runs | rulebook, shift_stages, order_lemmas |
+| The state | game, saved, panels, commands, sound, speaker, printer |
 | The views | app, machine, stage, splashes, glass_picture, word, keyboard, tickets, portrait, boards, summary, menu, help |
 
 It uses Stet's look, icons, dialog, tabs, shortcuts and extra/undo. It leaves out extra/data_table, since the menu is a card to print and has nothing to sort or filter. It leaves out toasts, since nearly every stroke has something to say, which one line on the counter does without covering the machine. It leaves out tooltips, since the keys have their names on them.
