@@ -28,3 +28,14 @@ test "a rush begins with three short orders, and gets faster and taller" {
   expect list.any(customer => customer.order.layers.size == 5)
   expect list != customers(2)
 }
+
+// Such a drink has to get its apricot early, since the spout comes after the ice's. Once the three
+// heavier syrups are in, every return throws the apricot out again.
+test "no rush asks for a full glass that's topped with apricot and then ice" {
+  for seed in 0..100 {
+    for customer in customers(seed) {
+      layers = customer.order.layers
+      expect layers.size < capacity or layers[slosh_line..] != [:apricot, :ice]
+    }
+  }
+}
