@@ -23,15 +23,28 @@ pub fn customers(seed: Int) -> List<Customer> {
   list
 }
 
-// An order is worked out from a way to pour it, so that it can always be made.
 fn random_order(edit rng: Rng, size: Int) -> Order {
-  var pours = rng.sample(Flavor.all, size)
-  if size >= 3 and not pours.has(:ice) and rng.chance(0.4) { pours[1] = :ice }
+  loop {
+    var pours = rng.sample(Flavor.all, size)
+    if size >= 3 and not pours.has(:ice) and rng.chance(0.4) { pours[1] = :ice }
 
-  // What goes above the slosh line has to be poured in one line, so from right to left.
-  if size > slosh_line { pours[slosh_line..].sort_by(flavor => -flavor.spout()) }
+    layers = poured_onto([], pours)
+    if can_be_topped_off(layers) {
+      return Order { style: if rng.chance(0.6) { :layered } else { :mixed }, layers }
+    }
+  }
+}
 
-  var layers = List<Flavor>()
+// A return can leave a glass with just the drink's lowest layers, whichever were poured first. The
+// rest then has to go in on one line, so from right to left.
+fn can_be_topped_off(layers: [Flavor]) -> Bool {
+  if layers.size <= slosh_line { return true }
+  rest = layers[slosh_line..].sorted_by(flavor => -flavor.spout())
+  poured_onto(layers[..slosh_line], rest) == layers
+}
+
+fn poured_onto(start: [Flavor], pours: [Flavor]) -> List<Flavor> {
+  var layers = start.list()
   for flavor in pours { layers = with_measure(layers, flavor) }
-  Order { style: if rng.chance(0.6) { :layered } else { :mixed }, layers }
+  layers
 }
