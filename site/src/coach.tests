@@ -54,6 +54,13 @@ test "the advice names the glass that's in trouble" {
     == "There's nothing more to pour on this line. Press Return."
 }
 
+test "a glass that's only wrong above the red line is left to the return" {
+  expect advice(after(:friday, "JHGF_S"))
+    == "Glass 1 is spoiled only above the red line, and a return will slosh that out."
+  expect advice(after(:friday, "JHGF_S/")) is none
+  expect advice(after(:friday, "JH_FDS")) == "Glass 1 is spoiled, so rinse it."
+}
+
 test "a glass that runs over says what it lost" {
   var shift = Shift([Customer { id: 0, order: mixed([:apricot]), arrives: 0, patience: 99 }])
   play_all(edit shift, "JH/JHG")

@@ -59,3 +59,19 @@ test "the patience bar is the share that's left, and the face falls at 28 ticks"
   player.type_moves(tab, "_")
   expect tab.count(css("#ticket-1 .mouth.restless")) == 1
 }
+
+test "a glass that a return would serve isn't sent to be rinsed" {
+  tab = open_tab("/")
+  tab.click("Tue")
+
+  // Glasses 1 and 2 each hold their order, with a measure of ginger on top.
+  player.type_moves(tab, "__G/__G/JH_G_DS")
+  expect tab.is_visible("Rinse glass 2")
+  player.type_moves(tab, "A")
+  expect tab.count(css(".rinse")) == 0
+  expect tab.texts(css(".style"))[..2] == ["return to serve", "return to serve"]
+  expect player.remarks(tab)
+    == "Apricot into glass 2. Glass 1 is right up to the red line, so a return will serve it."
+  player.type_moves(tab, "/")
+  expect player.figures(tab)[1] == "2/7"
+}
