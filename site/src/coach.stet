@@ -28,10 +28,13 @@ fn has_work_ahead(shift: Shift) -> Bool {
 
 fn spoiled_holder(shift: Shift) -> Holder? {
   claim if result is some(holder) {
-    is_spoiled(shift, holder)
+    needs_a_rinse(shift, holder)
   } else {
-    every holder: Holder { not is_spoiled(shift, holder) }
+    every holder: Holder { not needs_a_rinse(shift, holder) }
   }
+
+  // Nobody is told to pour away a drink that a return would serve.
+  claim if result is some(holder) { rulebook.outcome(shift, :carriage_return, holder) != :served }
 
   for holder in 0..holder_count {
     glass = shift.carriage.glasses[holder] else continue
@@ -42,10 +45,14 @@ fn spoiled_holder(shift: Shift) -> Holder? {
   none
 }
 
-spec fn is_spoiled(shift: Shift, holder: Holder) -> Bool {
+// Whether the holder's glass is spoiled, and would still be after a return.
+spec fn needs_a_rinse(shift: Shift, holder: Holder) -> Bool {
   shift.carriage.glasses[holder] is some(glass)
     and shift.tickets[holder] is some(ticket)
     and not ticket.customer.order.is_within_reach(glass.layers)
+    and not ticket.customer.order.is_within_reach(
+      rulebook.layers_after(shift, :carriage_return, holder)
+    )
 }
 
 // Whether the flavor's key would pour into a glass, and leave it unspoiled.
