@@ -38,7 +38,8 @@ Where the brief is silent:
 - From heaviest to lightest, the syrups are hazelnut, damson, strawberry, julep, apricot and ginger. Ice takes up one measure, and stays where it lands.
 - A glass holds five measures. A sixth settles, and then the top one runs over. A return throws out all but the lowest three.
 - A ticket that says "stack as shown" needs that exact sequence, and one that says "any order" needs just those measures. A drink is served as soon as it matches, even if a slosh did it. A wrong one is never served.
-- A glass is called spoiled when adding measures can't make it match its ticket. That doesn't count on losing any, so a slosh or an overflow can still save one.
+- A glass is called spoiled when adding measures can't make it match its ticket. The counter says to rinse it, unless a return would slosh out all that's wrong. If a return would serve it, its ticket says so in place of Rinse.
+- Every order is one that can be finished from any glass that isn't spoiled.
 - A word has a syllable for each key that poured into its glass, and a hyphen where the glass rode back. A rinse starts a new word.
 - Whatever reaches the drip tray counts as spilled, including a rinsed glass and the glass of someone who walked out. No star before Sunday is earned unless everyone is served.
 - The menu has each word once, and Undo doesn't take one off. The menu, the stars, the best rush and the sound setting are saved in the browser. A day that's under way is kept while you look at another, but not over a reload.
@@ -67,7 +68,8 @@ These hold for every input to the rules' code. The proofs stop at the page: that
 **Tickets and lamps**
 
 - On an "any order" ticket, a flavor has a tick for each of its measures in the glass, up to the number ordered. On a "stack as shown" ticket, the ticked lines are the glass's lowest layers, in their real sequence. On both, every measure has a tick unless the glass is spoiled.
-- A glass that's called spoiled isn't right, and is still spoiled with any measure added. Any other is right, or is short of measures and has a pour that leaves it unspoiled. That last part needs an order whose syrups don't sink out of sequence, and it's only tested that the week's orders are like that.
+- A glass that's called spoiled isn't right, and is still spoiled with any measure added. Any other is right, or is short of measures and has a pour that leaves it unspoiled. That leaves out the slosh and the order of the spouts, and needs an order whose syrups don't sink out of sequence. So it's only tested that such a glass can really be finished.
+- The glass that the counter picks for a rinse is spoiled, and would still be after a return, and it picks one whenever there is one. A spoiled glass's ticket says "return to serve" just when a return would serve it.
 - On a day with lamps, a flavor's is lit just when its key would pour into a glass and leave it unspoiled. Space and Return are never lit while there's such a pour.
 
 **Stars and the menu**
@@ -82,7 +84,8 @@ These hold for every input to the rules' code. The proofs stop at the page: that
 - When people arrive, who gets which holder, which people leave the queue, which flavors reach the tray other than by a miss, and what the page is told of pours, spills and walkouts. Generated days are compared, move by move, with a plain version of the rules.
 - The tables and numbers that the claims share with the code: the syrups' weights, where the spouts and holders stand, a glass's five measures and its red line at three, the ticks that each move takes, and each day's par.
 - That each of the six puzzles can be played for three stars, that following the lamps always serves everyone without a spill, and that the rush's orders can be made. Par is a little above the best play that a search found, which may not be the best there is.
-- The choice between Space's lamp and Return's, the advice on the counter, and how a word is spelled.
+- That a glass which isn't spoiled can always be finished. Every way of following the ticket is tried, for each order of the six puzzles and of 300 rushes.
+- The choice between Space's lamp and Return's, the wording and the rest of the advice on the counter, and how a word is spelled.
 - Everything on the page: the keys, the locking and the automatic return, Undo, Sunday's clock, the drawings and figures, saving, and the layout on a phone. One test plays the page beside the rules, and reads the glasses, tickets and lamps back after every move.
 - That Print asks for one printout, and that with print styles on, the menu has every drink, no buttons, and nothing cut off at the width of an A4 sheet. The one line that then opens the browser's print dialog is proved to do so.
 

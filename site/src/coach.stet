@@ -26,7 +26,7 @@ fn has_work_ahead(shift: Shift) -> Bool {
   }
 }
 
-fn spoiled_holder(shift: Shift) -> Holder? {
+fn holder_to_rinse(shift: Shift) -> Holder? {
   claim if result is some(holder) {
     needs_a_rinse(shift, holder)
   } else {
@@ -38,8 +38,10 @@ fn spoiled_holder(shift: Shift) -> Holder? {
 
   for holder in 0..holder_count {
     glass = shift.carriage.glasses[holder] else continue
-    ticket = shift.tickets[holder] else continue
-    if not ticket.customer.order.is_within_reach(glass.layers) { return holder }
+    order = shift.tickets[holder]?.customer.order else continue
+    if not order.is_within_reach(glass.layers) and not order.is_within_reach(glass.below_line()) {
+      return holder
+    }
   }
 
   none
@@ -47,12 +49,25 @@ fn spoiled_holder(shift: Shift) -> Holder? {
 
 // Whether the holder's glass is spoiled, and would still be after a return.
 spec fn needs_a_rinse(shift: Shift, holder: Holder) -> Bool {
+  sloshed = rulebook.layers_after(shift, :carriage_return, holder)
   shift.carriage.glasses[holder] is some(glass)
     and shift.tickets[holder] is some(ticket)
     and not ticket.customer.order.is_within_reach(glass.layers)
-    and not ticket.customer.order.is_within_reach(
-      rulebook.layers_after(shift, :carriage_return, holder)
-    )
+    and not ticket.customer.order.is_within_reach(sloshed)
+}
+
+pub fn is_served_by_return(shift: Shift, holder: Holder) -> Bool {
+  claim result == (rulebook.outcome(shift, :carriage_return, holder) == :served)
+
+  glass = shift.carriage.glasses[holder] else return false
+  ticket = shift.tickets[holder] else return false
+  ticket.customer.order.accepts(glass.below_line())
+}
+
+fn is_spoiled(shift: Shift, holder: Holder) -> Bool {
+  glass = shift.carriage.glasses[holder] else return false
+  ticket = shift.tickets[holder] else return false
+  not ticket.customer.order.is_within_reach(glass.layers)
 }
 
 // Whether the flavor's key would pour into a glass, and leave it unspoiled.
@@ -88,10 +103,10 @@ pub fn is_lit(shift: Shift, move: Move) -> Bool {
 pub fn advice(shift: Shift) -> Text? {
   if shift.is_over() { return "The shop is closed." }
   if shift.carriage.is_at_margin() { return "Ding! That's the margin, so back it goes." }
-  if spoiled_holder(shift) is some(holder) { return "Glass {holder + 1} is spoiled, so rinse it." }
+  if holder_to_rinse(shift) is some(holder) { return "Glass {holder + 1} is spoiled, so rinse it." }
 
   if shift.carriage.glasses.find_where(held => held?.is_too_full() == true) is some(holder) {
-    return "Glass {holder + 1} is over the red line, and a return would slosh it."
+    return "Glass {holder + 1} {slosh_advice(shift, holder)}."
   }
 
   if not shift.has_open_ticket() { return "Press Return to load the next glasses." }
@@ -100,6 +115,17 @@ pub fn advice(shift: Shift) -> Text? {
   }
 
   none
+}
+
+// This is for a glass that's over the red line, and doesn't need a rinse.
+fn slosh_advice(shift: Shift, holder: Holder) -> Str {
+  if is_served_by_return(shift, holder) {
+    "is right up to the red line, so a return will serve it"
+  } else if is_spoiled(shift, holder) {
+    "is spoiled only above the red line, and a return will slosh that out"
+  } else {
+    "is over the red line, and a return would slosh it"
+  }
 }
 
 pub fn remark(news: News) -> Text {

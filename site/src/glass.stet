@@ -55,6 +55,13 @@ pub fn Glass.is_too_full(self) -> Bool {
   @layers.size > slosh_line
 }
 
+// The layers that a return would leave.
+pub fn Glass.below_line(self) -> [Flavor] {
+  claim result == lowest(@layers, slosh_line)
+
+  @layers[..min(@layers.size, slosh_line)]
+}
+
 // Takes the glass through a carriage return, and gives the measures that slosh out.
 pub fn Glass.ride_back(edit self) -> List<Flavor> {
   claim @layers + result == old @layers

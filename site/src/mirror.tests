@@ -63,7 +63,10 @@ fn expect_shows_holder(tab: BrowserTab, shift: Shift, holder: Int) {
 
   expect tab.texts(css("{slip} li")).map(line => line.replace(" ", "")) == lines
   expect tab.texts(css("{slip} .done .flavor")) == ticked
-  expect tab.is_visible("Rinse glass {holder + 1}") == not order.is_within_reach(glass.layers)
+
+  is_right_below_line = order.accepts(glass.layers[..min(glass.layers.size, 3)])
+  expect tab.is_visible("Rinse glass {holder + 1}")
+    == (not order.is_within_reach(glass.layers) and not is_right_below_line)
 }
 
 // Half of these are good pours, where there is one, and most of the rest go into some glass.

@@ -1,6 +1,7 @@
 // The order tickets, each of which hangs from the carriage below its glass.
 import icons { Icon }
 import ./carriage { Holder, column_of, holder_count }
+import ./coach
 import ./customer { Customer }
 import ./game
 import ./order { Order }
@@ -95,6 +96,8 @@ view Progress(order: Order, holder: Holder) {
     <p class="style">
       if order.style == :layered { "stack as shown" } else { "any order" }
     </p>
+  } else if coach.is_served_by_return(game.shift, holder) {
+    <p class="style">"return to serve"</p>
   } else {
     <button
       type="button"
