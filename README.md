@@ -4,12 +4,19 @@ A puzzle game in a web page. Glasses ride a typewriter's carriage under seven sp
 
 Monday to Saturday are puzzles with three stars each, in which time passes only when you type. Sunday is a rush against a real clock.
 
-It's written in Stet, whose pages are experimental. It has only been tried in Chromium.
+It's written in Stet, whose pages are experimental. It has only been tried in Chromium. A phone has to be held upright to show the glasses and the keys together.
 
     stet run --watch    # serves it at http://127.0.0.1:8080, and needs Node 22.15 or later
     stet test           # some of the tests need Chromium
     stet prove
     stet release        # writes the site to site/dist
+
+## Questions for the owner
+
+- Should the counter advise a rinse for a glass that more pours and then a slosh or an overflow could save? It does now. Ginger in a glass that wants damson, strawberry and apricot is called spoiled, though pouring those three lifts it over the red line. The alternative is to teach that trick, and to offer Rinse far less often.
+- Should Start over ask first, or be something that Undo takes back? It now drops the day that's under way at one click. The menu and the stars are kept.
+- Should the rush's summary ignore Space and Enter at first? It opens 1.4 seconds after the last walkout with the focus on Play again, so someone who's still typing can dismiss it unread.
+- Should the page say when its saved menu can't be read? It now starts a blank one without a word, and the old text stays in the browser's storage, where the page doesn't offer it back.
 
 ## How to play
 
@@ -40,6 +47,7 @@ Where the brief is silent:
 - A ticket that says "stack as shown" needs that exact sequence, and one that says "any order" needs just those measures. A drink is served as soon as it matches, even if a slosh did it. A wrong one is never served.
 - A glass is called spoiled when adding measures can't make it match its ticket. The counter says to rinse it, unless a return would slosh out all that's wrong. If a return would serve it, its ticket says so in place of Rinse.
 - Every order is one that can be finished from any glass that isn't spoiled.
+- The next customer comes early if the shop is empty. The rush ends once three have walked out.
 - A word has a syllable for each key that poured into its glass, and a hyphen where the glass rode back. A rinse starts a new word.
 - Whatever reaches the drip tray counts as spilled, including a rinsed glass and the glass of someone who walked out. No star before Sunday is earned unless everyone is served.
 - The menu has each word once, and Undo doesn't take one off. The menu, the stars, the best rush and the sound setting are saved in the browser. A day that's under way is kept while you look at another, but not over a reload.
@@ -81,7 +89,7 @@ These hold for every input to the rules' code. The proofs stop at the page: that
 
 ## What's only tested
 
-- When people arrive, who gets which holder, which people leave the queue, which flavors reach the tray other than by a miss, and what the page is told of pours, spills and walkouts. Generated days are compared, move by move, with a plain version of the rules.
+- When people arrive, that they keep their order and their patience until they're seated, who gets which holder, which people leave the queue, which flavors reach the tray other than by a miss, and what the page is told of pours, spills and walkouts. Generated days are compared, move by move, with a plain version of the rules.
 - The tables and numbers that the claims share with the code: the syrups' weights, where the spouts and holders stand, a glass's five measures and its red line at three, the ticks that each move takes, and each day's par.
 - That each of the six puzzles can be played for three stars, that following the lamps always serves everyone without a spill, and that the rush's orders can be made. Par is a little above the best play that a search found, which may not be the best there is.
 - That a glass which isn't spoiled can always be finished. Every way of following the ticket is tried, for each order of the six puzzles and of 300 rushes.
