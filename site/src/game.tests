@@ -1,5 +1,5 @@
 import test_tabs { css, open_tab, wait }
-import ./player { Silence, figures, remarks, type_moves }
+import ./player { Silence, drawn_layers, figures, menu_words, place, remarks, type_moves }
 import ./speaker { Speaker }
 
 with test_tabs, Speaker = Silence {}
@@ -74,4 +74,57 @@ test "no key works the machine from behind a dialog" {
   for key in ["h", "1", "backspace"] { tab.press(key) }
   tab.press("escape")
   expect figures(tab) == ["1", "0/5", "0"]
+}
+
+test "Undo takes back Start over, and then the moves that came before it" {
+  tab = open_tab("/")
+  tab.click("Sat")
+  type_moves(tab, "_H__GSA__AJJ")
+  tab.click("Start over")
+  expect figures(tab) == ["0", "0/12", "0"] and menu_words(tab) == ["Humsipaloo"]
+
+  tab.press("backspace")
+  expect figures(tab) == ["17", "1/12", "0"] and place(tab) == 2
+  expect [1, 2, 3, 4].map(holder => drawn_layers(tab, holder))
+    == [["julep"], ["julep"], ["ginger"], ["apricot"]]
+  expect menu_words(tab) == ["Humsipaloo"]
+
+  tab.press("backspace")
+  expect figures(tab)[0] == "16" and drawn_layers(tab, 2).is_empty()
+  expect menu_words(tab) == ["Humsipaloo"]
+}
+
+test "moves that were made after Start over are taken back first" {
+  tab = open_tab("/")
+  tab.click("Sat")
+  type_moves(tab, "_H__GSA__AJJ")
+  tab.click("Start over")
+  type_moves(tab, "_")
+  expect figures(tab)[0] == "1"
+  tab.press("backspace")
+  expect figures(tab)[0] == "0"
+  tab.press("backspace")
+  expect figures(tab)[0] == "17"
+}
+
+test "Sunday's Start over can't be taken back" {
+  tab = open_tab("/")
+  tab.click("Sun")
+  type_moves(tab, "_")
+  tab.click("Start over")
+  tab.press("backspace")
+  expect figures(tab)[0] == "0" and tab.is_disabled("Undo")
+}
+
+test "a day that was started over at the bell comes back at the bell, and its carriage returns" {
+  tab = open_tab("/")
+  for _ in 0..10 { tab.press("space") }
+  tab.click("Start over")
+  wait(3s)
+  tab.click("Undo")
+  expect figures(tab)[0] == "10" and place(tab) == 10
+  wait(2100ms)
+  expect figures(tab)[0] == "15" and place(tab) == 0
+  tab.click("Undo")
+  expect figures(tab)[0] == "9"
 }

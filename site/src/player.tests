@@ -39,6 +39,14 @@ pub fn remarks(tab: BrowserTab) -> Text { tab.texts(css(".remarks")).join("") }
 // The chalkboard's ticks, drinks served and measures spilled.
 pub fn figures(tab: BrowserTab) -> List<Text> { tab.texts(css(".figures dd")) }
 
+// Opens the keepsake menu, reads its words and closes it again.
+pub fn menu_words(tab: BrowserTab) -> List<Text> {
+  tab.click("Keepsake menu")
+  words = tab.texts(css(".items h3"))
+  tab.click("Close")
+  words
+}
+
 // With the real speaker, a test has to move from the simulated browser to a much slower Chromium.
 pub data Silence {}
 

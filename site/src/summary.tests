@@ -28,6 +28,7 @@ test "a spill costs a star, and Play again starts afresh" {
   expect tab.is_visible("5 drinks in 27 ticks, with 1 measure spilled and 0 walkouts.")
   tab.click("Play again")
   expect figures(tab) == ["0", "0/5", "0"] and tab.count(css("dialog")) == 0
+  expect tab.is_disabled("Undo")
 }
 
 test "taking back the last stroke reopens the shop, before or after the summary" {
