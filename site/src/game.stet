@@ -1,10 +1,10 @@
 // The week's games, and how their moves play out in real time.
 import tab
-import extra/undo { History }
 import ./day { Day }
 import ./panels
 import ./saved
-import ./shift { Move, News, Shift }
+import ./session { Session }
+import ./shift { Move, News }
 import ./sound
 
 // The bell rings at the margin, and this much later the carriage sets off by itself.
@@ -19,8 +19,6 @@ const closing_pause = 1400ms
 // A move and what came of it. Each has a new number, so that its animations start afresh.
 pub data Stroke { number: Int, move: Move, news: List<News> }
 
-type Session { shift: Shift, history: History<Shift> }
-
 // Every day has a game of its own, so looking at another day loses nothing.
 var sessions = fresh_sessions()
 pub var day = saved.keepsakes.day_to_resume()
@@ -31,7 +29,7 @@ var stroke_count = 0
 var has_typed = false
 
 pub live shift = @sessions[Int(@day)].shift
-pub live can_undo = not @day.is_rush() and @sessions[Int(@day)].history.can_undo()
+pub live can_undo = @sessions[Int(@day)].can_undo()
 
 // The keys are locked from the bell until the carriage is home.
 pub live is_locked = @shift.carriage.is_at_margin() or roll_back.running
@@ -40,11 +38,9 @@ pub live is_rolling_back = roll_back.running
 // The rush stands still behind a dialog or in a hidden tab.
 live is_paused = @day.is_rush() and (panels.current is not none or not tab.visible)
 
-fn fresh_session(day: Day) -> Session {
-  Session { shift: day.open(Random.below(1_000_000_000)), history: History<Shift>.new() }
-}
+fn fresh_seed() -> Int { Random.below(1_000_000_000) }
 
-fn fresh_sessions() -> List<Session> { Day.all.map(day => fresh_session(day)) }
+fn fresh_sessions() -> List<Session> { Day.all.map(day => Session(day, fresh_seed())) }
 
 pub fn choose(day: Day) {
   if day == @day { return }
@@ -53,25 +49,26 @@ pub fn choose(day: Day) {
 }
 
 pub fn start_over() {
+  claim never uses Storage
+
   come_to_rest()
-  @sessions[Int(@day)] = fresh_session(@day)
+  @sessions[Int(@day)].start_over(fresh_seed())
 }
 
 pub fn can_play(move: Move) -> Bool { not @is_locked and @shift.allows(move) }
 
 pub fn play(move: Move) {
   if not can_play(move) { return }
-  if not @day.is_rush() { @sessions[Int(@day)].history.record(@shift) }
   @has_typed = true
-  apply(move)
+  follow_up(move, @sessions[Int(@day)].play(move))
 }
 
-// A return that the margin set off is taken back along with the stroke that reached the margin.
 pub fn undo() {
+  claim never uses Storage
+
   if not @can_undo { return }
   come_to_rest()
-  edit session = @sessions[Int(@day)]
-  session.history.undo(edit session.shift)
+  @sessions[Int(@day)].undo()
 }
 
 fn come_to_rest() {
@@ -80,9 +77,9 @@ fn come_to_rest() {
   @has_typed = false
 }
 
-fn apply(move: Move) {
-  news = @sessions[Int(@day)].shift.play(move)
+fn play_by_itself(move: Move) { follow_up(move, @sessions[Int(@day)].play_by_itself(move)) }
 
+fn follow_up(move: Move, news: List<News>) {
   // A quiet tick leaves the last stroke on show.
   if move is :wait and news.is_empty() { return }
 
@@ -107,7 +104,7 @@ task return_at_margin {
   restart on @day
 
   await sleep(bell_pause)
-  apply(:carriage_return)
+  play_by_itself(:carriage_return)
 }
 
 task rush_clock {
@@ -115,7 +112,7 @@ task rush_clock {
 
   loop {
     await sleep(1s)
-    apply(:wait)
+    play_by_itself(:wait)
   }
 }
 

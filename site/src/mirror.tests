@@ -4,6 +4,7 @@ import test_tabs { BrowserTab, css, open_tab, wait }
 import ./coach
 import ./day { Day }
 import ./flavor { Flavor }
+import ./moves { move_for, solution }
 import ./player { Silence, figures, place }
 import ./shift { Move, Shift }
 import ./speaker { Speaker }
@@ -26,6 +27,20 @@ fn strike(tab: BrowserTab, move: Move, is_click: Bool) {
   }
 
   wait(2100ms)
+}
+
+// Makes a move on the page and in `shift`. `earlier` has what Undo should bring back.
+fn play_both(
+  tab: BrowserTab,
+  edit shift: Shift,
+  edit earlier: List<Shift>,
+  move: Move,
+  is_click: Bool = false,
+) {
+  strike(tab, move, is_click)
+  if shift.allows(move) { earlier.push(shift) }
+  _ = shift.play(move)
+  if shift.carriage.is_at_margin() { _ = shift.play(:carriage_return) }
 }
 
 fn expect_shows(tab: BrowserTab, shift: Shift, has_lamps: Bool) {
@@ -94,12 +109,56 @@ test "whatever is clicked, typed or taken back, the page shows what the rules ma
       if earlier.pop() is some(last) { shift = last }
     } else {
       move = random_move(edit rng, shift)
-      strike(tab, move, rng.chance(0.5))
-      if shift.allows(move) { earlier.push(shift) }
-      _ = shift.play(move)
-      if shift.carriage.is_at_margin() { _ = shift.play(:carriage_return) }
+      play_both(tab, edit shift, edit earlier, move, is_click: rng.chance(0.5))
     }
 
     expect_shows(tab, shift, day is :monday | :tuesday | :wednesday)
+  }
+}
+
+type Step = strike(Flavor) | start_over | undo | look_away
+type Steps = List<Step> where it.size <= 8
+
+fn keepsakes_shown(tab: BrowserTab) -> List<Text> { tab.texts(css(".count, .tab-stars")) }
+
+// The day is first played well, for a while or to its end, so that there's something to lose.
+test "Undo goes back through every move and Start over, and neither touches the keepsakes" (
+  puzzle: u8,
+  length: u8,
+  steps: Steps,
+) {
+  set_time_limit(120s)
+  day = Day.all[puzzle % 6]
+  has_lamps = day is :monday | :tuesday | :wednesday
+  tab = open_tab("/")
+  tab.click(day.label[..3])
+  var shift = day.open(0), earlier = List<Shift>()
+  for letter in solution(day).first_bytes(length % 24).chars {
+    play_both(tab, edit shift, edit earlier, move_for(letter))
+  }
+
+  if tab.is_visible("Play again") { tab.press("escape") }
+  for step in steps + List.filled(steps.size, Step.undo) {
+    keepsakes = keepsakes_shown(tab)
+    match step {
+      :strike(flavor) => play_both(tab, edit shift, edit earlier, :key(flavor))
+      :start_over => if shift.clock > 0 {
+        tab.click("Start over")
+        earlier.push(replace(edit shift, day.open(0)))
+      }
+      :undo => {
+        tab.press("backspace")
+        if earlier.pop() is some(last) { shift = last }
+      }
+      :look_away => {
+        tab.click("Sun")
+        tab.click(day.label[..3])
+      }
+    }
+
+    if tab.is_visible("Play again") { tab.press("escape") }
+    expect_shows(tab, shift, has_lamps)
+    expect tab.is_disabled("Undo") == earlier.is_empty()
+    if step is not :strike(_) { expect keepsakes_shown(tab) == keepsakes }
   }
 }

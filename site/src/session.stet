@@ -1,0 +1,53 @@
+// One day's game, and what Undo can bring back of it.
+import extra/undo { History }
+import ./day { Day }
+import ./shift { Move, News, Shift }
+
+// Other files can't write `shift`, so whatever the player does to it has to be one of these
+// methods.
+pub type Session { day: Day, pub readonly shift: Shift, history: History<Shift> }
+  claim @history.max_steps > 0
+
+pub fn Session.new(day: Day, seed: Int) -> Session {
+  claim result.day == day and not result.can_undo()
+
+  Session { day, shift: day.open(seed), history: History<Shift>.new() }
+}
+
+pub fn Session.can_undo(self) -> Bool {
+  claim if @day == :sunday { not result }
+
+  not @day.is_rush() and @history.can_undo()
+}
+
+pub fn Session.undo(edit self) {
+  if @can_undo() { @history.undo(edit @shift) }
+}
+
+pub fn Session.play(edit self, move: Move) -> List<News> {
+  claim @day == :sunday or @undoes_to(old @shift)
+
+  @remember()
+  @shift.play(move)
+}
+
+// For a tick of the rush's clock, or a return that the margin set off. Undo takes back such a
+// return along with the stroke that reached the margin.
+pub fn Session.play_by_itself(edit self, move: Move) -> List<News> { @shift.play(move) }
+
+pub fn Session.start_over(edit self, seed: Int) {
+  claim @day == :sunday or @undoes_to(old @shift)
+
+  self = Session(@day, seed)
+}
+
+fn Session.remember(edit self) {
+  if not @day.is_rush() { @history.record(@shift) }
+}
+
+// Whether Undo is on offer, and would give back exactly this.
+spec fn Session.undoes_to(self, shift: Shift) -> Bool {
+  var session = self
+  session.undo()
+  @can_undo() and identical(session.shift, shift)
+}
