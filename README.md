@@ -14,7 +14,6 @@ It's written in Stet, whose pages are experimental. It has only been tried in Ch
 ## Questions for the owner
 
 - Should the counter advise a rinse for a glass that more pours and then a slosh or an overflow could save? It does now. Ginger in a glass that wants damson, strawberry and apricot is called spoiled, though pouring those three lifts it over the red line. The alternative is to teach that trick, and to offer Rinse far less often.
-- Should Start over ask first, or be something that Undo takes back? It now drops the day that's under way at one click. The menu and the stars are kept.
 - Should the rush's summary ignore Space and Enter at first? It opens 1.4 seconds after the last walkout with the focus on Play again, so someone who's still typing can dismiss it unread.
 - Should the page say when its saved menu can't be read? It now starts a blank one without a word, and the old text stays in the browser's storage, where the page doesn't offer it back.
 
@@ -28,7 +27,7 @@ Click the keys, or type them.
 | Space | Moves the carriage without pouring | 1 |
 | Enter | Returns the carriage, and loads glasses for the people who are waiting | 5 |
 | 1 to 4 | Rinses that glass | 2 |
-| Backspace | Takes back a move, except on Sunday | |
+| Backspace | Takes back a move or Start over, except on Sunday | |
 
 ## The rules
 
@@ -50,7 +49,8 @@ Where the brief is silent:
 - The next customer comes early if the shop is empty. The rush ends once three have walked out.
 - A word has a syllable for each key that poured into its glass, and a hyphen where the glass rode back. A rinse starts a new word.
 - Whatever reaches the drip tray counts as spilled, including a rinsed glass and the glass of someone who walked out. No star before Sunday is earned unless everyone is served.
-- The menu has each word once, and Undo doesn't take one off. The menu, the stars, the best rush and the sound setting are saved in the browser. A day that's under way is kept while you look at another, but not over a reload.
+- From Monday to Saturday, Undo takes back Start over as it does a move, after any moves that were made since. The day comes back exactly as it was, and its earlier moves can still be taken back. The summary's Play again begins with nothing to undo.
+- The menu has each word once. Neither Start over nor Undo takes off a word or a star. The menu, the stars, the best rush and the sound setting are saved in the browser. A day that's under way is kept while you look at another, but not over a reload.
 - Sunday's clock stands still behind a dialog and in a hidden tab. After a look at another day, it waits for your next stroke.
 
 ## What's proved
@@ -80,6 +80,11 @@ These hold for every input to the rules' code. The proofs stop at the page: that
 - The glass that the counter picks for a rinse is spoiled, and would still be after a return, and it picks one whenever there is one. A spoiled glass's ticket says "return to serve" just when a return would serve it.
 - On a day with lamps, a flavor's is lit just when its key would pour into a glass and leave it unspoiled. Space and Return are never lit while there's such a pour.
 
+**Undo**
+
+- From Monday to Saturday, an Undo straight after a move or Start over gives back exactly the day that was there. Going further back is only tested. Sunday has no Undo.
+- The code for Start over and Undo never uses the browser's storage, where the menu and the stars are kept.
+
 **Stars and the menu**
 
 - A puzzle gives no star unless everyone was served. Then it gives one, another if nothing was spilled, and another for making par. The rush gives one for every ten drinks, up to three.
@@ -94,7 +99,7 @@ These hold for every input to the rules' code. The proofs stop at the page: that
 - That each of the six puzzles can be played for three stars, that following the lamps always serves everyone without a spill, and that the rush's orders can be made. Par is a little above the best play that a search found, which may not be the best there is.
 - That a glass which isn't spoiled can always be finished. Every way of following the ticket is tried, for each order of the six puzzles and of 300 rushes.
 - The choice between Space's lamp and Return's, the wording and the rest of the advice on the counter, and how a word is spelled.
-- Everything on the page: the keys, the locking and the automatic return, Undo, Sunday's clock, the drawings and figures, saving, and the layout on a phone. One test plays the page beside the rules, and reads the glasses, tickets and lamps back after every move.
+- Everything on the page: the keys, the locking and the automatic return, the controls for Undo and Start over, Sunday's clock, the drawings and figures, saving, and the layout on a phone. One test plays the page beside the rules, and reads the glasses, tickets and lamps back after every move.
 - That Print asks for one printout, and that with print styles on, the menu has every drink, no buttons, and nothing cut off at the width of an A4 sheet. The one line that then opens the browser's print dialog is proved to do so.
 
 No test sees the animations, how the menu breaks across sheets, or that the shop stays off the paper. Those were only looked at, the last two in PDFs from Chromium. The sounds play without a fault in Chromium, but nobody has listened to them.
@@ -105,7 +110,7 @@ It's all in site/src/. A view's styles are in the .css file of the same name.
 
 | | Files |
 |-|-|
-| The rules, which have no vars or views | flavor, layers, glass, carriage, order, customer, shift, day, rush, goals, coach, keepsakes |
+| The rules, which have no vars or views | flavor, layers, glass, carriage, order, customer, shift, day, rush, session, goals, coach, keepsakes |
 | What a move should do, and the proofs' lemmas, none of which runs | rulebook, shift_stages, order_lemmas |
 | The state | game, saved, panels, commands, sound, speaker, printer |
 | The views | app, machine, stage, splashes, glass_picture, word, keyboard, tickets, portrait, boards, summary, menu, help |

@@ -52,7 +52,7 @@ test "each day keeps its own game until it's started over" {
   tab.click("Mon")
   expect drawn_layers(tab, 1) == ["julep"]
   tab.click("Start over")
-  expect figures(tab) == ["0", "0/5", "0"] and tab.is_disabled("Undo")
+  expect figures(tab) == ["0", "0/5", "0"] and tab.is_enabled("Undo")
 }
 
 test "leaving a day at the bell doesn't return another day's carriage, or strand this one" {

@@ -55,6 +55,12 @@ pub fn start_over() {
   @sessions[Int(@day)].start_over(fresh_seed())
 }
 
+// Unlike Start over, this leaves nothing to undo.
+pub fn play_again() {
+  come_to_rest()
+  @sessions[Int(@day)] = Session(@day, fresh_seed())
+}
+
 pub fn can_play(move: Move) -> Bool { not @is_locked and @shift.allows(move) }
 
 pub fn play(move: Move) {

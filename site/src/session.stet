@@ -11,7 +11,8 @@ pub type Session { day: Day, pub readonly shift: Shift, history: History<Shift> 
 pub fn Session.new(day: Day, seed: Int) -> Session {
   claim result.day == day and not result.can_undo()
 
-  Session { day, shift: day.open(seed), history: History<Shift>.new() }
+  // Every try at the day adds to the one history, so it has no limit.
+  Session { day, shift: day.open(seed), history: History<Shift>.new(max_steps: Size.max_items()) }
 }
 
 pub fn Session.can_undo(self) -> Bool {
@@ -38,7 +39,8 @@ pub fn Session.play_by_itself(edit self, move: Move) -> List<News> { @shift.play
 pub fn Session.start_over(edit self, seed: Int) {
   claim @day == :sunday or @undoes_to(old @shift)
 
-  self = Session(@day, seed)
+  @remember()
+  @shift = @day.open(seed)
 }
 
 fn Session.remember(edit self) {

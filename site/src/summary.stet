@@ -58,7 +58,7 @@ view Choices() {
     <button
       autofocus={game.day.next() is none}
       on.click={
-        game.start_over()
+        game.play_again()
         panels.close()
       }
     >
