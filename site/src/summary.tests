@@ -1,4 +1,4 @@
-import test_tabs { css, open_tab, wait }
+import test_tabs { BrowserTab, becomes_true, css, open_tab, wait }
 import ./moves { solution }
 import ./player { Silence, figures, type_moves }
 import ./speaker { Speaker }
@@ -127,4 +127,39 @@ test "the rush stands still at the bell too, behind a dialog or in a hidden tab"
   if is_hidden { tab.show() } else { tab.click("Close") }
   wait(700ms)
   expect player.place(tab) == 0
+}
+
+fn wait_for_summary(tab: BrowserTab) {
+  expect becomes_true(110s, () => tab.count(css("dialog.summary")) == 1)
+}
+
+test "a late Enter or Space leaves the summary open, and a second later Enter goes on" {
+  tab = open_tab("/")
+  type_moves(tab, "J__/_HJGH/J___DSSDA")
+  wait_for_summary(tab)
+  wait(500ms)
+  tab.press("enter")
+  tab.press("space")
+  expect tab.has_text(css("body"), "5 drinks in 27 ticks")
+  wait(1s)
+  tab.press("enter")
+  expect tab.count(css("dialog")) == 0 and tab.texts(css(".lesson small")) == ["Tuesday"]
+}
+
+test "a late Space that's held leaves the rush's summary open, and the next one plays again" {
+  tab = open_tab("/")
+  tab.click("Sun")
+  type_moves(tab, "_")
+  wait_for_summary(tab)
+  wait(500ms)
+  tab.key_down("space")
+  for _ in 0..30 {
+    wait(100ms)
+    tab.key_repeat("space")
+  }
+
+  tab.key_up("space")
+  expect tab.count(css("dialog")) == 1 and figures(tab) == ["100", "0", "3/3"]
+  tab.press("space")
+  expect tab.count(css("dialog")) == 0 and figures(tab) == ["0", "0", "0/3"]
 }
