@@ -163,3 +163,49 @@ test "a late Space that's held leaves the rush's summary open, and the next one 
   tab.press("space")
   expect tab.count(css("dialog")) == 0 and figures(tab) == ["0", "0", "0/3"]
 }
+
+// The summary opens 1400 ms after the last stroke.
+test "Space or Enter closes the summary just when it went down after the first second" {
+  set_time_limit(120s)
+  key = each("space", "enter")
+  since_opening = each(-1000, 10, 990, 1010)
+  repeats = each(0, 6)
+  is_shifted = each(false, true)
+  tab = open_tab("/")
+  type_moves(tab, solution(:monday))
+  if is_shifted { tab.key_down("shift") }
+  wait(Duration.from_ms(1400 + since_opening))
+  tab.key_down(key)
+  for _ in 0..repeats {
+    wait(500ms)
+    tab.key_repeat(key)
+  }
+
+  tab.key_up(key)
+  wait(2s)
+  if since_opening > 1000 {
+    expect tab.count(css("dialog")) == 0 and figures(tab) == ["0", "0/7", "0"]
+  } else {
+    expect tab.count(css("dialog.summary")) == 1 and figures(tab) == ["27", "5/5", "0"]
+  }
+}
+
+test "a click or Escape closes the summary at once, and the next summary has its own second" {
+  tab = open_tab("/")
+  type_moves(tab, solution(:monday))
+  wait(each(1410ms, 3s))
+  expect tab.count(css("dialog.summary")) == 1
+  if each(true, false) {
+    tab.click("Play again")
+    type_moves(tab, solution(:monday))
+  } else {
+    tab.press("escape")
+    tab.press("backspace")
+    type_moves(tab, "A")
+  }
+
+  expect tab.count(css("dialog")) == 0
+  wait(1410ms)
+  tab.press_in(each("See the whole menu", "Play again"), "enter")
+  expect tab.count(css("dialog.summary")) == 1
+}
