@@ -14,7 +14,6 @@ It's written in Stet, whose pages are experimental. It has only been tried in Ch
 ## Questions for the owner
 
 - Should the counter advise a rinse for a glass that more pours and then a slosh or an overflow could save? It does now. Ginger in a glass that wants damson, strawberry and apricot is called spoiled, though pouring those three lifts it over the red line. The alternative is to teach that trick, and to offer Rinse far less often.
-- Should the rush's summary ignore Space and Enter at first? It opens 1.4 seconds after the last walkout with the focus on Play again, so someone who's still typing can dismiss it unread.
 - Should the page say when its saved menu can't be read? It now starts a blank one without a word, and the old text stays in the browser's storage, where the page doesn't offer it back.
 
 ## How to play
@@ -51,6 +50,7 @@ Where the brief is silent:
 - Whatever reaches the drip tray counts as spilled, including a rinsed glass and the glass of someone who walked out. No star before Sunday is earned unless everyone is served.
 - From Monday to Saturday, Undo takes back Start over as it does a move, after any moves that were made since. The day comes back exactly as it was, and its earlier moves can still be taken back. The summary's Play again begins with nothing to undo.
 - The menu has each word once. Neither Start over nor Undo takes off a word or a star. The menu, the stars, the best rush and the sound setting are saved in the browser. A day that's under way is kept while you look at another, but not over a reload.
+- For the first second that a day's summary is open, Space and Enter do nothing. Nor does one that's still held down from before. A click and Escape work at once.
 - Sunday's clock stands still behind a dialog and in a hidden tab. After a look at another day, it waits for your next stroke.
 
 ## What's proved
@@ -99,7 +99,7 @@ These hold for every input to the rules' code. The proofs stop at the page: that
 - That each of the six puzzles can be played for three stars, that following the lamps always serves everyone without a spill, and that the rush's orders can be made. Par is a little above the best play that a search found, which may not be the best there is.
 - That a glass which isn't spoiled can always be finished. Every way of following the ticket is tried, for each order of the six puzzles and of 300 rushes.
 - The choice between Space's lamp and Return's, the wording and the rest of the advice on the counter, and how a word is spelled.
-- Everything on the page: the keys, the locking and the automatic return, the controls for Undo and Start over, Sunday's clock, the drawings and figures, saving, and the layout on a phone. One test plays the page beside the rules, and reads the glasses, tickets and lamps back after every move.
+- Everything on the page: the keys, the locking and the automatic return, the controls for Undo and Start over, Sunday's clock, the summary's first second, the drawings and figures, saving, and the layout on a phone. One test plays the page beside the rules, and reads the glasses, tickets and lamps back after every move.
 - That Print asks for one printout, and that with print styles on, the menu has every drink, no buttons, and nothing cut off at the width of an A4 sheet. The one line that then opens the browser's print dialog is proved to do so.
 
 No test sees the animations, how the menu breaks across sheets, or that the shop stays off the paper. Those were only looked at, the last two in PDFs from Chromium. The sounds play without a fault in Chromium, but nobody has listened to them.

@@ -42,5 +42,10 @@ pub fn hear_key(event: KeyEvent) {
 
 // An ordinary button that has the focus needs Space and Enter for itself.
 pub fn keep_button_keys(event: KeyEvent) {
-  if event.key == " " or event.key == "Enter" { event.stop_propagation() }
+  if is_button_key(event) { event.stop_propagation() }
+}
+
+// Whether it's Space or Enter. With Ctrl, Alt or Meta they're the browser's.
+pub fn is_button_key(event: KeyEvent) -> Bool {
+  (event.key == " " or event.key == "Enter") and not (event.ctrl or event.alt or event.meta)
 }

@@ -1,6 +1,7 @@
 // The card that sums up a day once the shop has closed.
 import icons { Icon }
 import widgets/dialog { Dialog }
+import ./commands
 import ./game
 import ./glass_picture { Standalone }
 import ./goals { goals_for, stars }
@@ -12,10 +13,30 @@ const headlines: List<Text> = [
   "What a sticky day", "The doors are shut", "Very nicely poured", "Letter perfect!",
 ]
 
+// Someone may still be typing when the card appears, so Space and Enter do nothing for this long.
+const grace_time = 1s
+
 pub view Summary() {
+  var has_just_opened = true
   live shift = game.shift
 
-  <Dialog class="summary" aria-label="Closing time" on.close={panels.close()}>
+  task wait_out_grace {
+    await sleep(grace_time)
+    @has_just_opened = false
+  }
+
+  fn drop_late_stroke(event: KeyEvent) {
+    if commands.is_button_key(event) and (@has_just_opened or event.repeat) {
+      event.prevent_default()
+    }
+  }
+
+  <Dialog
+    class="summary"
+    aria-label="Closing time"
+    on.close={panels.close()}
+    on.keydown={drop_late_stroke(event)}
+  >
     <p class="day">"{game.day.label}, closing time"</p>
     <h2>{headlines[stars(game.day, @shift)]}</h2>
     <ul class="stars">

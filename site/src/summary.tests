@@ -15,6 +15,7 @@ test "a perfect Monday gets three stars, lists its words, and leads on to Tuesda
   expect tab.texts(css(".drinks span"))
     == ["Jib-hum", "Jibdeesip", "Glo-sip", "Hum-dee", "Jib-aloo"]
 
+  wait(1s)
   tab.press("enter")
   type_moves(tab, "J_")
   expect figures(tab) == ["2", "0/7", "0"]
