@@ -1,6 +1,7 @@
 // What a player needs is in view together, on a laptop's short window and on a phone.
-import test_tabs { BrowserTab, css, open_tab, wait }
-import ./player { Silence, remarks, type_moves }
+import test_tabs { BoundingBox, BrowserTab, css, open_tab, wait }
+import ./day { Day }
+import ./player { Silence, key_for, place, remarks, type_moves }
 import ./speaker { Speaker }
 
 with test_tabs, Speaker = Silence {}
@@ -33,4 +34,46 @@ test "the remarks are in view with the spouts, the four glasses, their tickets a
     expect tab.count(css(selector)) == count
     expect_in_view(tab, screen, selector)
   }
+}
+
+// Careless play, which takes the carriage to both ends and spoils the tallest tickets. Each
+// puzzle's ends with the longest remark that a search of 6,000 such games found, of 318 to 377
+// letters.
+table careless_play(day: Day) -> Str {
+  :monday               => "J/JHJGF/JHJHHSDDSAJHHJGGSSS/JJHFGGSDAA"
+  :tuesday              => "JHJFGSASAAJHJFHSDASAJJJGDGDSSAJHJHFSSDSA"
+  :wednesday or :friday => "JJGGHGF/JJGFGGSSAAJHGJDDAASAJJHFDDAASAJHHJGDSSAAJHHHGFDD/JHHJHSSSAA"
+  :thursday             => "JJJFDSSSSAJHHHDFSSSAJHGJHGAASAJJJGGD/J/JHGFHGFSSAJHHHHSAAAA"
+  :saturday             => "JJGFGSDAAAJHGGGSFSAAJHJJDDFDAAJJJJDSSSAAJJHFDFFDAAJHHFFDSASAJ/JJGGHGDDAA"
+  :sunday               => "JHJFGSASAAJHJFHSDASA"
+}
+
+fn expect_playable(tab: BrowserTab, screen: Screen, keys: BoundingBox) {
+  expect_in_view(tab, screen, ".tap, .glass, .slip, .key, .remarks, .remarks *")
+
+  // The keys stay under the player's fingers, and nothing lies over them.
+  expect tab.bounding_box(css(".flavors")) == keys
+  expect tab.bounding_boxes(css(".tickets, .remarks")).all(box => not box.overlaps(keys))
+}
+
+test "after any stroke of any day, all that a player needs is in view" {
+  set_time_limit(240s)
+  screen = each(Screen.laptop, Screen.phone)
+  day = Day.all[each(0..7)]
+  tab = open_tab("/")
+  tab.resize(screen.width, screen.height)
+  tab.set_reduced_motion(true)
+  tab.set_frame_rate(4)
+  tab.click(day.label[..3])
+  keys = tab.bounding_box(css(".flavors"))
+  for letter in careless_play(day).chars {
+    tab.press(key_for(letter))
+    expect_playable(tab, screen, keys)
+    if letter == '/' or place(tab) == 10 {
+      wait(2100ms)
+      expect_playable(tab, screen, keys)
+    }
+  }
+
+  expect day == :sunday or remarks(tab).size > 300
 }

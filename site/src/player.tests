@@ -21,15 +21,18 @@ pub fn place(tab: BrowserTab) -> Int {
   label.words().list()[4].to_int() else panic("the label has no place in it")
 }
 
+pub fn key_for(letter: Char) -> Text {
+  match letter {
+    '_' => "space"
+    '/' => "enter"
+    else => "{letter}".lower_ascii()
+  }
+}
+
 // Types moves that are written as in moves.tests, and waits out each return.
 pub fn type_moves(tab: BrowserTab, letters: Str) {
   for letter in letters.chars {
-    tab.press(match letter {
-      '_' => "space"
-      '/' => "enter"
-      else => "{letter}".lower_ascii()
-    })
-
+    tab.press(key_for(letter))
     if letter == '/' or place(tab) == 10 { wait(2100ms) }
   }
 }
