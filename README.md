@@ -4,7 +4,7 @@ A puzzle game in a web page. Glasses ride a typewriter's carriage under seven sp
 
 Monday to Saturday are puzzles with three stars each, in which time passes only when you type. Sunday is a rush against a real clock.
 
-It's written in Stet, whose pages are experimental. It has only been tried in Chromium. A phone has to be held upright to show the glasses and the keys together.
+It's written in Stet, whose pages are experimental. It has only been tried in Chromium. A phone has to be held upright, since on its side it can't show the glasses and the keys together.
 
     stet run --watch    # serves it at http://127.0.0.1:8080, and needs Node 22.15 or later
     stet test           # some of the tests need Chromium
@@ -22,7 +22,7 @@ Click the keys, or type them.
 
 | Key | What it does | Ticks |
 |-|-|-|
-| A S D F G H J | Pours from the spout above it, and moves the carriage one place. F is ice | 1 |
+| A S D F G H J | Pours from its spout, and moves the carriage one place. F is ice | 1 |
 | Space | Moves the carriage without pouring | 1 |
 | Enter | Returns the carriage, and loads glasses for the people who are waiting | 5 |
 | 1 to 4 | Rinses that glass | 2 |
@@ -50,6 +50,7 @@ Where the brief is silent:
 - Whatever reaches the drip tray counts as spilled, including a rinsed glass and the glass of someone who walked out. No star before Sunday is earned unless everyone is served.
 - From Monday to Saturday, Undo takes back Start over as it does a move, after any moves that were made since. The day comes back exactly as it was, and its earlier moves can still be taken back. The summary's Play again begins with nothing to undo.
 - The menu has each word once. Neither Start over nor Undo takes off a word or a star. The menu, the stars, the best rush and the sound setting are saved in the browser. A day that's under way is kept while you look at another, but not over a reload.
+- In a window of 1366x650 or 390x664, the spouts, glasses, tickets, keys and remarks are all in view after any stroke. A remark of over 180 letters may be set in smaller type. In a narrow window the spouts stand closer together than the keys, to leave room for the glasses, and on a phone each bottle has its key's letter in place of its name.
 - For the first second that a day's summary is open, Space and Enter do nothing. Nor does one that's still held down from before. A click and Escape work at once.
 - Sunday's clock stands still behind a dialog and in a hidden tab. After a look at another day, it waits for your next stroke.
 
@@ -99,7 +100,7 @@ These hold for every input to the rules' code. The proofs stop at the page: that
 - That each of the six puzzles can be played for three stars, that following the lamps always serves everyone without a spill, and that the rush's orders can be made. Par is a little above the best play that a search found, which may not be the best there is.
 - That a glass which isn't spoiled can always be finished. Every way of following the ticket is tried, for each order of the six puzzles and of 300 rushes.
 - The choice between Space's lamp and Return's, the wording and the rest of the advice on the counter, and how a word is spelled.
-- Everything on the page: the keys, the locking and the automatic return, the controls for Undo and Start over, Sunday's clock, the summary's first second, the drawings and figures, saving, and the layout on a phone. One test plays the page beside the rules, and reads the glasses, tickets and lamps back after every move.
+- Everything on the page: the keys, the locking and the automatic return, the controls for Undo and Start over, Sunday's clock, the summary's first second, the drawings and figures, saving, and the layout. That is measured at both of the sizes above after each stroke of a careless week, with remarks of up to 377 letters, and may differ with other fonts. One test plays the page beside the rules, and reads the glasses, tickets and lamps back after every move.
 - That Print asks for one printout, and that with print styles on, the menu has every drink, no buttons, and nothing cut off at the width of an A4 sheet. The one line that then opens the browser's print dialog is proved to do so.
 
 No test sees the animations, how the menu breaks across sheets, or that the shop stays off the paper. Those were only looked at, the last two in PDFs from Chromium. The sounds play without a fault in Chromium, but nobody has listened to them.

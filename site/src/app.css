@@ -37,8 +37,10 @@ h1 { margin: 0; color: inherit; font: italic bold 24px var(--font-heading); whit
 h1 span { color: #ffe9a8; font: bold 22px var(--font-typed) }
 
 main {
-  /* One of the machine's SVG units. The whole machine fits the window, unless that's very short. */
-  --u: min(100cqw / 1400, max((100dvh - 132px) / 735, 0.72px), 1.5px);
+  /* One of the machine's SVG units. The machine and two lines of remarks fit the window, unless
+     that's very short. In a short one, the remarks and the bottom row of keys stop shrinking. */
+  --u-by-height: min((100dvh - 126px) / 744, (100dvh - 195px) / 663);
+  --u: min(100cqw / 1400, max(var(--u-by-height), 0.64px), 1.5px);
   --key-size: 76;
 
   /* The carriage waits for the pour before it steps, and the tickets move with it. */
@@ -119,37 +121,61 @@ header :global(:focus-visible) { outline: 2px solid #ffe9a8; outline-offset: 1px
 /* A marble top with a chrome edge, and then the counter's front. */
 .counter {
   margin-top: calc(-34 * var(--u));
-  padding: calc(62 * var(--u)) 16px 8px;
+  padding: calc(55 * var(--u) + 2px) 16px 2px;
   background:
     linear-gradient(#f3e7d6, #fffaf0 calc(44 * var(--u)), #8c999d 0, #f2f6f7 calc(49 * var(--u)), #8c999d calc(55 * var(--u)), transparent 0),
     repeating-linear-gradient(90deg, var(--deep-cherry) 0 70px, #7c1a2c 70px 72px) center;
 }
 
-.remarks { min-height: 1.5em; margin: 0; color: var(--paper); font-size: max(15px, calc(17 * var(--u))); text-align: center }
+.remarks {
+  --size: max(15px, 17 * var(--u));
+  align-content: center;
+  min-height: calc(2.4 * var(--size));
+  margin: 0;
+  color: var(--paper);
+  font-size: var(--size);
+  line-height: 1.2;
+  text-align: center;
+}
+
+.remarks.longest { font-size: calc(0.85 * var(--size)) }
 .remarks strong { color: #ffe9a8 }
 
 @media (max-width: 1120px) {
   .tools .words { display: none }
 }
 
-/* A narrow window shows just the part of the machine that's under the spouts. The boards go below. */
+/* A narrow window draws the spouts and the carriage smaller than the keys, so that the glasses are
+   in view all along the line. The boards go below. */
 @media (max-width: 860px) {
-  header { gap: 6px 8px; padding: 8px 10px 4px }
+  header { gap: 4px 8px; padding: 4px 10px 2px; margin-bottom: 14px }
   h1 { font-size: 17px; line-height: 1.05 }
   h1 span { display: block; font-size: 16px }
   .week { order: 1; width: 100% }
   .week :global([role="tab"]) { flex: 1; min-width: 0 }
+  .tools button { min-height: 36px }
 
-  main { --u: min(100cqw / 730, 0.8px); --key-size: 90 }
+  main {
+    --u: min(100cqw / 730, 0.8px);
+    --key-size: 90;
 
-  .lesson { grid-template-columns: 1fr auto; width: 100%; padding-inline: 12px }
+    /* The drawing is as wide as the window, and is stretched to this many times its own height. */
+    --stretch: 1.25;
+    --scene-u: calc(100cqw / 1400 * var(--stretch));
+  }
+
+  .lesson { grid-template-columns: 1fr auto; row-gap: 0; width: 100%; padding: 2px 12px 0 }
   .lesson h2 { font-size: 19px }
   .lesson small { display: inline }
-  .lesson p { order: 1; grid-column: span 2; font-size: 13.5px }
+  .lesson button { min-height: 32px }
+  .lesson p { order: 1; grid-column: span 2; font-size: 13.5px; line-height: 1.2 }
 
   .stage { left: 50%; justify-self: start; translate: -50% }
-  .counter { padding-top: calc(66 * var(--u)) }
-  .remarks { min-height: 2.6em; font-size: 14px; line-height: 1.3 }
+  .body { margin-top: calc(-34 * var(--scene-u)) }
+  .counter { margin-top: calc(-44 * var(--u)); padding-inline: 8px }
+  .remarks { --size: 14px; min-height: 68px }
+  .remarks.long { font-size: 12px; line-height: 1.12 }
+  .remarks.longest { font-size: 10px; line-height: 1.12 }
 
   .boards { grid-area: auto; grid-template-columns: repeat(2, minmax(0, 1fr)); gap: 8px; width: 100%; padding: 0 8px 12px; background: var(--deep-cherry) }
   .corner { position: static; width: auto; height: auto; font-size: 13px }

@@ -122,9 +122,14 @@ view Boards() {
 }
 
 view Remarks() {
-  <p class="remarks" role="status">
-    if game.stroke is some(stroke) { <span>"{stroke.news.map(coach.remark).join(" ")} "</span> }
-    if coach.advice(game.shift) is some(advice) {
+  live news = (game.stroke?.news else []).map(coach.remark).join(" ")
+  live advice = coach.advice(game.shift)
+  live length = @news.size + (@advice?.size else 0)
+
+  // One return can bring a dozen sentences. Smaller type keeps them in view, and the keys in place.
+  <p class="remarks" class.long={@length > 180} class.longest={@length > 270} role="status">
+    if game.stroke is not none { <span>"{@news} "</span> }
+    if @advice is some(advice) {
       <strong>{advice}</strong>
     } else if game.shift.clock == 0 {
       <strong>"Click a key, or type its letter."</strong>

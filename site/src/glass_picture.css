@@ -8,7 +8,7 @@
 
 .syrup { fill: var(--syrup) }
 .cube { fill: #f4fcff; stroke: #72b9d6; stroke-width: 1.5 }
-.layer text { fill: var(--on-syrup); font: bold 15px var(--font-typed); text-anchor: middle }
+.layer text { fill: var(--on-syrup); font: bold var(--layer-letter-size, 15px) var(--font-typed); text-anchor: middle }
 
 /* A new layer drops in from the rim, and the lighter ones rise to let it by. */
 .layer { animation: var(--layer-animation, none); transition: translate 300ms 150ms ease-in-out }

@@ -16,7 +16,7 @@ pub view Help() {
       <button autofocus on.click={panels.close()}>"Close"</button>
     </header>
     <p>
-      "Each key pours one measure from the spout above it, and then the carriage moves one place, "
+      "Each key pours one measure from its own spout, and then the carriage moves one place, "
       "even if no glass was there. A drink is served the moment that its layers match its ticket."
     </p>
     <div class="examples">

@@ -60,5 +60,5 @@
 
 /* The tickets are larger in a narrow window, and need more room above the keys. */
 @media (max-width: 860px) {
-  .typebars { margin-block: calc(44 * var(--u)) calc(190 * var(--u)); opacity: 0.4 }
+  .typebars { margin-block: calc(44 * var(--scene-u)) calc(172 * var(--u)); opacity: 0.4 }
 }

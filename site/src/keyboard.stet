@@ -1,4 +1,4 @@
-// The typewriter's keys. Each flavor's is straight below its spout.
+// The typewriter's keys. In a wide window, each flavor's is straight below its spout.
 import ./coach
 import ./flavor { Flavor }
 import ./game

@@ -1,5 +1,5 @@
 // What a player needs is in view together, on a laptop's short window and on a phone.
-import test_tabs { BoundingBox, BrowserTab, css, open_tab, wait }
+import test_tabs { BoundingBox, BrowserTab, css, open_blank_tab, wait }
 import ./day { Day }
 import ./player { Silence, key_for, place, remarks, type_moves }
 import ./speaker { Speaker }
@@ -9,6 +9,15 @@ with test_tabs, Speaker = Silence {}
 table Screen | width: Int | height: Int {
   laptop     | 1366       | 650
   phone      | 390        | 664
+}
+
+// A touch screen gets larger buttons, so the phone has one.
+fn open_on(screen: Screen) -> BrowserTab {
+  tab = open_blank_tab()
+  if screen == :phone { tab.add_touch_screen() }
+  tab.visit("/")
+  tab.resize(screen.width, screen.height)
+  tab
 }
 
 fn expect_in_view(tab: BrowserTab, screen: Screen, selector: Str) {
@@ -21,8 +30,7 @@ fn expect_in_view(tab: BrowserTab, screen: Screen, selector: Str) {
 test "the remarks are in view with the spouts, the four glasses, their tickets and the keys" {
   set_time_limit(120s)
   screen = each(Screen.laptop, Screen.phone)
-  tab = open_tab("/")
-  tab.resize(screen.width, screen.height)
+  tab = open_on(screen)
   tab.click("Tue")
   type_moves(tab, "__G/__G/JH_G_DSA")
   wait(1s)
@@ -60,8 +68,7 @@ test "after any stroke of any day, all that a player needs is in view" {
   set_time_limit(240s)
   screen = each(Screen.laptop, Screen.phone)
   day = Day.all[each(0..7)]
-  tab = open_tab("/")
-  tab.resize(screen.width, screen.height)
+  tab = open_on(screen)
   tab.set_reduced_motion(true)
   tab.set_frame_rate(4)
   tab.click(day.label[..3])

@@ -10,6 +10,7 @@
 .shine { stroke: #ffffffb0; stroke-width: 5; stroke-linecap: round }
 .label { fill: var(--paper); stroke: #5d8a8a; stroke-width: 1.5 }
 .name { fill: var(--ink); font: bold 15px var(--font-heading); text-anchor: middle; letter-spacing: -0.4px }
+.letter { display: none; fill: var(--ink); font: bold 34px var(--font-typed); text-anchor: middle }
 .weight { fill: var(--ink) }
 .barrier { stroke: #4b9dc0; stroke-width: 4; stroke-linecap: round }
 .plumb-line { stroke: #5d8a8a70; stroke-width: 3; stroke-linecap: round; stroke-dasharray: 0 11 }
@@ -36,3 +37,18 @@
 @keyframes drop-in { from { translate: 0 -150px; opacity: 0.6 } }
 @keyframes set-down { from { opacity: 0; translate: 0 -24px } }
 @keyframes wobble { 25% { rotate: -3deg } 75% { rotate: 3deg } }
+
+@media (max-width: 860px) {
+  /* Glass 1 ends a line at 0 and glass 4 starts one at 1300, so the drawing is moved right by 50. */
+  .machine { width: 100cqw; height: calc(400 * var(--scene-u)); margin-inline: auto; translate: calc(100cqw * 50 / 1400); --layer-letter-size: 25px }
+  .glass, .coaster, .number, .letter { transform: scaleX(var(--stretch)) }
+  .strut { display: none }
+}
+
+/* On a phone a bottle's name would be too small to read, so it has its key's letter. */
+@media (max-width: 600px) {
+  .name { display: none }
+  .letter { display: block }
+  .label { y: 50px; height: 48px }
+  .number { font-size: 22px }
+}

@@ -8,7 +8,13 @@ import ./splashes
 import ./stage { deck_y, nozzle_y, tray_y, x_of_column }
 
 pub view Machine() {
-  <svg class="machine" viewBox="0 0 {stage.width} 400" role="img" aria-label={@description}>
+  <svg
+    class="machine"
+    viewBox="0 0 {stage.width} 400"
+    preserveAspectRatio="none"
+    role="img"
+    aria-label={@description}
+  >
     <Frame/>
     for flavor in Flavor.all { <Bottle flavor={flavor}/> }
     <Tray/>
@@ -43,6 +49,7 @@ view Bottle(flavor: Flavor) {
     <path class="shine" d="M -33 28 V 50"/>
     <rect class="label" x="-43" y="58" width="86" height="40"/>
     <text class="name" y="76">{flavor.label}</text>
+    <text class="letter" y="79">{flavor.letter}</text>
     if flavor.weight is some(weight) {
       for i in 0..weight {
         <circle class="weight" cx={i * 10 - (weight - 1) * 5} cy="88" r="3.4"/>

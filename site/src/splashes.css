@@ -37,3 +37,7 @@
   15%, 75% { opacity: 1 }
   to { translate: 0 -34px }
 }
+
+@media (max-width: 600px) {
+  .word { font-size: 44px }
+}

@@ -108,9 +108,9 @@ li, p { margin: 0 }
 @keyframes unroll { from { scale: 1 0 } }
 @keyframes stamp { from { scale: 2.2; opacity: 0 } }
 
-/* Glasses ride out of a narrow window, so there the tickets stay put, and are numbered instead. */
+/* In a narrow window the tickets are wider than their glasses, so they stay put and are numbered. */
 @media (max-width: 860px) {
-  .tickets { --t: calc(1.78 * var(--u)); top: calc(408 * var(--u)); left: 50%; translate: -50%; transition: none }
+  .tickets { --t: calc(1.78 * var(--u)); top: calc(408 * var(--scene-u)); left: 50%; translate: -50%; transition: none }
   .slip { position: relative; border-top-width: calc(14 * var(--t)) }
 
   .slip::before {
@@ -120,6 +120,8 @@ li, p { margin: 0 }
     font: bold 0.9em / calc(14 * var(--t)) var(--font-typed);
   }
 
+  .layers li { height: calc(16 * var(--t)) }
+  .mixed li { height: calc(15 * var(--t)) }
   .rinse { padding-block: 0.25em }
   .rinse kbd { display: none }
 }
