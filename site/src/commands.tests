@@ -1,5 +1,5 @@
 import test_tabs { css, open_tab, wait }
-import ./player { Silence, drawn_layers, place, remarks, type_moves }
+import ./player { Silence, drawn_layers, figures, place, remarks, type_moves }
 import ./speaker { Speaker }
 
 with test_tabs, Speaker = Silence {}
@@ -79,4 +79,30 @@ test "Space or Enter on one of the header's buttons presses it, and doesn't move
   type_moves(tab, "J")
   tab.press_in("Keepsake menu", each("space", "enter"))
   expect tab.count(css("dialog")) == 1 and place(tab) == 1
+}
+
+test "Shift with a letter pours, and with Backspace takes a move back" {
+  tab = open_tab("/")
+  tab.press("shift+j")
+  tab.press("shift+h")
+  expect remarks(tab) == "Hazelnut into glass 1. One Jibhum for Mabel!"
+  expect figures(tab) == ["2", "1/5", "0"]
+  tab.press("shift+backspace")
+  expect figures(tab) == ["1", "0/5", "0"]
+}
+
+test "Shift with Space or Enter, after clicking a key, doesn't press that key again" {
+  (key, ticks, position) = each(("shift+space", "2", 2), ("shift+enter", "6", 0))
+  tab = open_tab("/")
+  tab.click("Julep")
+  tab.press(key)
+  expect figures(tab) == [ticks, "0/5", "0"] and place(tab) == position
+  expect drawn_layers(tab, 1) == ["julep"] and drawn_layers(tab, 2).is_empty()
+}
+
+test "Ctrl, Alt or Meta with Space, after clicking a key, doesn't press that key again" {
+  tab = open_tab("/")
+  tab.click("Julep")
+  tab.press(each("ctrl+space", "alt+space", "meta+space"))
+  expect drawn_layers(tab, 1) == ["julep"] and figures(tab) == ["1", "0/5", "0"]
 }
