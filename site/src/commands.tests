@@ -1,4 +1,4 @@
-import test_tabs { css, open_tab, wait }
+import test_tabs { BrowserTab, css, open_tab, wait }
 import ./player { Silence, drawn_layers, figures, place, remarks, type_moves }
 import ./speaker { Speaker }
 
@@ -105,4 +105,41 @@ test "Ctrl, Alt or Meta with Space, after clicking a key, doesn't press that key
   tab.click("Julep")
   tab.press(each("ctrl+space", "alt+space", "meta+space"))
   expect drawn_layers(tab, 1) == ["julep"] and figures(tab) == ["1", "0/5", "0"]
+}
+
+// Glass 1 is spoiled, so there's a Rinse to click, and every key has a move to make.
+fn open_and_click(label: Str, browser: Str) -> BrowserTab {
+  tab = open_tab("/", browser: browser)
+  tab.click("Sat")
+  type_moves(tab, "JJ")
+  tab.click(label)
+  if tab.is_visible("Close") { tab.click("Close") }
+  wait(2s)
+  tab
+}
+
+// The twin gets the plain key, with the focus on no button.
+test "whatever was clicked, a key makes its own move with or without Shift, and none with Ctrl, Alt or Meta" {
+  set_time_limit(120s)
+  clicked = each(
+    "Hazelnut",
+    "Space",
+    "Return",
+    "Undo",
+    "Rinse glass 1",
+    "Start over",
+    "Sound",
+    "Sat",
+    "Keepsake menu",
+    "How to play",
+  )
+  held = each("", "shift+", "ctrl+", "alt+", "meta+", "ctrl+shift+")
+  first = each("space", "enter", "backspace", "a")
+  tab = open_and_click(clicked, "player")
+  twin = open_and_click(clicked, "twin")
+  for key in if first == "a" { "a s d f g h j".words().list() } else { [first] } {
+    tab.press("{held}{key}")
+    if held == "" or held == "shift+" { twin.press_in(css("#typewriter"), key) }
+    expect tab.screen() == twin.screen()
+  }
 }
