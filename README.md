@@ -18,7 +18,7 @@ It's written in Stet, whose pages are experimental. It has only been tried in Ch
 
 ## How to play
 
-Click the keys, or type them.
+Click the keys, or type them. Shift makes no difference to the letters, Space, Enter or Backspace, and a key that's held with Ctrl, Alt or Meta is left to the browser. A layout without Latin letters, such as Russian, can't type the flavors.
 
 | Key | What it does | Ticks |
 |-|-|-|
@@ -51,6 +51,7 @@ Where the brief is silent:
 - From Monday to Saturday, Undo takes back Start over as it does a move, after any moves that were made since. The day comes back exactly as it was, and its earlier moves can still be taken back. The summary's Play again begins with nothing to undo.
 - The menu has each word once. Neither Start over nor Undo takes off a word or a star. The menu, the stars, the best rush and the sound setting are saved in the browser. A day that's under way is kept while you look at another, but not over a reload.
 - In a window of 1366x650 or 390x664, the spouts, glasses, tickets, keys and remarks are all in view after any stroke. A remark of over 180 letters may be set in smaller type. In a narrow window the spouts stand closer together than the keys, to leave room for the glasses, and on a phone each bottle has its key's letter in place of its name.
+- One press of a key makes at most one move, and it's that key's move, whatever was clicked before. Only Backspace repeats when it's held.
 - For the first second that a day's summary is open, Space and Enter do nothing. Nor does one that's still held down from before. A click and Escape work at once.
 - Sunday's clock stands still behind a dialog and in a hidden tab. After a look at another day, it waits for your next stroke.
 

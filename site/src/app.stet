@@ -105,7 +105,7 @@ view Lesson() {
 }
 
 view Stage() {
-  <div class="stage" id="typewriter" tabindex="-1" role="group" aria-label="Typewriter">
+  <div class="stage" id="typewriter" tabindex="-1" role="group" aria-label="Typewriter" on.keydown={commands.release_clicked_key(event)}>
     <div class="scene"><Machine/></div>
     <Tickets/>
     <div class="body"><Keyboard/></div>

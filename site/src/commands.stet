@@ -29,7 +29,8 @@ fn pour_command(flavor: Flavor) -> Command<Action> {
 var listener = shortcuts.Listener()
 
 pub fn hear_key(event: KeyEvent) {
-  action = @listener.press(event, @commands) else return
+  // The keys show capitals, so Shift makes no difference.
+  action = @listener.press(KeyEvent { ..event, shift: false }, @commands) else return
 
   // Once someone is typing, Space and Enter mustn't go to a button that they clicked earlier.
   panels.focus_typewriter()
@@ -40,6 +41,12 @@ pub fn hear_key(event: KeyEvent) {
   }
 }
 
+// A key that was clicked keeps the focus, and the browser would press it again for a Space or Enter
+// that isn't a command, such as Ctrl+Space.
+pub fn release_clicked_key(event: KeyEvent) {
+  if is_space_or_enter(event) { panels.focus_typewriter() }
+}
+
 // An ordinary button that has the focus needs Space and Enter for itself.
 pub fn keep_button_keys(event: KeyEvent) {
   if is_button_key(event) { event.stop_propagation() }
@@ -47,5 +54,7 @@ pub fn keep_button_keys(event: KeyEvent) {
 
 // Whether it's Space or Enter. With Ctrl, Alt or Meta they're the browser's.
 pub fn is_button_key(event: KeyEvent) -> Bool {
-  (event.key == " " or event.key == "Enter") and not (event.ctrl or event.alt or event.meta)
+  is_space_or_enter(event) and not (event.ctrl or event.alt or event.meta)
 }
+
+fn is_space_or_enter(event: KeyEvent) -> Bool { event.key == " " or event.key == "Enter" }
