@@ -84,3 +84,20 @@ test "after any stroke of any day, all that a player needs is in view" {
 
   expect day == :sunday or remarks(tab).size > 300
 }
+
+test "the notice of an unreadable menu covers nothing, and pushes nothing out of view" {
+  set_time_limit(120s)
+  screen = each(Screen.laptop, Screen.phone)
+  tab = open_on(screen)
+  tab.set_reduced_motion(true)
+  tab.store(:local, "soda-fountain-keepsakes", "not a menu")
+  tab.reload()
+  for day in Day.all {
+    tab.click(day.label[..3])
+    expect_in_view(tab, screen, ".notice")
+    expect_playable(tab, screen, tab.bounding_box(css(".flavors")))
+    notice = tab.bounding_box(css(".notice"))
+    expect tab.bounding_boxes(css(".bottle, .glass, .slip, .key, .board"))
+      .all(box => not box.overlaps(notice))
+  }
+}
