@@ -11,11 +11,6 @@ It's written in Stet, whose pages are experimental. It has only been tried in Ch
     stet prove
     stet release        # writes the site to site/dist
 
-## Questions for the owner
-
-- Should the counter advise a rinse for a glass that more pours and then a slosh or an overflow could save? It does now. Ginger in a glass that wants damson, strawberry and apricot is called spoiled, though pouring those three lifts it over the red line. The alternative is to teach that trick, and to offer Rinse far less often.
-- Should the page say when its saved menu can't be read? It now starts a blank one without a word, and the old text stays in the browser's storage, where the page doesn't offer it back.
-
 ## How to play
 
 Click the keys, or type them. Shift makes no difference to the letters, Space, Enter or Backspace, and a key that's held with Ctrl, Alt or Meta is left to the browser. A layout without Latin letters, such as Russian, can't type the flavors.
@@ -43,11 +38,12 @@ Where the brief is silent:
 - From heaviest to lightest, the syrups are hazelnut, damson, strawberry, julep, apricot and ginger. Ice takes up one measure, and stays where it lands.
 - A glass holds five measures. A sixth settles, and then the top one runs over. A return throws out all but the lowest three.
 - A ticket that says "stack as shown" needs that exact sequence, and one that says "any order" needs just those measures. A drink is served as soon as it matches, even if a slosh did it. A wrong one is never served.
-- A glass is called spoiled when adding measures can't make it match its ticket. The counter says to rinse it, unless a return would slosh out all that's wrong. If a return would serve it, its ticket says so in place of Rinse.
+- A glass is called spoiled when adding measures can't make it match its ticket. The counter says to rinse it, unless a return would slosh out all that's wrong. If a return would serve it, its ticket says so in place of Rinse. That more pours and then a slosh or an overflow can sometimes save one is left for players to find.
 - Every order is one that can be finished from any glass that isn't spoiled.
 - The next customer comes early if the shop is empty. The rush ends once three have walked out.
 - A word has a syllable for each key that poured into its glass, and a hyphen where the glass rode back. A rinse starts a new word.
 - Whatever reaches the drip tray counts as spilled, including a rinsed glass and the glass of someone who walked out. No star before Sunday is earned unless everyone is served.
+- If the saved menu and stars can't be read, the player starts afresh, and the old text stays in the browser's storage. A notice says so, in place of the day's lesson, until it's dismissed or the page is closed.
 - From Monday to Saturday, Undo takes back Start over as it does a move, after any moves that were made since. The day comes back exactly as it was, and its earlier moves can still be taken back. The summary's Play again begins with nothing to undo.
 - The menu has each word once. Neither Start over nor Undo takes off a word or a star. The menu, the stars, the best rush and the sound setting are saved in the browser. A day that's under way is kept while you look at another, but not over a reload.
 - In a window of 1366x650 or 390x664, the spouts, glasses, tickets, keys and remarks are all in view after any stroke. A remark of over 180 letters may be set in smaller type. In a narrow window the spouts stand closer together than the keys, to leave room for the glasses, and on a phone each bottle has its key's letter in place of its name.
@@ -101,7 +97,7 @@ These hold for every input to the rules' code. The proofs stop at the page: that
 - That each of the six puzzles can be played for three stars, that following the lamps always serves everyone without a spill, and that the rush's orders can be made. Par is a little above the best play that a search found, which may not be the best there is.
 - That a glass which isn't spoiled can always be finished. Every way of following the ticket is tried, for each order of the six puzzles and of 300 rushes.
 - The choice between Space's lamp and Return's, the wording and the rest of the advice on the counter, and how a word is spelled.
-- Everything on the page: the keys, the locking and the automatic return, the controls for Undo and Start over, Sunday's clock, the summary's first second, the drawings and figures, saving, and the layout. That is measured at both of the sizes above after each stroke of a careless week, with remarks of up to 377 letters, and may differ with other fonts. One test plays the page beside the rules, and reads the glasses, tickets and lamps back after every move.
+- Everything on the page: the keys, the locking and the automatic return, the controls for Undo and Start over, Sunday's clock, the summary's first second, the drawings and figures, saving, the notice, and the layout. That is measured at both of the sizes above after each stroke of a careless week, with remarks of up to 377 letters, and may differ with other fonts. One test plays the page beside the rules, and reads the glasses, tickets and lamps back after every move.
 - That Print asks for one printout, and that with print styles on, the menu has every drink, no buttons, and nothing cut off at the width of an A4 sheet. The one line that then opens the browser's print dialog is proved to do so.
 
 No test sees the animations, how the menu breaks across sheets, or that the shop stays off the paper. Those were only looked at, the last two in PDFs from Chromium. The sounds play without a fault in Chromium, but nobody has listened to them.
@@ -117,4 +113,4 @@ It's all in site/src/. A view's styles are in the .css file of the same name.
 | The state | game, saved, panels, commands, sound, speaker, printer |
 | The views | app, machine, stage, splashes, glass_picture, word, keyboard, tickets, portrait, boards, summary, menu, help |
 
-It uses Stet's look, icons, dialog, tabs, shortcuts and extra/undo. It leaves out extra/data_table, since the menu is a card to print and has nothing to sort or filter. It leaves out toasts, since nearly every stroke has something to say, which one line on the counter does without covering the machine. It leaves out tooltips, since the keys have their names on them.
+It uses Stet's look, icons, dialog, tabs, shortcuts and extra/undo. It leaves out extra/data_table, since the menu is a card to print and has nothing to sort or filter. It leaves out toasts, since nearly every stroke has something to say, which one line on the counter does without covering the machine. The notice of an unreadable menu isn't a toast either, since one floats over the window and would cover a phone's keys or glasses. It leaves out tooltips, since the keys have their names on them.

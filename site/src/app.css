@@ -94,6 +94,21 @@ header :global(:focus-visible) { outline: 2px solid #ffe9a8; outline-offset: 1px
 .lesson small { display: block; color: var(--teal); font: bold 13px var(--font-typed); text-transform: uppercase }
 .lesson p { margin: 0; font-size: max(14px, calc(17 * var(--u))); line-height: 1.3 }
 
+.notice {
+  display: flex;
+  align-items: center;
+  justify-content: space-between;
+  gap: 10px;
+  padding: 4px 4px 4px 12px;
+  border: 2px solid var(--cherry);
+  border-radius: var(--radius);
+  background: var(--paper);
+  color: var(--deep-cherry);
+  font-size: 14px;
+  font-weight: bold;
+  line-height: 1.2;
+}
+
 .corner { position: absolute; pointer-events: auto; width: calc(272 * var(--u)); font-size: calc(16.5 * var(--u)) }
 .top { top: calc(14 * var(--u)); height: calc(168 * var(--u)) }
 .bottom { bottom: calc(8 * var(--u)); height: calc(152 * var(--u)) }
@@ -169,6 +184,7 @@ header :global(:focus-visible) { outline: 2px solid #ffe9a8; outline-offset: 1px
   .lesson small { display: inline }
   .lesson button { min-height: 32px }
   .lesson p { order: 1; grid-column: span 2; font-size: 13.5px; line-height: 1.2 }
+  .notice { order: 1; grid-column: span 2; margin-top: 3px; font-size: 13px }
 
   .stage { left: 50%; justify-self: start; translate: -50% }
   .body { margin-top: calc(-34 * var(--scene-u)) }

@@ -88,7 +88,8 @@ view Tools() {
 view Lesson() {
   <div class="lesson">
     <h2><small>{game.day.label}</small> " {game.day.title}"</h2>
-    <p>{lesson(game.day)}</p>
+    // A short window has no room for both, and nothing that's needed for play may be covered.
+    if saved.shows_loss { <LossNotice/> } else { <p>{lesson(game.day)}</p> }
     <button
       class="small"
       disabled={game.shift.clock == 0}
@@ -100,6 +101,22 @@ view Lesson() {
     >
       <Icon name={icons.rotate_ccw}/>
       "Start over"
+    </button>
+  </div>
+}
+
+view LossNotice() {
+  <div class="notice">
+    <span role="alert">"Your saved menu and stars couldn't be read, so you're starting afresh."</span>
+    <button
+      class="small"
+      on.keydown={commands.keep_button_keys(event)}
+      on.click={
+        saved.dismiss_loss()
+        panels.focus_typewriter()
+      }
+    >
+      "Dismiss"
     </button>
   </div>
 }

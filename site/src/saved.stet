@@ -8,8 +8,25 @@ live slot = storage.slot("soda-fountain-keepsakes", Keepsakes {})
 
 pub live keepsakes = @slot.value
 
+// The slot can be read again after the next save, but the player may not have seen the notice yet.
+pub var shows_loss = false
+
+task watch_for_loss {
+  run while @slot.is_unreadable
+
+  @shows_loss = true
+}
+
+pub fn dismiss_loss() { @shows_loss = false }
+
 // Stars are only ever earned by serving a drink, so this is the one moment to save.
 pub fn keep(drink: Drink, day: Day, shift: Shift) {
+  // A tab that was asleep may not have heard of the damage, which this save would then hide.
+  if not @slot.is_unreadable {
+    @slot.read_again()
+    if @slot.is_unreadable { @shows_loss = true }
+  }
+
   @slot.change(it => {
     it.add_drink(day, drink)
     it.add_result(day, shift)

@@ -66,3 +66,12 @@ test "Space or Enter on Dismiss presses it, and makes no move" {
   tab.press_in("Dismiss", each("space", "enter"))
   expect not tab.is_visible(notice) and figures(tab)[0] == "1"
 }
+
+test "the notice is each tab's own to dismiss, and a later save doesn't bring it back" {
+  first = open_with("not a menu")
+  second = open_tab("/")
+  first.click("Dismiss")
+  type_moves(first, "JH")
+  expect not first.is_visible(notice)
+  expect second.is_visible(notice) and menu_words(second) == ["Jibhum"]
+}
