@@ -38,14 +38,14 @@ Where the brief is silent:
 - From heaviest to lightest, the syrups are hazelnut, damson, strawberry, julep, apricot and ginger. Ice takes up one measure, and stays where it lands.
 - A glass holds five measures. A sixth settles, and then the top one runs over. A return throws out all but the lowest three.
 - A ticket that says "stack as shown" needs that exact sequence, and one that says "any order" needs just those measures. A drink is served as soon as it matches, even if a slosh did it. A wrong one is never served.
-- A glass is called spoiled when adding measures can't make it match its ticket. The counter says to rinse it, unless a return would slosh out all that's wrong. If a return would serve it, its ticket says so in place of Rinse. That more pours and then a slosh or an overflow can sometimes save one is left for players to find.
+- A glass is called spoiled when adding measures can't make it match its ticket. The counter says to rinse it, unless a return would slosh out all that's wrong. If a return would serve it, its ticket says so in place of Rinse. More pours and then a slosh or an overflow can sometimes save a spoiled glass, but that trick is for players to find.
 - Every order is one that can be finished from any glass that isn't spoiled.
 - The next customer comes early if the shop is empty. The rush ends once three have walked out.
 - A word has a syllable for each key that poured into its glass, and a hyphen where the glass rode back. A rinse starts a new word.
 - Whatever reaches the drip tray counts as spilled, including a rinsed glass and the glass of someone who walked out. No star before Sunday is earned unless everyone is served.
-- If the saved menu and stars can't be read, the player starts afresh, and the old text stays in the browser's storage. A notice says so, in place of the day's lesson, until it's dismissed or the page is closed.
 - From Monday to Saturday, Undo takes back Start over as it does a move, after any moves that were made since. The day comes back exactly as it was, and its earlier moves can still be taken back. The summary's Play again begins with nothing to undo.
 - The menu has each word once. Neither Start over nor Undo takes off a word or a star. The menu, the stars, the best rush and the sound setting are saved in the browser. A day that's under way is kept while you look at another, but not over a reload.
+- If the saved menu and stars can't be read, the player starts afresh, and the old text stays in the browser's storage. A notice says so, in place of the day's lesson, until it's dismissed or the page is closed.
 - In a window of 1366x650 or 390x664, the spouts, glasses, tickets, keys and remarks are all in view after any stroke. A remark of over 180 letters may be set in smaller type. In a narrow window the spouts stand closer together than the keys, to leave room for the glasses, and on a phone each bottle has its key's letter in place of its name.
 - One press of a key makes at most one move, and it's that key's move, whatever was clicked before. Only Backspace repeats when it's held.
 - For the first second that a day's summary is open, Space and Enter do nothing. Nor does one that's still held down from before. A click and Escape work at once.
@@ -80,7 +80,7 @@ These hold for every input to the rules' code. The proofs stop at the page: that
 
 **Undo**
 
-- From Monday to Saturday, an Undo straight after a move or Start over gives back exactly the day that was there. Going further back is only tested. Sunday has no Undo.
+- From Monday to Saturday, an Undo straight after the player's move or Start over gives back exactly the day that was there. Going further back, or past the margin's own return, is only tested. Sunday has no Undo.
 - The code for Start over and Undo never uses the browser's storage, where the menu and the stars are kept.
 
 **Stars and the menu**
@@ -97,7 +97,7 @@ These hold for every input to the rules' code. The proofs stop at the page: that
 - That each of the six puzzles can be played for three stars, that following the lamps always serves everyone without a spill, and that the rush's orders can be made. Par is a little above the best play that a search found, which may not be the best there is.
 - That a glass which isn't spoiled can always be finished. Every way of following the ticket is tried, for each order of the six puzzles and of 300 rushes.
 - The choice between Space's lamp and Return's, the wording and the rest of the advice on the counter, and how a word is spelled.
-- Everything on the page: the keys, the locking and the automatic return, the controls for Undo and Start over, Sunday's clock, the summary's first second, the drawings and figures, saving, the notice, and the layout. That is measured at both of the sizes above after each stroke of a careless week, with remarks of up to 377 letters, and may differ with other fonts. One test plays the page beside the rules, and reads the glasses, tickets and lamps back after every move.
+- Everything on the page: the keys, the locking and the automatic return, the controls for Undo and Start over, Sunday's clock, the summary's first second, the drawings and figures, saving, the notice, and the layout. Two tests play the page beside the rules, and read the glasses, tickets and lamps back after every move. Another measures what's in view at 1366x650 and 390x664 after each stroke of a careless week, with remarks of up to 377 letters. A much longer remark, or a wider font, could still run past the edge.
 - That Print asks for one printout, and that with print styles on, the menu has every drink, no buttons, and nothing cut off at the width of an A4 sheet. The one line that then opens the browser's print dialog is proved to do so.
 
 No test sees the animations, how the menu breaks across sheets, or that the shop stays off the paper. Those were only looked at, the last two in PDFs from Chromium. The sounds play without a fault in Chromium, but nobody has listened to them.

@@ -107,7 +107,9 @@ view Lesson() {
 
 view LossNotice() {
   <div class="notice">
-    <span role="alert">"Your saved menu and stars couldn't be read, so you're starting afresh."</span>
+    <span role="alert">
+      "Your saved menu and stars couldn't be read, so you're starting afresh."
+    </span>
     <button
       class="small"
       on.keydown={commands.keep_button_keys(event)}
@@ -122,7 +124,14 @@ view LossNotice() {
 }
 
 view Stage() {
-  <div class="stage" id="typewriter" tabindex="-1" role="group" aria-label="Typewriter" on.keydown={commands.release_clicked_key(event)}>
+  <div
+    class="stage"
+    id="typewriter"
+    tabindex="-1"
+    role="group"
+    aria-label="Typewriter"
+    on.keydown={commands.release_clicked_key(event)}
+  >
     <div class="scene"><Machine/></div>
     <Tickets/>
     <div class="body"><Keyboard/></div>
