@@ -2,7 +2,7 @@
 
 A puzzle game in a web page. Glasses ride a typewriter's carriage under seven spouts. Each key pours one syrup and moves every glass along, so the puzzle is to fill four orders with one row of keystrokes. Each drink is named by the keys that poured it, such as *Jibhumglo-frizdee*, and goes on a keepsake menu that you can print.
 
-Monday to Saturday are puzzles with three stars each, in which time passes only when you type. Sunday is a rush against a real clock.
+Monday to Saturday are puzzles with three stars each, in which time passes only when you type. Sunday is a rush against a real clock. The Specials are 999 more puzzles, and any puzzle can show you its answer.
 
 It's written in Stet, whose pages are experimental. It has only been tried in Chromium. A phone has to be held upright, since on its side it can't show the glasses and the keys together.
 
@@ -22,6 +22,7 @@ Click the keys, or type them. Shift makes no difference to the letters, Space, E
 | Enter | Returns the carriage, and loads glasses for the people who are waiting | 5 |
 | 1 to 4 | Rinses that glass | 2 |
 | Backspace | Takes back a move or Start over, except on Sunday | |
+| Escape | Ends a showing | |
 
 ## The rules
 
@@ -42,14 +43,32 @@ Where the brief is silent:
 - Every order is one that can be finished from any glass that isn't spoiled.
 - The next customer comes early if the shop is empty. The rush ends once three have walked out.
 - A word has a syllable for each key that poured into its glass, and a hyphen where the glass rode back. A rinse starts a new word.
-- Whatever reaches the drip tray counts as spilled, including a rinsed glass and the glass of someone who walked out. No star before Sunday is earned unless everyone is served.
-- From Monday to Saturday, Undo takes back Start over as it does a move, after any moves that were made since. The day comes back exactly as it was, and its earlier moves can still be taken back. The summary's Play again begins with nothing to undo.
-- The menu has each word once. Neither Start over nor Undo takes off a word or a star. The menu, the stars, the best rush and the sound setting are saved in the browser. A day that's under way is kept while you look at another, but not over a reload.
+- Whatever reaches the drip tray counts as spilled, including a rinsed glass and the glass of someone who walked out. No puzzle earns a star unless everyone is served.
+- In a puzzle, Undo takes back Start over as it does a move, after any moves that were made since. The day comes back exactly as it was, and its earlier moves can still be taken back. The summary's Play again begins with nothing to undo.
+- The menu has each word once. No play takes off a word or a star, or makes a best worse. The menu, the stars, the bests, the best rush and the sound setting are saved in the browser. A day or a special that's under way is kept while you look at another, but not over a reload.
+- A puzzle's best is the fewest ticks in which everyone has been served without a spill. The chalkboard and the summary show it, once there is one. Stars from before bests were kept give none.
 - If the saved menu and stars can't be read, the player starts afresh, and the old text stays in the browser's storage. A notice says so, in place of the day's lesson, until it's dismissed or the page is closed.
-- In a window of 1366x650 or 390x664, the spouts, glasses, tickets, keys and remarks are all in view after any stroke. A remark of over 180 letters may be set in smaller type. In a narrow window the spouts stand closer together than the keys, to leave room for the glasses, and on a phone each bottle has its key's letter in place of its name.
+- In a window of 1366x650 or 390x664, the spouts, glasses, tickets, keys, remarks, ticks and par are all in view after any stroke, and so is Back to my game in a showing. A remark of over 180 letters may be set in smaller type. In a narrow window the spouts stand closer together than the keys, to leave room for the glasses, and on a phone each bottle has its key's letter in place of its name.
+- Each color chip in the queue has its key's letter. A drink's chips run from its bottom to its top.
 - One press of a key makes at most one move, and it's that key's move, whatever was clicked before. Only Backspace repeats when it's held.
 - For the first second that a day's summary is open, Space and Enter do nothing. Nor does one that's still held down from before. A click and Escape work at once.
 - Sunday's clock stands still behind a dialog and in a hidden tab. After a look at another day, it waits for your next stroke.
+
+The Specials:
+
+- They're numbered 1 to 999, and are played as Monday to Saturday are. A number is always the same puzzle, and no two have the same list of orders. Each opens within a second.
+- Numbers 1, 4, 7… have five customers, drinks of two or three measures, and lamps. Numbers 2, 5, 8… have eight, and two to four measures. Numbers 3, 6, 9… have eleven, and three to five.
+- Each has both kinds of ticket, and an answer that serves everyone without a spill. Par is that answer's ticks plus two, and always pressing the leftmost lit key would miss it. The answer may not be the quickest there is.
+- The first time that the tab is opened after the page loads, it shows today's special, by the player's own calendar. That's number 1 up to 1 January 2027, and one more each day after, with 1 following 999. From then on it shows the one that was chosen last, and that one's stars.
+- Previous and Next stop at the ends. A summary offers the next number, so Special 999's offers none.
+- The box takes a number on Enter, and hands the keys back to the machine. Spaces around it and zeros before it make no difference. Anything else is refused, and stays in the box. Typing there never works the machine.
+- A special's drinks go on the menu as "First poured for Mabel, in Special 212".
+
+Show me:
+
+- Every puzzle has it, and Sunday doesn't. It sets the puzzle up from its start, and lights the next key of a three-star answer, for the player to press. Undo steps back. Every other typewriter key, rinsing and Start over do nothing. The margin returns the carriage by itself, as ever.
+- The page says that it's a showing. It earns no word, star or best, lights no star on the chalkboard, and opens no summary. At its end, the remarks give its ticks.
+- Back to my game, Escape or going to another puzzle ends it. The player's own game is as they left it, with its Undo.
 
 ## What's proved
 
