@@ -18,7 +18,7 @@ fn is_needed_now(shift: Shift, flavor: Flavor) -> Bool {
 }
 
 // Whether any glass has yet to pass a spout that it needs.
-fn has_work_ahead(shift: Shift) -> Bool {
+pub fn has_work_ahead(shift: Shift) -> Bool {
   any holder in 0..holder_count {
     Flavor.all.any(flavor => {
       flavor.spout() <= column_of(holder, shift.carriage.position) and needs(shift, holder, flavor)

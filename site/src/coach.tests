@@ -2,6 +2,7 @@ import ./customer { Customer }
 import ./day { Day }
 import ./moves { play_all }
 import ./order { mixed }
+import ./special { Special }
 
 const choices: List<Move> =
   Flavor.all.map(flavor => Move.key(flavor)) + [Move.space, :carriage_return]
@@ -42,6 +43,11 @@ fn always_ends_well(shift: Shift) -> Bool {
 
 test "whichever lit key is pressed each time, everyone is served and nothing is spilled" {
   for day in Day.all.filter(it => it.has_lamps) { expect always_ends_well(day.open(0)) }
+}
+
+test "the lamps lead to a good end in every special that has them, too" {
+  set_time_limit(120s)
+  for number in 1..1000 by 3 { expect always_ends_well(Special(number).opening) }
 }
 
 test "the advice names the glass that's in trouble" {

@@ -1,6 +1,7 @@
 import ./flavor { Flavor }
 import ./glass { slosh_line }
 import ./layers { with_measure }
+import ./special { Special }
 
 type Layers = List<Flavor>
 
@@ -58,6 +59,16 @@ test "on every day, a glass that isn't called spoiled can be finished on the rea
     for seed in 0..(if day.is_rush() { 300 } else { 1 }) {
       for order in orders_of(day.open(seed)) { orders.add(order) }
     }
+  }
+
+  expect orders.filter(order => not dead_ends(order).is_empty()) == Set()
+}
+
+test "in every special, a glass that isn't called spoiled can be finished on the real machine" {
+  set_time_limit(120s)
+  var orders = Set<Order>()
+  for number in 1..=999 {
+    for order in orders_of(Special(number).opening) { orders.add(order) }
   }
 
   expect orders.filter(order => not dead_ends(order).is_empty()) == Set()

@@ -37,13 +37,13 @@ fn random_order(edit rng: Rng, size: Int) -> Order {
 
 // A return can leave a glass with just the drink's lowest layers, whichever were poured first. The
 // rest then has to go in on one line, so from right to left.
-fn can_be_topped_off(layers: [Flavor]) -> Bool {
+pub fn can_be_topped_off(layers: [Flavor]) -> Bool {
   if layers.size <= slosh_line { return true }
   rest = layers[slosh_line..].sorted_by(flavor => -flavor.spout())
   poured_onto(layers[..slosh_line], rest) == layers
 }
 
-fn poured_onto(start: [Flavor], pours: [Flavor]) -> List<Flavor> {
+pub fn poured_onto(start: [Flavor], pours: [Flavor]) -> List<Flavor> {
   var layers = start.list()
   for flavor in pours { layers = with_measure(layers, flavor) }
   layers
