@@ -4,10 +4,11 @@ import widgets/tabs
 import ./boards
 import ./coach
 import ./commands
-import ./day { Day, lesson }
+import ./day { Day }
 import ./game
 import ./help { Help }
 import ./keyboard { Keyboard }
+import ./level { Level }
 import ./machine { Machine }
 import ./menu { Menu, TodaysCard }
 import ./panels
@@ -30,7 +31,7 @@ view Page() {
     <main>
       <tabs.Panel id="days" class="shop">
         <Lesson/>
-        <Stage key={game.day}/>
+        <Stage key={game.level}/>
         <div class="counter"><Remarks/></div>
         <Boards/>
       </tabs.Panel>
@@ -49,13 +50,13 @@ view Week() {
     id="days"
     class="week"
     aria-label="Days"
-    items={Day.all}
-    selected={game.day}
+    items={Day.all.map(day => Level.day(day))}
+    selected={game.level}
     on.select={game.choose(value)}
   >
-    view label(day) {
-      stars = saved.keepsakes.stars_for(day)
-      <span>{day.label[..3]}</span>
+    view label(level) {
+      stars = saved.keepsakes.stars_for(level)
+      <span>{level.label()[..3]}</span>
       <span class="tab-stars" aria-hidden="true">"{"★".repeat(stars)}{"☆".repeat(3 - stars)}"</span>
     }
   </tabs.Tabs>
@@ -87,9 +88,9 @@ view Tools() {
 
 view Lesson() {
   <div class="lesson">
-    <h2><small>{game.day.label}</small> " {game.day.title}"</h2>
+    <h2><small>{game.level.label()}</small> " {game.level.title()}"</h2>
     // A short window has no room for both, and nothing that's needed for play may be covered.
-    if saved.shows_loss { <LossNotice/> } else { <p>{lesson(game.day)}</p> }
+    if saved.shows_loss { <LossNotice/> } else { <p>{game.level.lesson()}</p> }
     <button
       class="small"
       disabled={game.shift.clock == 0}

@@ -35,7 +35,7 @@ view Figures() {
 
 view GoalList() {
   <ul class="goals">
-    for i, goal in goals_for(game.day) key i { <GoalLine goal={goal}/> }
+    for i, goal in goals_for(game.setup) key i { <GoalLine goal={goal}/> }
   </ul>
 }
 
@@ -67,7 +67,7 @@ pub view Queue(...section) {
       if @unseen > 0 { "{@unseen} more at the door. " }
       if @to_come == 0 {
         "Nobody else is coming."
-      } else if game.day.is_rush() {
+      } else if game.level.is_rush() {
         "They keep coming."
       } else {
         "{@to_come} still to come."

@@ -1,6 +1,6 @@
-// The week's games, and how their moves play out in real time.
+// The player's games, and how their moves play out in real time.
 import tab
-import ./day { Day }
+import ./level { Level }
 import ./panels
 import ./saved
 import ./session { Session }
@@ -19,46 +19,52 @@ const closing_pause = 1400ms
 // A move and what came of it. Each has a new number, so that its animations start afresh.
 pub data Stroke { number: Int, move: Move, news: List<News> }
 
-// Every day has a game of its own, so looking at another day loses nothing.
-var sessions = fresh_sessions()
-pub var day = saved.keepsakes.day_to_resume()
+var session = fresh_session(:day(saved.keepsakes.day_to_resume()))
+
+// Every level has a game of its own, so looking at another loses nothing.
+var set_aside = Map<Level, Session>()
+
 pub var stroke: Stroke? = none
 var stroke_count = 0
 
-// Whether the player has made a move since coming to this day. The margin's own return isn't one.
+// Whether the player has made a move since coming to this level. The margin's own return isn't one.
 var has_typed = false
 
-pub live shift = @sessions[Int(@day)].shift
-pub live can_undo = @sessions[Int(@day)].can_undo()
+pub live setup = @session.setup
+pub live level = @setup.level()
+pub live shift = @session.shift
+pub live can_undo = @session.can_undo()
 
 // The keys are locked from the bell until the carriage is home.
 pub live is_locked = @shift.carriage.is_at_margin() or roll_back.running
 pub live is_rolling_back = roll_back.running
 
 // The rush stands still behind a dialog or in a hidden tab.
-live is_paused = @day.is_rush() and (panels.current is not none or not tab.visible)
+live is_paused = @level.is_rush() and (panels.current is not none or not tab.visible)
 
 fn fresh_seed() -> Int { Random.below(1_000_000_000) }
 
-fn fresh_sessions() -> List<Session> { Day.all.map(day => Session(day, fresh_seed())) }
+fn fresh_session(level: Level) -> Session { Session(level.set_up(), fresh_seed()) }
 
-pub fn choose(day: Day) {
-  if day == @day { return }
+pub fn choose(level: Level) {
+  if level == @level { return }
   come_to_rest()
-  @day = day
+  chosen = @set_aside.swap_remove(level) else fresh_session(level)
+  left = replace(edit @session, chosen)
+  @set_aside[left.setup.level()] = left
 }
 
 pub fn start_over() {
   claim never uses Storage
 
   come_to_rest()
-  @sessions[Int(@day)].start_over(fresh_seed())
+  @session.start_over(fresh_seed())
 }
 
 // Unlike Start over, this leaves nothing to undo.
 pub fn play_again() {
   come_to_rest()
-  @sessions[Int(@day)] = Session(@day, fresh_seed())
+  @session = Session(@setup, fresh_seed())
 }
 
 pub fn can_play(move: Move) -> Bool { not @is_locked and @shift.allows(move) }
@@ -66,7 +72,7 @@ pub fn can_play(move: Move) -> Bool { not @is_locked and @shift.allows(move) }
 pub fn play(move: Move) {
   if not can_play(move) { return }
   @has_typed = true
-  follow_up(move, @sessions[Int(@day)].play(move))
+  follow_up(move, @session.play(move))
 }
 
 pub fn undo() {
@@ -74,7 +80,7 @@ pub fn undo() {
 
   if not @can_undo { return }
   come_to_rest()
-  @sessions[Int(@day)].undo()
+  @session.undo()
 }
 
 fn come_to_rest() {
@@ -83,7 +89,7 @@ fn come_to_rest() {
   @has_typed = false
 }
 
-fn play_by_itself(move: Move) { follow_up(move, @sessions[Int(@day)].play_by_itself(move)) }
+fn play_by_itself(move: Move) { follow_up(move, @session.play_by_itself(move)) }
 
 fn follow_up(move: Move, news: List<News>) {
   // A quiet tick leaves the last stroke on show.
@@ -93,7 +99,7 @@ fn follow_up(move: Move, news: List<News>) {
   @stroke = Stroke { number: @stroke_count, move, news }
   if move is :carriage_return { roll_back() }
   for item in news {
-    if item is :served(drink) { saved.keep(drink, @day, @shift) }
+    if item is :served(drink) { saved.keep(drink, @setup, @shift) }
   }
 
   sound.accompany(move, news, @shift)
@@ -107,14 +113,14 @@ action roll_back() {
 
 task return_at_margin {
   run while @shift.carriage.is_at_margin() and not @shift.is_over() and not @is_paused
-  restart on @day
+  restart on @level
 
   await sleep(bell_pause)
   play_by_itself(:carriage_return)
 }
 
 task rush_clock {
-  run while @day.is_rush() and @has_typed and not @shift.is_over() and not @is_paused
+  run while @level.is_rush() and @has_typed and not @shift.is_over() and not @is_paused
 
   loop {
     await sleep(1s)

@@ -1,4 +1,5 @@
 import ./coach
+import ./day { Day }
 import ./flavor { Flavor }
 import ./layers { with_measure }
 import ./moves { play_all, solution }
@@ -12,14 +13,14 @@ fn after(day: Day, letters: Str) -> Shift {
 
 fn standings(day: Day, letters: Str) -> List<Standing> {
   shift = after(day, letters)
-  goals_for(day).map(goal => goal.standing(shift))
+  goals_for(:day(day)).map(goal => goal.standing(shift))
 }
 
 test "every day up to Saturday can be played for three stars" {
   for i, ticks in [27, 35, 60, 69, 71, 100] {
     day = Day.all[i]
     shift = after(day, solution(day))
-    expect shift.is_over() and shift.clock == ticks and stars(day, shift) == 3
+    expect shift.is_over() and shift.clock == ticks and stars(:day(day), shift) == 3
 
     // Par is only a little above the best play that's known.
     expect day.par is some(par) and par <= ticks * 13 / 10

@@ -3,34 +3,60 @@ import json { Json }
 import ./day { Day }
 import ./glass { Mark }
 import ./goals
+import ./level { Level, Setup }
 import ./shift { Drink, Shift }
+import ./special { Number }
 
 // The layers aren't kept, since the word makes them again.
-pub data Entry { word: List<Mark>, customer: Text, day: Day }
+pub data Entry { word: List<Mark>, customer: Text, day: Day, special: Number? = none }
 Entry is Json
+
+// A special's entry has a day too, which is never shown. Without one, a tab that still had the page
+// from before the Specials would find the whole menu unreadable, and save a blank one over it.
+fn entry_for(level: Level, drink: Drink) -> Entry {
+  claim result.word == drink.glass.word and result.customer == drink.customer.name()
+  claim result.level() == level
+
+  (word, customer) = (drink.glass.word, drink.customer.name())
+  match level {
+    :day(day) => Entry { word, customer, day }
+    :special(number) => Entry { word, customer, day: :saturday, special: number }
+  }
+}
+
+pub fn Entry.level(self) -> Level {
+  if @special is some(number) { :special(number) } else { :day(@day) }
+}
 
 pub type Stars = Int where 0 <= it <= 3
 
 pub data Keepsakes { menu: List<Entry> = [], stars: Map<Text, Stars> = Map(), best_rush: Int = 0 }
 Keepsakes is Json
 
-pub fn Keepsakes.stars_for(self, day: Day) -> Stars { @stars.get(day.name) else 0 }
+// What a level's results are saved under.
+fn key_of(level: Level) -> Text {
+  match level {
+    :day(day) => day.name
+    :special(number) => "{number}"
+  }
+}
+
+pub fn Keepsakes.stars_for(self, level: Level) -> Stars { @stars.get(key_of(level)) else 0 }
 
 // A word is printed once, under the name of whoever had it first.
-pub fn Keepsakes.add_drink(edit self, day: Day, drink: Drink) {
+pub fn Keepsakes.add_drink(edit self, level: Level, drink: Drink) {
   claim @menu.any(entry => entry.word == drink.glass.word)
   claim @menu.size >= old @menu.size and @menu[..old @menu.size] == old @menu
 
   // A new word gets one entry, and nothing else changes.
-  spec entry_for_drink = Entry { word: drink.glass.word, customer: drink.customer.name(), day }
   spec is_new = every entry in old @menu { entry.word != drink.glass.word }
-  claim @menu == if is_new { old @menu + [entry_for_drink] } else { old @menu }
+  claim @menu == if is_new { old @menu + [entry_for(level, drink)] } else { old @menu }
   claim identical(self, Keepsakes { ..old self, menu: @menu })
 
   claim if has_each_word_once(old @menu) { has_each_word_once(@menu) }
 
   if @menu.any(entry => entry.word == drink.glass.word) { return }
-  @menu.push(Entry { word: drink.glass.word, customer: drink.customer.name(), day })
+  @menu.push(entry_for(level, drink))
 }
 
 // This isn't a claim on the type, since a saved menu that broke it would be thrown away whole.
@@ -40,26 +66,29 @@ spec fn has_each_word_once(menu: [Entry]) -> Bool {
   }
 }
 
-pub fn Keepsakes.add_result(edit self, day: Day, shift: Shift) {
-  // Playing a day again can't lose anything.
-  claim every other: Day { @stars_for(other) >= (old self).stars_for(other) }
+pub fn Keepsakes.add_result(edit self, setup: Setup, shift: Shift) {
+  spec played = setup.level()
+
+  // Playing again can't lose anything.
+  claim every other: Level { @stars_for(other) >= (old self).stars_for(other) }
   claim @best_rush >= old @best_rush
 
-  // The better result is kept, for this day alone, and nothing else changes.
-  claim @stars_for(day) == max((old self).stars_for(day), goals.stars(day, shift))
-  claim every other: Day {
-    other == day or @stars_for(other) == (old self).stars_for(other)
+  // The better result is kept, for this level alone, and nothing else changes.
+  claim @stars_for(played) == max((old self).stars_for(played), goals.stars(setup, shift))
+  claim every other: Level {
+    other == played or @stars_for(other) == (old self).stars_for(other)
   }
 
   claim @best_rush
-    == if day == :sunday { max(old @best_rush, shift.drinks.size) } else { old @best_rush }
+    == if played == :day(:sunday) { max(old @best_rush, shift.drinks.size) } else { old @best_rush }
   claim identical(self, Keepsakes { ..old self, stars: @stars, best_rush: @best_rush })
 
-  @stars[day.name] = max(@stars_for(day), goals.stars(day, shift))
-  if day.is_rush() { @best_rush = max(@best_rush, shift.drinks.size) }
+  level = setup.level()
+  @stars[key_of(level)] = max(@stars_for(level), goals.stars(setup, shift))
+  if level.is_rush() { @best_rush = max(@best_rush, shift.drinks.size) }
 }
 
 // The day that someone who comes back should start on.
 pub fn Keepsakes.day_to_resume(self) -> Day {
-  Day.all.first_where(day => @stars_for(day) == 0) else :sunday
+  Day.all.first_where(day => @stars_for(:day(day)) == 0) else :sunday
 }

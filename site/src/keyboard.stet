@@ -76,7 +76,7 @@ view Key(move: Move, label: Str, shortcut: Str, children: view(), ...button) {
     type="button"
     tabindex="-1"
     class="plain key"
-    class.lit={game.day.has_lamps and not game.is_locked and coach.is_lit(game.shift, move)}
+    class.lit={game.level.has_lamps() and not game.is_locked and coach.is_lit(game.shift, move)}
     aria-label={label}
     aria-keyshortcuts={shortcut}
     aria-disabled={not game.can_play(move)}

@@ -6,6 +6,7 @@ import ./glass { Glass, spell }
 import ./glass_picture { Standalone }
 import ./keepsakes { Entry }
 import ./layers { describe }
+import ./level { Level }
 import ./panels
 import ./printer { Printer }
 import ./saved
@@ -49,9 +50,13 @@ view Item(entry: Entry) {
     <div>
       <h3><Word marks={entry.word}/></h3>
       <p class="recipe">"From the bottom: {describe(@layers)}."</p>
-      <p class="credit">"First poured for {entry.customer}, on a {entry.day.label}"</p>
+      <p class="credit">"First poured for {entry.customer}, {occasion(entry.level())}"</p>
     </div>
   </li>
+}
+
+fn occasion(level: Level) -> Text {
+  if level is :day(_) { "on a {level.label()}" } else { "in {level.label()}" }
 }
 
 // The card that stands on the counter, on which today's latest drinks are typed.

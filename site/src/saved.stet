@@ -1,7 +1,7 @@
 // The keepsakes, as this browser has them saved.
 import storage
-import ./day { Day }
 import ./keepsakes { Keepsakes }
+import ./level { Setup }
 import ./shift { Drink, Shift }
 
 live slot = storage.slot("soda-fountain-keepsakes", Keepsakes {})
@@ -20,7 +20,7 @@ task watch_for_loss {
 pub fn dismiss_loss() { @shows_loss = false }
 
 // Stars are only ever earned by serving a drink, so this is the one moment to save.
-pub fn keep(drink: Drink, day: Day, shift: Shift) {
+pub fn keep(drink: Drink, setup: Setup, shift: Shift) {
   // A tab that was asleep may not have heard of the damage, which this save would then hide.
   if not @slot.is_unreadable {
     @slot.read_again()
@@ -28,7 +28,7 @@ pub fn keep(drink: Drink, day: Day, shift: Shift) {
   }
 
   @slot.change(it => {
-    it.add_drink(day, drink)
-    it.add_result(day, shift)
+    it.add_drink(setup.level(), drink)
+    it.add_result(setup, shift)
   })
 }

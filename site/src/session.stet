@@ -1,24 +1,25 @@
-// One day's game, and what Undo can bring back of it.
+// The game of one day or special, and what Undo can bring back of it.
 import extra/undo { History }
-import ./day { Day }
+import ./level { Setup }
 import ./shift { Move, News, Shift }
 
 // Other files can't write `shift`, so whatever the player does to it has to be one of these
 // methods.
-pub type Session { day: Day, pub readonly shift: Shift, history: History<Shift> }
+pub type Session { pub readonly setup: Setup, pub readonly shift: Shift, history: History<Shift> }
   claim @history.max_steps > 0
 
-pub fn Session.new(day: Day, seed: Int) -> Session {
-  claim result.day == day and not result.can_undo()
+pub fn Session.new(take setup: Setup, seed: Int) -> Session {
+  claim identical(result.setup, setup) and not result.can_undo()
 
   // Every try at the day adds to the one history, so it has no limit.
-  Session { day, shift: day.open(seed), history: History<Shift>.new(max_steps: Size.max_items()) }
+  history = History<Shift>.new(max_steps: Size.max_items())
+  Session { shift: setup.open(seed), setup, history }
 }
 
 pub fn Session.can_undo(self) -> Bool {
-  claim if @day == :sunday { not result }
+  claim if @setup.is_rush() { not result }
 
-  not @day.is_rush() and @history.can_undo()
+  not @setup.is_rush() and @history.can_undo()
 }
 
 pub fn Session.undo(edit self) {
@@ -26,7 +27,7 @@ pub fn Session.undo(edit self) {
 }
 
 pub fn Session.play(edit self, move: Move) -> List<News> {
-  claim @day == :sunday or @undoes_to(old @shift)
+  claim @setup.is_rush() or @undoes_to(old @shift)
 
   @remember()
   @shift.play(move)
@@ -37,14 +38,14 @@ pub fn Session.play(edit self, move: Move) -> List<News> {
 pub fn Session.play_by_itself(edit self, move: Move) -> List<News> { @shift.play(move) }
 
 pub fn Session.start_over(edit self, seed: Int) {
-  claim @day == :sunday or @undoes_to(old @shift)
+  claim @setup.is_rush() or @undoes_to(old @shift)
 
   @remember()
-  @shift = @day.open(seed)
+  @shift = @setup.open(seed)
 }
 
 fn Session.remember(edit self) {
-  if not @day.is_rush() { @history.record(@shift) }
+  if not @setup.is_rush() { @history.record(@shift) }
 }
 
 // Whether Undo is on offer, and would give back exactly this.

@@ -1,5 +1,5 @@
 test "however often the day is started over, Undo goes all the way back" {
-  var session = Session(:saturday, 0)
+  var session = Session(:day(:saturday), 0)
   _ = session.play(:key(:julep))
   first_try = copy session.shift
   for _ in 0..600 {

@@ -18,11 +18,23 @@ pub type Number = Int where 1 <= it <= last_number
 const ticks_to_spare = 2
 const ticks_between_arrivals = 4
 
-pub table Tier | title: Str | customers: Int | shortest: Int | tallest: Int | patience: Int
-    | has_lamps: Bool {
-  small  | "A quick one"  | 5  | 2 | 3 | 80  | true
-  medium | "The regulars" | 8  | 2 | 4 | 100 | false
-  large  | "A big crowd"  | 11 | 3 | 5 | 150 | false
+// A drink has from `shortest` to `tallest` measures.
+pub table Tier | customers: Int | shortest: Int | tallest: Int | patience: Int | has_lamps: Bool {
+  small        | 5              | 2             | 3            | 80            | true
+  medium       | 8              | 2             | 4            | 100           | false
+  large        | 11             | 3             | 5            | 150           | false
+}
+
+pub table title(tier: Tier) -> Str {
+  :small  => "A quick one"
+  :medium => "The regulars"
+  :large  => "A big crowd"
+}
+
+pub table lesson(tier: Tier) -> Str {
+  :small  => "Five customers. The lamps will get everyone served, but par takes planning."
+  :medium => "Eight customers, and no lamps. Look at the queue before you return."
+  :large  => "Eleven customers, and no lamps. Mind the red line on the tall orders."
 }
 
 pub fn tier_of(number: Number) -> Tier { Tier.all[(number - 1) % 3] }

@@ -37,10 +37,10 @@ pub view Summary() {
     on.close={panels.close()}
     on.keydown={drop_late_stroke(event)}
   >
-    <p class="day">"{game.day.label}, closing time"</p>
-    <h2>{headlines[stars(game.day, @shift)]}</h2>
+    <p class="day">"{game.level.label()}, closing time"</p>
+    <h2>{headlines[stars(game.setup, @shift)]}</h2>
     <ul class="stars">
-      for i, goal in goals_for(game.day) key i {
+      for i, goal in goals_for(game.setup) key i {
         standing = goal.standing(@shift)
         <li class={standing.name} style.--order="{i}">
           <Icon name={icons.star} class="star"/>
@@ -50,7 +50,7 @@ pub view Summary() {
       }
     </ul>
     <p class="tally">{tally()}</p>
-    if game.day.is_rush() {
+    if game.level.is_rush() {
       <p class="tally">
         "Your best rush is {saved.keepsakes.best_rush.with_noun("drink", "drinks")}."
       </p>
@@ -77,7 +77,7 @@ view Choices() {
   <footer>
     <button on.click={panels.open(:menu)}>"See the whole menu"</button>
     <button
-      autofocus={game.day.next() is none}
+      autofocus={game.level.next() is none}
       on.click={
         game.play_again()
         panels.close()
@@ -85,7 +85,7 @@ view Choices() {
     >
       "Play again"
     </button>
-    if game.day.next() is some(next) {
+    if game.level.next() is some(next) {
       <button
         class="primary"
         autofocus
@@ -94,7 +94,7 @@ view Choices() {
           panels.close()
         }
       >
-        "On to {next.label}"
+        "On to {next.label()}"
       </button>
     }
   </footer>
