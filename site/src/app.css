@@ -158,6 +158,8 @@ header :global(:focus-visible) { outline: 2px solid #ffe9a8; outline-offset: 1px
 
 @media (max-width: 1120px) {
   .tools .words { display: none }
+  .week { gap: 2px }
+  .week :global([role="tab"]) { min-width: 0; padding-inline: 3px }
 }
 
 /* A narrow window draws the spouts and the carriage smaller than the keys, so that the glasses are
@@ -167,7 +169,7 @@ header :global(:focus-visible) { outline: 2px solid #ffe9a8; outline-offset: 1px
   h1 { font-size: 17px; line-height: 1.05 }
   h1 span { display: block; font-size: 16px }
   .week { order: 1; width: 100% }
-  .week :global([role="tab"]) { flex: 1; min-width: 0 }
+  .week :global([role="tab"]) { flex: auto; padding-inline: 0 }
   .tools button { min-height: 36px }
 
   main {

@@ -50,13 +50,13 @@ view Week() {
     id="days"
     class="week"
     aria-label="Days"
-    items={Day.all.map(day => Level.day(day))}
+    items={Day.all.map(day => Level.day(day)) + [Level.special(game.special_number)]}
     selected={game.level}
-    on.select={game.choose(value)}
+    on.select={game.choose_tab(value)}
   >
     view label(level) {
       stars = saved.keepsakes.stars_for(level)
-      <span>{level.label()[..3]}</span>
+      <span>if level is :day(day) { {day.label[..3]} } else { "Specials" }</span>
       <span class="tab-stars" aria-hidden="true">"{"★".repeat(stars)}{"☆".repeat(3 - stars)}"</span>
     }
   </tabs.Tabs>

@@ -1,11 +1,14 @@
 // The player's games, and how their moves play out in real time.
+import locale
 import tab
+import time
 import ./level { Level }
 import ./panels
 import ./saved
 import ./session { Session }
 import ./shift { Move, News }
 import ./sound
+import ./special { Number }
 
 // The bell rings at the margin, and this much later the carriage sets off by itself.
 const bell_pause = 500ms
@@ -23,6 +26,10 @@ var session = fresh_session(:day(saved.keepsakes.day_to_resume()))
 
 // Every level has a game of its own, so looking at another loses nothing.
 var set_aside = Map<Level, Session>()
+
+// The special that its tab stands for.
+pub var special_number = todays_special()
+var has_seen_specials = false
 
 pub var stroke: Stroke? = none
 var stroke_count = 0
@@ -46,12 +53,27 @@ fn fresh_seed() -> Int { Random.below(1_000_000_000) }
 
 fn fresh_session(level: Level) -> Session { Session(level.set_up(), fresh_seed()) }
 
+fn todays_special() -> Number {
+  now = Clock.now()
+  special.number_on(locale.local_date(now) else time.date(now))
+}
+
+// The page may have been open since yesterday, so the first look at the Specials checks the date.
+pub fn choose_tab(level: Level) {
+  is_first_look = level is :special(_) and not @has_seen_specials
+  choose(if is_first_look { :special(todays_special()) } else { level })
+}
+
 pub fn choose(level: Level) {
   if level == @level { return }
   come_to_rest()
   chosen = @set_aside.swap_remove(level) else fresh_session(level)
   left = replace(edit @session, chosen)
   @set_aside[left.setup.level()] = left
+  if level is :special(number) {
+    @special_number = number
+    @has_seen_specials = true
+  }
 }
 
 pub fn start_over() {

@@ -103,7 +103,7 @@ test "a perfect day puts each of its drinks on the menu, and saves three stars f
   type_moves(tab, solution(day))
   tab.reload()
   expect tab.texts(css(".tab-stars"))
-    == Day.all.map(it => Text(if it == day { "★★★" } else { "☆☆☆" }))
+    == Day.all.map(it => Text(if it == day { "★★★" } else { "☆☆☆" })) + [Text("☆☆☆")]
 
   var shift = day.open(0)
   play_all(edit shift, solution(day))

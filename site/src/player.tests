@@ -37,6 +37,9 @@ pub fn type_moves(tab: BrowserTab, letters: Str) {
   }
 }
 
+// Such as "Monday" or "Special 212".
+pub fn heading(tab: BrowserTab) -> Text { tab.texts(css(".lesson small")).join("") }
+
 pub fn remarks(tab: BrowserTab) -> Text { tab.texts(css(".remarks")).join("") }
 
 // The chalkboard's ticks, drinks served and measures spilled.

@@ -3,6 +3,7 @@
 // Players have stars and bests saved by number, so nothing may ever change what a number makes.
 // That goes for the solver and the lamps too, and special.tests has a fingerprint of all 999.
 import random { Rng }
+import time { Date }
 import ./coach
 import ./customer { Customer }
 import ./flavor { Flavor }
@@ -14,6 +15,14 @@ import ./carriage
 
 pub const last_number = 999
 pub type Number = Int where 1 <= it <= last_number
+
+const first_day = Date { year: 2027, month: 1, day: 1 }
+
+pub fn number_on(date: Date) -> Number {
+  claim if date.day_number() <= first_day.day_number() { result == 1 }
+
+  max(Int(date.day_number()) - first_day.day_number(), 0) % last_number + 1
+}
 
 const ticks_to_spare = 2
 const ticks_between_arrivals = 4

@@ -65,6 +65,15 @@ test "always pressing the leftmost lit key misses every special's par" {
   }
 }
 
+test "today's special is 1 until 2027 begins, and then one more each day, with 1 after 999" {
+  for (text, number) in [
+    ("1970-01-01", 1), ("2026-12-31", 1), ("2027-01-01", 1), ("2027-01-02", 2), ("2027-03-01", 60),
+    ("2028-03-01", 426), ("2029-09-25", 999), ("2029-09-26", 1), ("2032-06-21", 1),
+  ] {
+    expect Date.parse(text).map(date => number_on(date)) == number
+  }
+}
+
 test "no two specials have the same list of orders" {
   set_time_limit(120s)
   expect Set.of(List.filled_by(999, i => orders_in_letters(Special(i + 1)))).size == 999
