@@ -94,6 +94,8 @@ header :global(:focus-visible) { outline: 2px solid #ffe9a8; outline-offset: 1px
 .lesson small { display: block; color: var(--teal); font: bold 13px var(--font-typed); text-transform: uppercase }
 .lesson p { margin: 0; font-size: max(14px, calc(17 * var(--u))); line-height: 1.3 }
 
+.controls { display: flex; align-items: center; gap: 8px }
+
 .notice {
   display: flex;
   align-items: center;
@@ -184,6 +186,9 @@ header :global(:focus-visible) { outline: 2px solid #ffe9a8; outline-offset: 1px
   .lesson { grid-template-columns: 1fr auto; row-gap: 0; width: 100%; padding: 2px 12px 0 }
   .lesson h2 { font-size: 19px }
   .lesson small { display: inline }
+  .special { column-gap: 8px }
+  .special h2 { font-size: 17px }
+  .special small { display: block; line-height: 1 }
   .lesson button { min-height: 32px }
   .lesson p { order: 1; grid-column: span 2; font-size: 13.5px; line-height: 1.2 }
   .notice { order: 1; grid-column: span 2; margin-top: 3px; font-size: 13px }

@@ -12,6 +12,7 @@ import ./level { Level }
 import ./machine { Machine }
 import ./menu { Menu, TodaysCard }
 import ./panels
+import ./picker { Picker }
 import ./printer { PrintDialog, Printer }
 import ./saved
 import ./sound
@@ -87,10 +88,17 @@ view Tools() {
 }
 
 view Lesson() {
-  <div class="lesson">
+  <div class="lesson" class.special={game.level is :special(_)}>
     <h2><small>{game.level.label()}</small> " {game.level.title()}"</h2>
     // A short window has no room for both, and nothing that's needed for play may be covered.
     if saved.shows_loss { <LossNotice/> } else { <p>{game.level.lesson()}</p> }
+    <Controls/>
+  </div>
+}
+
+view Controls() {
+  <div class="controls">
+    if game.level is :special(number) { <Picker number={number}/> }
     <button
       class="small"
       disabled={game.shift.clock == 0}

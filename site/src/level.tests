@@ -1,6 +1,6 @@
 // The Specials, as the page offers them.
 import test_tabs { BrowserTab, css, open_blank_tab, open_tab, wait }
-import ./player { Silence, figures, heading, type_moves }
+import ./player { Silence, figures, heading, open_special, type_moves }
 import ./speaker { Speaker }
 
 with test_tabs, Speaker = Silence {}
@@ -62,4 +62,48 @@ test "a special that's under way is kept with its Undo, but not over a reload" {
   tab.reload()
   tab.click("Specials")
   expect figures(tab) == ["0", "0/11", "0"] and tab.is_disabled("Undo")
+}
+
+// This is as the tests' own build makes it, so it also shows that a browser makes the same one.
+fn expect_opens_as_ever(tab: BrowserTab, number: Int) {
+  made = Special(number)
+  open_special(tab, number)
+  expect tab.texts(css(".goal .aim"))[2] == "Finish in {made.par()} ticks"
+  expect tab.texts(css(".slip .flavor")) == made.opening.tickets.flat_map(ticket => {
+    (ticket?.customer.order.layers else []).reversed().map(flavor => Text(flavor.label))
+  })
+}
+
+test "a number is the same puzzle in another browser and time zone, a year later" {
+  expect_opens_as_ever(open_in("Europe/London"), 212)
+  wait(366 * 24h)
+  expect_opens_as_ever(open_in("Asia/Tokyo"), 212)
+}
+
+const keys_for_212 = "JHH_DGFDS/JJ___DDDSA/_H__FFFAA/___J_SAD"
+
+test "a special earns its own stars, credits its drinks, and leads on to the next number" {
+  tab = open_tab("/")
+  open_special(tab, 212)
+  type_moves(tab, keys_for_212)
+  wait(2s)
+  expect tab.is_visible("Special 212, closing time") and tab.count(css(".stars .earned")) == 3
+  tab.click("On to Special 213")
+  expect heading(tab) == "Special 213" and figures(tab) == ["0", "0/11", "0"]
+  expect tab.texts(css(".tab-stars")).all(stars => stars == "☆☆☆")
+
+  tab.reload()
+  open_special(tab, 212)
+  expect tab.texts(css(".tab-stars")) == List.filled(7, Text("☆☆☆")) + [Text("★★★")]
+  tab.click("Keepsake menu")
+  credits = tab.texts(css(".credit"))
+  expect credits.size == 8 and credits.all(credit => credit.ends_with(", in Special 212"))
+  expect credits.has("First poured for Mabel, in Special 212")
+}
+
+test "the last special's summary offers no next one" {
+  tab = open_tab("/")
+  open_special(tab, 999)
+  type_moves(tab, "_/".repeat(30))
+  expect tab.texts(css("dialog footer button")) == ["See the whole menu", "Play again"]
 }

@@ -40,6 +40,17 @@ pub fn type_moves(tab: BrowserTab, letters: Str) {
 // Such as "Monday" or "Special 212".
 pub fn heading(tab: BrowserTab) -> Text { tab.texts(css(".lesson small")).join("") }
 
+// Types in the Specials' box, and presses Enter.
+pub fn enter_number(tab: BrowserTab, text: Str) {
+  tab.type("Special number", text)
+  tab.press("enter")
+}
+
+pub fn open_special(tab: BrowserTab, number: Int) {
+  tab.click("Specials")
+  enter_number(tab, "{number}")
+}
+
 pub fn remarks(tab: BrowserTab) -> Text { tab.texts(css(".remarks")).join("") }
 
 // The chalkboard's ticks, drinks served and measures spilled.

@@ -16,6 +16,8 @@ import ./carriage
 pub const last_number = 999
 pub type Number = Int where 1 <= it <= last_number
 
+pub fn parse_number(text: Str) -> Number? { Number.of(try text.trim().parse_digits(10)) }
+
 const first_day = Date { year: 2027, month: 1, day: 1 }
 
 pub fn number_on(date: Date) -> Number {

@@ -65,6 +65,21 @@ test "always pressing the leftmost lit key misses every special's par" {
   }
 }
 
+test parse_number {
+  "1"                    => 1
+  "999"                  => 999
+  " 007 "                => 7
+  "0"                    => none
+  "1000"                 => none
+  "-1"                   => none
+  "+1"                   => none
+  "2.5"                  => none
+  "1e2"                  => none
+  "1 2"                  => none
+  ""                     => none
+  "18446744073709551617" => none
+}
+
 test "today's special is 1 until 2027 begins, and then one more each day, with 1 after 999" {
   for (text, number) in [
     ("1970-01-01", 1), ("2026-12-31", 1), ("2027-01-01", 1), ("2027-01-02", 2), ("2027-03-01", 60),
