@@ -13,6 +13,9 @@ h2 { color: var(--deep-cherry); font: italic bold 1.05em var(--font-heading); te
 .chalk { gap: 0.4em; align-content: space-evenly; border: 0.4em solid #b9824f; background: #26352f; color: #f4f1e6 }
 .figures { display: flex; justify-content: space-between; padding-bottom: 0.35em; border-bottom: 1px dashed #ffffff50; text-align: center }
 .figures div { display: grid; flex: 1 }
+.figures:has(.best) { gap: 0.4em }
+.figures:has(.best) dd { font-size: 1.35em }
+.best dd { color: #ffd84d }
 dt { color: #b9d3c6; font-size: 0.8em; font-weight: normal }
 dd { font: bold 1.55em / 1.1 var(--font-typed) }
 

@@ -6,6 +6,7 @@ import ./game
 import ./goals { Goal, goals_for }
 import ./layers { describe }
 import ./portrait { Portrait }
+import ./saved
 import ./tickets { Patience, mood_of }
 
 // The board has room for this many faces.
@@ -29,6 +30,9 @@ view Figures() {
     } else {
       <div><dt>"Served"</dt><dd>"{@shift.drinks.size}/{@shift.customer_count}"</dd></div>
       <div><dt>"Spilled"</dt><dd>"{@shift.carriage.tray.size}"</dd></div>
+    }
+    if saved.keepsakes.best_for(game.level) is some(best) {
+      <div class="best"><dt>"Best"</dt><dd>"{best}"</dd></div>
     }
   </dl>
 }

@@ -2,7 +2,7 @@
 import json { Json }
 import ./day { Day }
 import ./glass { Mark }
-import ./goals
+import ./goals { Goal }
 import ./level { Level, Setup }
 import ./shift { Drink, Shift }
 import ./special { Number }
@@ -30,7 +30,13 @@ pub fn Entry.level(self) -> Level {
 
 pub type Stars = Int where 0 <= it <= 3
 
-pub data Keepsakes { menu: List<Entry> = [], stars: Map<Text, Stars> = Map(), best_rush: Int = 0 }
+pub data Keepsakes {
+  menu: List<Entry> = [],
+  stars: Map<Text, Stars> = Map(),
+  bests: Map<Text, Int> = Map(),
+  best_rush: Int = 0,
+}
+
 Keepsakes is Json
 
 // What a level's results are saved under.
@@ -42,6 +48,9 @@ fn key_of(level: Level) -> Text {
 }
 
 pub fn Keepsakes.stars_for(self, level: Level) -> Stars { @stars.get(key_of(level)) else 0 }
+
+// The fewest ticks in which everyone has been served without a spill.
+pub fn Keepsakes.best_for(self, level: Level) -> Int? { @bests.get(key_of(level)) }
 
 // A word is printed once, under the name of whoever had it first.
 pub fn Keepsakes.add_drink(edit self, level: Level, drink: Drink) {
@@ -71,21 +80,43 @@ pub fn Keepsakes.add_result(edit self, setup: Setup, shift: Shift) {
 
   // Playing again can't lose anything.
   claim every other: Level { @stars_for(other) >= (old self).stars_for(other) }
+  claim every other: Level {
+    if (old self).best_for(other) is some(was) { @best_for(other) is some(now) and now <= was }
+  }
+
   claim @best_rush >= old @best_rush
 
   // The better result is kept, for this level alone, and nothing else changes.
   claim @stars_for(played) == max((old self).stars_for(played), goals.stars(setup, shift))
+  spec old_best = (old self).best_for(played)
+  spec is_clean = shift.drinks.size == shift.customer_count and shift.carriage.tray.is_empty()
+  spec is_new_best =
+    is_clean and played != :day(:sunday) and (old_best is none or shift.clock < (old_best else 0))
+  claim @best_for(played) == if is_new_best { some(shift.clock) } else { old_best }
+
   claim every other: Level {
-    other == played or @stars_for(other) == (old self).stars_for(other)
+    if other != played {
+      @stars_for(other) == (old self).stars_for(other)
+        and @best_for(other) == (old self).best_for(other)
+    }
   }
 
   claim @best_rush
     == if played == :day(:sunday) { max(old @best_rush, shift.drinks.size) } else { old @best_rush }
-  claim identical(self, Keepsakes { ..old self, stars: @stars, best_rush: @best_rush })
+  claim identical(self, Keepsakes {
+    ..old self,
+    stars: @stars,
+    bests: @bests,
+    best_rush: @best_rush,
+  })
 
   level = setup.level()
   @stars[key_of(level)] = max(@stars_for(level), goals.stars(setup, shift))
-  if level.is_rush() { @best_rush = max(@best_rush, shift.drinks.size) }
+  if level.is_rush() {
+    @best_rush = max(@best_rush, shift.drinks.size)
+  } else if Goal.spill_nothing.standing(shift) == :earned {
+    @bests[key_of(level)] = min(@best_for(level) else shift.clock, shift.clock)
+  }
 }
 
 // The day that someone who comes back should start on.

@@ -47,3 +47,31 @@ test "a special keeps its own stars, and is credited with its drinks" {
   expect [21, 211, 212, 213].map(number => keepsakes.stars_for(:special(number))) == [0, 0, 3, 0]
   expect Day.all.all(day => keepsakes.stars_for(:day(day)) == 0)
 }
+
+test "a day that's unfinished, or that someone walked out of, sets no best" {
+  var keepsakes = Keepsakes {}, shift = Day.monday.open(0)
+  play_all(edit shift, each("JH_G__S", "JH" + ".".repeat(80)))
+  keepsakes.add_result(:day(:monday), shift)
+  expect shift.carriage.tray.is_empty() and keepsakes.best_for(:day(:monday)) is none
+}
+
+test "a clean day sets a best even if it misses par, but the rush never does" {
+  var keepsakes = Keepsakes {}, shift = Day.monday.open(0)
+  play_all(edit shift, ".".repeat(10) + solution(:monday))
+  keepsakes.add_result(:day(:monday), shift)
+  keepsakes.add_result(:day(:sunday), shift)
+  expect Day.all.filter_map(day => keepsakes.best_for(:day(day))) == [37]
+}
+
+// These are the types that the page had before the Specials.
+data OldEntry is Json { word: List<Mark>, customer: Text, day: Day }
+data OldKeepsakes is Json { menu: List<OldEntry>, stars: Map<Text, Stars>, best_rush: Int }
+
+test "a tab that still has the old page can read a special's drinks and stars" {
+  var keepsakes = Keepsakes { stars: Map.of([0], _ => (key_of(:special(7)), 2)) }
+  var shift = Day.monday.open(0)
+  play_all(edit shift, "JH")
+  keepsakes.add_drink(:special(7), shift.drinks[0])
+  seen = json.decode<OldKeepsakes>(json.encode(keepsakes))
+  expect seen.menu.map(entry => spell(entry.word)) == ["Jibhum"] and seen.stars == keepsakes.stars
+}

@@ -1,6 +1,6 @@
 // The Specials, as the page offers them.
 import test_tabs { BrowserTab, css, open_blank_tab, open_tab, wait }
-import ./player { Silence, figures, heading, open_special, type_moves }
+import ./player { Silence, best, figures, heading, open_special, type_moves }
 import ./speaker { Speaker }
 
 with test_tabs, Speaker = Silence {}
@@ -82,7 +82,7 @@ test "a number is the same puzzle in another browser and time zone, a year later
 
 const keys_for_212 = "JHH_DGFDS/JJ___DDDSA/_H__FFFAA/___J_SAD"
 
-test "a special earns its own stars, credits its drinks, and leads on to the next number" {
+test "a special earns its own stars and best, credits its drinks, and leads on to the next number" {
   tab = open_tab("/")
   open_special(tab, 212)
   type_moves(tab, keys_for_212)
@@ -93,7 +93,15 @@ test "a special earns its own stars, credits its drinks, and leads on to the nex
   expect tab.texts(css(".tab-stars")).all(stars => stars == "☆☆☆")
 
   tab.reload()
-  open_special(tab, 212)
+  for day in Day.all {
+    tab.click(day.label[..3])
+    expect best(tab) is none
+  }
+
+  open_special(tab, 213)
+  expect best(tab) is none
+  tab.click("Previous")
+  expect best(tab) == "51" and tab.is_visible("Finish in 53 ticks")
   expect tab.texts(css(".tab-stars")) == List.filled(7, Text("☆☆☆")) + [Text("★★★")]
   tab.click("Keepsake menu")
   credits = tab.texts(css(".credit"))

@@ -54,7 +54,9 @@ pub fn open_special(tab: BrowserTab, number: Int) {
 pub fn remarks(tab: BrowserTab) -> Text { tab.texts(css(".remarks")).join("") }
 
 // The chalkboard's ticks, drinks served and measures spilled.
-pub fn figures(tab: BrowserTab) -> List<Text> { tab.texts(css(".figures dd")) }
+pub fn figures(tab: BrowserTab) -> List<Text> { tab.texts(css(".figures :not(.best) > dd")) }
+
+pub fn best(tab: BrowserTab) -> Text? { tab.texts(css(".figures .best dd")).first() }
 
 // Opens the keepsake menu, reads its words and closes it again.
 pub fn menu_words(tab: BrowserTab) -> List<Text> {

@@ -19,7 +19,7 @@ task watch_for_loss {
 
 pub fn dismiss_loss() { @shows_loss = false }
 
-// Stars are only ever earned by serving a drink, so this is the one moment to save.
+// Stars and bests are only ever earned by serving a drink, so this is the one moment to save.
 pub fn keep(drink: Drink, setup: Setup, shift: Shift) {
   // A tab that was asleep may not have heard of the damage, which this save would then hide.
   if not @slot.is_unreadable {

@@ -1,5 +1,5 @@
 import test_tabs { BrowserTab, css, open_blank_tab, open_tab, wait }
-import ./player { Silence, figures, menu_words, type_moves }
+import ./player { Silence, best, figures, menu_words, open_special, type_moves }
 import ./speaker { Speaker }
 
 with test_tabs, Speaker = Silence {}
@@ -74,4 +74,80 @@ test "the notice is each tab's own to dismiss, and a later save doesn't bring it
   type_moves(first, "JH")
   expect not first.is_visible(notice)
   expect second.is_visible(notice) and menu_words(second) == ["Jibhum"]
+}
+
+test "the best is the fewest ticks without a spill, and neither Undo nor a reload loses it" {
+  tab = open_tab("/")
+  expect best(tab) is none
+  for (keys, ticks) in [
+    ("_/JHJ___S_A/_HJGD_DS", "28"),
+    ("JA_/_HJGH/J___DSSDA", "28"),
+    ("J__/_HJGH/J___DSSDA", "27"),
+    ("_/JHJ___S_A/_HJGD_DS", "27"),
+  ] {
+    if tab.is_visible("Play again") { tab.click("Play again") }
+    type_moves(tab, keys)
+    wait(2s)
+    expect best(tab) == ticks and tab.is_visible("Your best without a spill is {ticks} ticks.")
+  }
+
+  tab.press("escape")
+  tab.press("backspace")
+  tab.reload()
+  expect best(tab) is none
+  tab.click("Mon")
+  expect best(tab) == "27"
+}
+
+test "a first finish with a spill shows no best" {
+  tab = open_tab("/")
+  type_moves(tab, "JA_/_HJGH/J___DSSDA")
+  wait(2s)
+  expect best(tab) is none and tab.count(css("dialog .tally")) == 1
+}
+
+test "two tabs that play at once keep the better best, and each other's specials" {
+  first = open_tab("/")
+  second = open_tab("/")
+  third = open_tab("/")
+  open_special(third, 212)
+  type_moves(first, "J__/_HJGH/J___DSSD")
+  type_moves(second, "_/JHJ___S_A/_HJGD_D")
+  type_moves(third, "JHH_DGFDS/JJ___DDDSA/_H__FFFAA/___J_SA")
+  type_moves(first, "A")
+  type_moves(third, "D")
+  type_moves(second, "S")
+  expect figures(second) == ["28", "5/5", "0"] and best(second) == "27"
+  open_special(second, 212)
+  expect best(second) == "51"
+}
+
+// The page wrote this before it had the Specials, after J__/_HJGH/J___DSSDA on Monday.
+const old_save = """
+  \{"menu":[
+  \{"word":[\{"syllable":"julep"},"hyphen",\{"syllable":"hazelnut"}],"customer":"Mabel","day":"monday"},
+  \{"word":[\{"syllable":"julep"},\{"syllable":"damson"},\{"syllable":"strawberry"}],"customer":"Dot","day":"monday"},
+  \{"word":[\{"syllable":"ginger"},"hyphen",\{"syllable":"strawberry"}],"customer":"Otis","day":"monday"},
+  \{"word":[\{"syllable":"hazelnut"},"hyphen",\{"syllable":"damson"}],"customer":"Gus","day":"monday"},
+  \{"word":[\{"syllable":"julep"},"hyphen",\{"syllable":"apricot"}],"customer":"Pearl","day":"monday"}
+  ],"stars":\{"monday":3},"best_rush":0}
+  """
+
+fn expect_old_keepsakes(tab: BrowserTab, new_words: List<Text>) {
+  tab.click("Mon")
+  expect not tab.is_visible(notice) and best(tab) is none
+  expect tab.texts(css(".tab-stars"))[0] == "★★★"
+  expect menu_words(tab) == new_words + ["Jib-aloo", "Hum-dee", "Glo-sip", "Jibdeesip", "Jib-hum"]
+  tab.click("Keepsake menu")
+  expect tab.texts(css(".credit")).last() == "First poured for Mabel, on a Monday"
+  tab.click("Close")
+}
+
+test "what was saved before the Specials opens whole, and outlasts a special's drink" {
+  tab = open_with(old_save)
+  expect_old_keepsakes(tab, [])
+  open_special(tab, 212)
+  type_moves(tab, "JHH_D")
+  tab.reload()
+  expect_old_keepsakes(tab, ["Jibhumdee"])
 }

@@ -55,6 +55,9 @@ pub view Summary() {
         "Your best rush is {saved.keepsakes.best_rush.with_noun("drink", "drinks")}."
       </p>
     }
+    if saved.keepsakes.best_for(game.level) is some(best) {
+      <p class="tally">"Your best without a spill is {best} ticks."</p>
+    }
     <ul class="drinks">
       for drink in @shift.drinks key drink.customer.id {
         <li>
