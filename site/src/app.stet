@@ -57,7 +57,9 @@ view Week() {
   >
     view label(level) {
       stars = saved.keepsakes.stars_for(level)
-      <span>if level is :day(day) { {day.label[..3]} } else { "Specials" }</span>
+      <span>
+        if level is :day(day) { {day.label[..3]} } else { "Specials" }
+      </span>
       <span class="tab-stars" aria-hidden="true">"{"★".repeat(stars)}{"☆".repeat(3 - stars)}"</span>
     }
   </tabs.Tabs>

@@ -1,11 +1,12 @@
 // The week. Each day up to Saturday is a puzzle that teaches one thing, and Sunday is a race.
 import json { Json }
 import ./customer { Customer }
+import ./flavor { Flavor }
 import ./order { Order, layered, mixed }
 import ./rush
-import ./shift { Shift }
+import ./shift { Move, Shift }
 
-// Par is a little more than the quickest way that's known, which moves.tests has. On a day with
+// Par is a little more than the quickest way that's known, which `solution` has. On a day with
 // lamps, a key lights up when the glass beneath its spout needs it.
 pub table Day | label: Str  | title: Str           | par: Int? | has_lamps: Bool {
   monday      | "Monday"    | "First pours"        | 32        | true
@@ -27,6 +28,26 @@ pub table lesson(day: Day) -> Str {
   :friday    => "A return sloshes out everything above the red line. Keep a tall drink at three measures or fewer until you can finish it in one line."
   :saturday  => "Twelve customers, and every trick of the week."
   :sunday    => "The clock also ticks by itself, once a second, from your first stroke. Serve all you can before three customers walk out."
+}
+
+// The quickest ways that a separate search found to play each day without a spill. "_" is
+// Space, and "/" is a return.
+pub table solution(day: Day) -> Str {
+  :monday    => "J__/_HJGH/J___DSSDA"
+  :tuesday   => "JHGH_DDA_/J_GH_SSDA/_HGJ_SD"
+  :wednesday => "J__F_F/___HHGF_AA/__JGFDF/___GFSS/J_GFDFDSSA"
+  :thursday  => "__J___D/__GF_GS_A/_H_J_FS/_JJJFS/___F_DDA/_H___FD"
+  :friday    => "JHG__DSAA/_J/_JHFDFS/__GHGD_AS/___FFFFDSA/JJHHG__SA"
+  :saturday  => "_H__GSA__A/JJ__FDD/_H_FGSA/_JGFGDFS/J_HFHSDA/__H_FSAS_A/__JFG_F/_HG_H_FD"
+  :sunday    => ""
+}
+
+pub fn Day.answer(self) -> List<Move> {
+  solution(self).chars.list().map(letter => match letter {
+    '_' => Move.space
+    '/' => :carriage_return
+    else => :key(Flavor.from_letter("{letter}") else panic("no key has this letter"))
+  })
 }
 
 pub fn Day.is_rush(self) -> Bool { self == :sunday }

@@ -1,4 +1,3 @@
-import ./flavor { Flavor }
 import ./glass { slosh_line }
 import ./layers { with_measure }
 import ./special { Special }

@@ -1,8 +1,8 @@
 import ./coach
-import ./day { Day }
+import ./day { Day, solution }
 import ./flavor { Flavor }
 import ./layers { with_measure }
-import ./moves { play_all, solution }
+import ./moves { play_all }
 import ./shift { Ticket }
 
 fn after(day: Day, letters: Str) -> Shift {

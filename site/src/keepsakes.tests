@@ -1,5 +1,6 @@
+import ./day { solution }
 import ./glass { spell }
-import ./moves { play_all, solution }
+import ./moves { play_all }
 
 test "only Sunday's drinks count toward the best rush" {
   var keepsakes = Keepsakes {}, shift = Day.monday.open(0)

@@ -1,6 +1,6 @@
 // What the player can choose to play: a day of the week, or a special.
 import ./day { Day }
-import ./shift { Shift }
+import ./shift { Move, Shift }
 import ./special { Number, Special, tier_of }
 
 pub type Level = day(Day) | special(Number)
@@ -73,6 +73,14 @@ pub fn Setup.par(self) -> Int? {
   match self {
     :day(weekday) => weekday.par
     :special(made) => made.par()
+  }
+}
+
+// A way to earn three stars, with a return wherever the margin sets one off. Sunday's is empty.
+pub fn Setup.answer(self) -> List<Move> {
+  match self {
+    :day(weekday) => weekday.answer()
+    :special(made) => made.answer
   }
 }
 

@@ -1,7 +1,7 @@
 import test_tabs { css, open_tab, wait }
-import ./day { Day }
+import ./day { Day, solution }
 import ./flavor { Flavor }
-import ./moves { play_all, solution }
+import ./moves { play_all }
 import ./player { Silence, figures, type_moves }
 import ./speaker { Speaker }
 

@@ -2,9 +2,9 @@
 import random
 import test_tabs { BrowserTab, css, open_tab, wait }
 import ./coach
-import ./day { Day }
+import ./day { Day, solution }
 import ./flavor { Flavor }
-import ./moves { move_for, solution }
+import ./moves { move_for }
 import ./player { Silence, figures, place }
 import ./shift { Move, Shift }
 import ./speaker { Speaker }

@@ -1,5 +1,5 @@
 import test_tabs { BrowserTab, becomes_true, css, open_tab, wait }
-import ./moves { solution }
+import ./day { solution }
 import ./player { Silence, figures, type_moves }
 import ./speaker { Speaker }
 
