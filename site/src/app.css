@@ -94,6 +94,7 @@ header :global(:focus-visible) { outline: 2px solid #ffe9a8; outline-offset: 1px
 .lesson small { display: block; color: var(--teal); font: bold 13px var(--font-typed); text-transform: uppercase }
 .lesson p { margin: 0; font-size: max(14px, calc(17 * var(--u))); line-height: 1.3 }
 
+.showing b { color: var(--deep-cherry) }
 .controls { display: flex; align-items: center; gap: 8px }
 
 .notice {
@@ -183,13 +184,17 @@ header :global(:focus-visible) { outline: 2px solid #ffe9a8; outline-offset: 1px
     --scene-u: calc(100cqw / 1400 * var(--stretch));
   }
 
-  .lesson { grid-template-columns: 1fr auto; row-gap: 0; width: 100%; padding: 2px 12px 0 }
+  .lesson { position: relative; grid-template-columns: 1fr auto; row-gap: 0; width: 100%; padding: 2px 12px 0 }
   .lesson h2 { font-size: 19px }
   .lesson small { display: inline }
   .special { column-gap: 8px }
   .special h2 { font-size: 17px }
   .special small { display: block; line-height: 1 }
   .lesson button { min-height: 32px }
+
+  /* The heading's row is full, but there's room beside the bottles. */
+  .lesson .show-me { position: absolute; z-index: 3; top: calc(100% + 4px); right: 4px; flex-direction: column; gap: 0; width: 17cqw; height: 44px; padding: 0 2px; font-size: 12px; line-height: 1.15; white-space: normal }
+
   .lesson p { order: 1; grid-column: span 2; font-size: 13.5px; line-height: 1.2 }
   .notice { order: 1; grid-column: span 2; margin-top: 3px; font-size: 13px }
 

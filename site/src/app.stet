@@ -32,7 +32,7 @@ view Page() {
     <main>
       <tabs.Panel id="days" class="shop">
         <Lesson/>
-        <Stage key={game.level}/>
+        <Stage key={(game.level, game.is_showing)}/>
         <div class="counter"><Remarks/></div>
         <Boards/>
       </tabs.Panel>
@@ -93,7 +93,16 @@ view Lesson() {
   <div class="lesson" class.special={game.level is :special(_)}>
     <h2><small>{game.level.label()}</small> " {game.level.title()}"</h2>
     // A short window has no room for both, and nothing that's needed for play may be covered.
-    if saved.shows_loss { <LossNotice/> } else { <p>{game.level.lesson()}</p> }
+    if saved.shows_loss {
+      <LossNotice/>
+    } else if game.is_showing {
+      <p class="showing">
+        <b>"This is a showing"</b>
+        " of a three-star answer. It earns nothing, and your own game is kept as you left it."
+      </p>
+    } else {
+      <p>{game.level.lesson()}</p>
+    }
     <Controls/>
   </div>
 }
@@ -101,9 +110,10 @@ view Lesson() {
 view Controls() {
   <div class="controls">
     if game.level is :special(number) { <Picker number={number}/> }
+    if not game.level.is_rush() { <ShowMe/> }
     <button
       class="small"
-      disabled={game.shift.clock == 0}
+      disabled={game.shift.clock == 0 or game.is_showing}
       on.keydown={commands.keep_button_keys(event)}
       on.click={
         game.start_over()
@@ -114,6 +124,25 @@ view Controls() {
       "Start over"
     </button>
   </div>
+}
+
+view ShowMe() {
+  <button
+    class="small show-me"
+    class.primary={game.is_showing}
+    on.keydown={commands.keep_button_keys(event)}
+    on.click={
+      if game.is_showing { game.end_showing() } else { game.start_showing() }
+      panels.focus_typewriter()
+    }
+  >
+    if game.is_showing {
+      "Back to my game"
+    } else {
+      <Icon name={icons.lightbulb}/>
+      "Show me"
+    }
+  </button>
 }
 
 view LossNotice() {
@@ -160,7 +189,12 @@ view Boards() {
 
 view Remarks() {
   live news = (game.stroke?.news else []).map(coach.remark).join(" ")
-  live advice = coach.advice(game.shift)
+  live advice: Text? = if game.is_showing {
+    coach.showing_advice(game.shift)
+  } else {
+    coach.advice(game.shift)
+  }
+
   live length = @news.size + (@advice?.size else 0)
 
   // One return can bring a dozen sentences. Smaller type keeps them in view, and the keys in place.

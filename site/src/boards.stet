@@ -3,7 +3,7 @@ import icons { Icon }
 import ./customer { Customer }
 import ./flavor { Flavor }
 import ./game
-import ./goals { Goal, goals_for }
+import ./goals { Goal, Standing, goals_for }
 import ./layers { describe }
 import ./portrait { Portrait }
 import ./saved
@@ -44,7 +44,7 @@ view GoalList() {
 }
 
 view GoalLine(goal: Goal) {
-  live standing = goal.standing(game.shift)
+  live standing: Standing = if game.is_showing { :possible } else { goal.standing(game.shift) }
 
   <li class="goal {@standing.name}">
     <Icon name={icons.star} class="star"/>

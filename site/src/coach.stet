@@ -100,9 +100,11 @@ pub fn is_lit(shift: Shift, move: Move) -> Bool {
   }
 }
 
+const margin_advice = "Ding! That's the margin, so back it goes."
+
 pub fn advice(shift: Shift) -> Text? {
   if shift.is_over() { return "The shop is closed." }
-  if shift.carriage.is_at_margin() { return "Ding! That's the margin, so back it goes." }
+  if shift.carriage.is_at_margin() { return margin_advice }
   if holder_to_rinse(shift) is some(holder) { return "Glass {holder + 1} is spoiled, so rinse it." }
 
   if shift.carriage.glasses.find_where(held => held?.is_too_full() == true) is some(holder) {
@@ -115,6 +117,13 @@ pub fn advice(shift: Shift) -> Text? {
   }
 
   none
+}
+
+// A showing has this in place of the advice, which doesn't know what the answer has in mind.
+pub fn showing_advice(shift: Shift) -> Text {
+  if shift.is_over() { return "The showing is over. It took {shift.clock} ticks." }
+  if shift.carriage.is_at_margin() { return margin_advice }
+  "This is a showing. Press the lit key."
 }
 
 // This is for a glass that's over the red line, and doesn't need a rinse.

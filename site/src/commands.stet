@@ -6,7 +6,7 @@ import ./game
 import ./panels
 import ./shift { Move }
 
-pub type Action = play(Move) | undo
+pub type Action = play(Move) | undo | end_showing
 
 pub live commands = Flavor.all.map(pour_command)
   + [
@@ -21,6 +21,9 @@ pub live commands = Flavor.all.map(pour_command)
       keys: "{holder + 1}",
     }
   })
+  + [Command { id: Action.end_showing, label: "End a showing", keys: "escape" }].filter(
+    _ => game.is_showing
+  )
 
 fn pour_command(flavor: Flavor) -> Command<Action> {
   Command { id: :play(:key(flavor)), label: flavor.label, keys: flavor.letter.lower_ascii() }
@@ -38,6 +41,8 @@ pub fn hear_key(event: KeyEvent) {
     // A key that's held down strikes only once, as on a real typewriter.
     :play(move) => if not event.repeat { game.play(move) }
     :undo => game.undo()
+    // An Escape that's still held from closing a dialog isn't meant for the showing.
+    :end_showing => if not event.repeat { game.end_showing() }
   }
 }
 

@@ -2,6 +2,8 @@
 import locale
 import tab
 import time
+import ./booth { Booth }
+import ./coach
 import ./level { Level }
 import ./panels
 import ./saved
@@ -22,7 +24,7 @@ const closing_pause = 1400ms
 // A move and what came of it. Each has a new number, so that its animations start afresh.
 pub data Stroke { number: Int, move: Move, news: List<News> }
 
-var session = fresh_session(:day(saved.keepsakes.day_to_resume()))
+var booth = Booth(fresh_session(:day(saved.keepsakes.day_to_resume())))
 
 // Every level has a game of its own, so looking at another loses nothing.
 var set_aside = Map<Level, Session>()
@@ -37,10 +39,11 @@ var stroke_count = 0
 // Whether the player has made a move since coming to this level. The margin's own return isn't one.
 var has_typed = false
 
-pub live setup = @session.setup
+pub live setup = @booth.own.setup
 pub live level = @setup.level()
-pub live shift = @session.shift
-pub live can_undo = @session.can_undo()
+pub live shift = @booth.front().shift
+pub live can_undo = @booth.front().can_undo()
+pub live is_showing = @booth.is_showing()
 
 // The keys are locked from the bell until the carriage is home.
 pub live is_locked = @shift.carriage.is_at_margin() or roll_back.running
@@ -68,7 +71,7 @@ pub fn choose(level: Level) {
   if level == @level { return }
   come_to_rest()
   chosen = @set_aside.swap_remove(level) else fresh_session(level)
-  left = replace(edit @session, chosen)
+  left = replace(edit @booth, Booth(chosen)).own
   @set_aside[left.setup.level()] = left
   if level is :special(number) {
     @special_number = number
@@ -79,22 +82,37 @@ pub fn choose(level: Level) {
 pub fn start_over() {
   claim never uses Storage
 
+  if @is_showing { return }
   come_to_rest()
-  @session.start_over(fresh_seed())
+  @booth.start_over(fresh_seed())
 }
 
 // Unlike Start over, this leaves nothing to undo.
 pub fn play_again() {
   come_to_rest()
-  @session = Session(@setup, fresh_seed())
+  @booth = Booth(Session(@setup, fresh_seed()))
 }
 
-pub fn can_play(move: Move) -> Bool { not @is_locked and @shift.allows(move) }
+pub fn start_showing() {
+  come_to_rest()
+  @booth.start_showing()
+}
+
+pub fn end_showing() {
+  come_to_rest()
+  @booth.end_showing()
+}
+
+pub fn can_play(move: Move) -> Bool { not @is_locked and @booth.allows(move) }
+
+pub fn is_lit(move: Move) -> Bool {
+  can_play(move) and (@is_showing or (@level.has_lamps() and coach.is_lit(@shift, move)))
+}
 
 pub fn play(move: Move) {
   if not can_play(move) { return }
   @has_typed = true
-  follow_up(move, @session.play(move))
+  follow_up(move, @booth.play(move))
 }
 
 pub fn undo() {
@@ -102,7 +120,7 @@ pub fn undo() {
 
   if not @can_undo { return }
   come_to_rest()
-  @session.undo()
+  @booth.undo()
 }
 
 fn come_to_rest() {
@@ -111,7 +129,7 @@ fn come_to_rest() {
   @has_typed = false
 }
 
-fn play_by_itself(move: Move) { follow_up(move, @session.play_by_itself(move)) }
+fn play_by_itself(move: Move) { follow_up(move, @booth.play_by_itself(move)) }
 
 fn follow_up(move: Move, news: List<News>) {
   // A quiet tick leaves the last stroke on show.
@@ -121,7 +139,7 @@ fn follow_up(move: Move, news: List<News>) {
   @stroke = Stroke { number: @stroke_count, move, news }
   if move is :carriage_return { roll_back() }
   for item in news {
-    if item is :served(drink) { saved.keep(drink, @setup, @shift) }
+    if item is :served(drink) and not @booth.is_showing() { saved.keep(drink, @booth) }
   }
 
   sound.accompany(move, news, @shift)
@@ -135,7 +153,7 @@ action roll_back() {
 
 task return_at_margin {
   run while @shift.carriage.is_at_margin() and not @shift.is_over() and not @is_paused
-  restart on @level
+  restart on @level, @is_showing
 
   await sleep(bell_pause)
   play_by_itself(:carriage_return)
@@ -151,7 +169,7 @@ task rush_clock {
 }
 
 task sum_up {
-  run while @shift.is_over() and @stroke is not none
+  run while @shift.is_over() and @stroke is not none and not @is_showing
 
   await sleep(closing_pause)
   if panels.current is none { panels.open(:summary) }

@@ -1,5 +1,4 @@
 // The typewriter's keys. In a wide window, each flavor's is straight below its spout.
-import ./coach
 import ./flavor { Flavor }
 import ./game
 import ./shift { Move }
@@ -76,7 +75,7 @@ view Key(move: Move, label: Str, shortcut: Str, children: view(), ...button) {
     type="button"
     tabindex="-1"
     class="plain key"
-    class.lit={game.level.has_lamps() and not game.is_locked and coach.is_lit(game.shift, move)}
+    class.lit={game.is_lit(move)}
     aria-label={label}
     aria-keyshortcuts={shortcut}
     aria-disabled={not game.can_play(move)}

@@ -51,6 +51,21 @@ pub fn open_special(tab: BrowserTab, number: Int) {
   enter_number(tab, "{number}")
 }
 
+// Presses the one key that's lit, and waits out any return. It gives the key as `type_moves` takes
+// it, or none if no key is lit.
+pub fn press_lit_key(tab: BrowserTab) -> Text? {
+  if tab.count(css(".lit")) == 0 { return none }
+  expect tab.count(css(".lit")) == 1
+  letter: Text = match try tab.attribute(css(".lit"), "aria-keyshortcuts") {
+    "Space" => "_"
+    "Enter" => "/"
+    other => other
+  }
+
+  type_moves(tab, letter)
+  letter
+}
+
 pub fn remarks(tab: BrowserTab) -> Text { tab.texts(css(".remarks")).join("") }
 
 // The chalkboard's ticks, drinks served and measures spilled.

@@ -1,8 +1,8 @@
 // The keepsakes, as this browser has them saved.
 import storage
+import ./booth { Booth }
 import ./keepsakes { Keepsakes }
-import ./level { Setup }
-import ./shift { Drink, Shift }
+import ./shift { Drink }
 
 live slot = storage.slot("soda-fountain-keepsakes", Keepsakes {})
 
@@ -20,7 +20,10 @@ task watch_for_loss {
 pub fn dismiss_loss() { @shows_loss = false }
 
 // Stars and bests are only ever earned by serving a drink, so this is the one moment to save.
-pub fn keep(drink: Drink, setup: Setup, shift: Shift) {
+pub fn keep(drink: Drink, booth: Booth) {
+  // A showing earns nothing.
+  proved require not booth.is_showing()
+
   // A tab that was asleep may not have heard of the damage, which this save would then hide.
   if not @slot.is_unreadable {
     @slot.read_again()
@@ -28,7 +31,7 @@ pub fn keep(drink: Drink, setup: Setup, shift: Shift) {
   }
 
   @slot.change(it => {
-    it.add_drink(setup.level(), drink)
-    it.add_result(setup, shift)
+    it.add_drink(booth.own.setup.level(), drink)
+    it.add_result(booth.own.setup, booth.own.shift)
   })
 }
