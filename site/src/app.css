@@ -95,6 +95,7 @@ header :global(:focus-visible) { outline: 2px solid #ffe9a8; outline-offset: 1px
 .lesson p { margin: 0; font-size: max(14px, calc(17 * var(--u))); line-height: 1.3 }
 
 .showing b { color: var(--deep-cherry) }
+.show-me { min-width: 124px }
 .controls { display: flex; align-items: center; gap: 8px }
 
 .notice {
@@ -193,7 +194,7 @@ header :global(:focus-visible) { outline: 2px solid #ffe9a8; outline-offset: 1px
   .lesson button { min-height: 32px }
 
   /* The heading's row is full, but there's room beside the bottles. */
-  .lesson .show-me { position: absolute; z-index: 3; top: calc(100% + 4px); right: 4px; flex-direction: column; gap: 0; width: 17cqw; height: 44px; padding: 0 2px; font-size: 12px; line-height: 1.15; white-space: normal }
+  .lesson .show-me { position: absolute; z-index: 3; top: calc(100% + 4px); right: 4px; flex-direction: column; gap: 0; width: 17cqw; min-width: 0; height: 44px; padding: 0 2px; font-size: 12px; line-height: 1.15; white-space: normal }
 
   .lesson p { order: 1; grid-column: span 2; font-size: 13.5px; line-height: 1.2 }
   .notice { order: 1; grid-column: span 2; margin-top: 3px; font-size: 13px }

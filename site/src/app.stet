@@ -172,7 +172,7 @@ view Stage() {
     aria-label="Typewriter"
     on.keydown={commands.release_clicked_key(event)}
   >
-    <div class="scene"><Machine/></div>
+    <div class="scene"><Machine/><boards.Slate/></div>
     <Tickets/>
     <div class="body"><Keyboard/></div>
   </div>

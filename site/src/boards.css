@@ -19,6 +19,15 @@ h2 { color: var(--deep-cherry); font: italic bold 1.05em var(--font-heading); te
 dt { color: #b9d3c6; font-size: 0.8em; font-weight: normal }
 dd { font: bold 1.55em / 1.1 var(--font-typed) }
 
+.slate { display: none }
+
+@media (max-width: 860px) {
+  .slate { position: absolute; top: 4px; left: calc(50% - 50cqw + 4px); display: flex; gap: 0; width: 23cqw; padding: 0.2em 0; border-width: 3px; font-size: max(12px, 2.4cqw); text-align: center }
+  .slate div { flex: 1 }
+  .slate dt { font-size: 0.9em }
+  .slate dd { font-size: 1.4em }
+}
+
 .goals { display: grid; gap: 0.15em }
 .goal { display: flex; align-items: center; gap: 0.5em }
 .star { width: 1.1em; height: 1.1em; color: #e0a828 }
@@ -32,12 +41,14 @@ dd { font: bold 1.55em / 1.1 var(--font-typed) }
 .leg { stroke: #aab6ba; stroke-width: 4; stroke-linecap: round }
 .cushion { fill: #e58591 }
 .more { color: #6d5b55; font-size: 0.8em }
-.queue { display: grid; grid-template-columns: repeat(4, 1fr); gap: 0.4em; align-content: center }
-.queue li { display: grid; gap: 0.2em; font-size: 0.85em; animation: come-in 400ms ease-out }
-.queue b { font-family: var(--font-heading) }
-.face { justify-self: center; width: 3.3em }
-.wish { display: flex; justify-content: center }
-.wish i { width: 0.8em; height: 0.8em; background: var(--syrup); box-shadow: inset 0 0 0 1px #0002 }
+
+/* Each customer has a row, which leaves room for five chips with letters that can be read. */
+.queue { display: grid; gap: 1px; align-content: start }
+.queue li { display: grid; grid-template-columns: 1.75em 3.4em auto minmax(0, 1fr); align-items: center; gap: 0.25em; font-size: 0.85em; animation: come-in 400ms ease-out }
+.queue b { font-family: var(--font-heading); text-align: left }
+.face { width: 100% }
+.wish { display: grid; grid-template-columns: repeat(5, 1.25em); font: bold max(12px, 1.15em) / 1.25 var(--font-sans) }
+.wish i { background: var(--syrup); color: var(--on-syrup); font-style: normal; box-shadow: inset 0 0 0 1px #0002 }
 .mixed i { border-radius: 50% }
 
 .weights { grid-template-columns: auto 1fr; gap: 0.8em }

@@ -37,6 +37,14 @@ view Figures() {
   </dl>
 }
 
+// In a narrow window the chalkboard is below the edge, so this stands beside the bottles.
+pub view Slate() {
+  <dl class="board chalk slate" aria-hidden="true">
+    <div><dt>"Ticks"</dt><dd>"{game.shift.clock}"</dd></div>
+    if game.setup.par() is some(par) { <div><dt>"Par"</dt><dd>"{par}"</dd></div> }
+  </dl>
+}
+
 view GoalList() {
   <ul class="goals">
     for i, goal in goals_for(game.setup) key i { <GoalLine goal={goal}/> }
@@ -95,14 +103,16 @@ view Stools() {
 view InQueue(customer: Customer) {
   <li>
     <Portrait class="face" regular={customer.regular()} mood={mood_of(customer)}/>
+    <b>{customer.name()}</b>
     <span
       class="wish {customer.order.style.name}"
       role="img"
       aria-label={describe(customer.order.layers)}
     >
-      for i, flavor in customer.order.layers key i { <i class="flavor-{flavor.name}"></i> }
+      for i, flavor in customer.order.layers key i {
+        <i class="flavor-{flavor.name}">{flavor.letter}</i>
+      }
     </span>
-    <b>{customer.name()}</b>
     <Patience customer={customer}/>
   </li>
 }

@@ -24,6 +24,15 @@ test "the queue shows who has arrived and what they want" {
   expect tab.is_visible("1 still to come.")
 }
 
+test "the queue's chips carry their keys' letters, from the bottom of the drink" {
+  tab = open_tab("/")
+  tab.click("Sat")
+  type_moves(tab, "_H__GSA__AJJ")
+  expect tab.texts(css(".queue b")) == ["Rufus", "Opal"]
+  expect tab.texts(css(".queue li:first-child .wish i")) == ["J", "D"]
+  expect tab.texts(css(".queue li:last-child .wish i")) == ["G", "F", "J", "F", "S"]
+}
+
 test "a queue that's too long for its board says how many more there are" {
   tab = open_tab("/")
   tab.click("Sat")

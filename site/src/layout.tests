@@ -1,7 +1,9 @@
 // What a player needs is in view together, on a laptop's short window and on a phone.
 import test_tabs { BoundingBox, BrowserTab, css, open_blank_tab, wait }
 import ./day { Day }
-import ./player { Silence, key_for, place, remarks, type_moves }
+import ./player {
+  Silence, figures, key_for, open_special, place, press_lit_key, remarks, type_moves,
+}
 import ./speaker { Speaker }
 
 with test_tabs, Speaker = Silence {}
@@ -57,11 +59,24 @@ table careless_play(day: Day) -> Str {
 }
 
 fn expect_playable(tab: BrowserTab, screen: Screen, keys: BoundingBox) {
-  expect_in_view(tab, screen, ".tap, .glass, .slip, .key, .remarks, .remarks *")
+  expect_in_view(tab, screen, ".tap, .glass, .slip, .key, .remarks, .remarks *, .lesson button")
+  expect_in_view(tab, screen, if screen == :phone { ".slate dd" } else { ".figures dd, .goal" })
 
   // The keys stay under the player's fingers, and nothing lies over them.
   expect tab.bounding_box(css(".flavors")) == keys
   expect tab.bounding_boxes(css(".tickets, .remarks")).all(box => not box.overlaps(keys))
+}
+
+fn expect_playable_throughout(tab: BrowserTab, screen: Screen, letters: Str) {
+  keys = tab.bounding_box(css(".flavors"))
+  for letter in letters.chars {
+    tab.press(key_for(letter))
+    expect_playable(tab, screen, keys)
+    if letter == '/' or place(tab) == 10 {
+      wait(2100ms)
+      expect_playable(tab, screen, keys)
+    }
+  }
 }
 
 test "after any stroke of any day, all that a player needs is in view" {
@@ -72,17 +87,79 @@ test "after any stroke of any day, all that a player needs is in view" {
   tab.set_reduced_motion(true)
   tab.set_frame_rate(4)
   tab.click(day.label[..3])
+  expect_playable_throughout(tab, screen, careless_play(day))
+  expect day == :sunday or remarks(tab).size > 300
+}
+
+// These end with remarks of 370 to 396 letters, which were found in the same way.
+test "after any stroke of a special, all that a player needs is in view" {
+  set_time_limit(240s)
+  screen = each(Screen.laptop, Screen.phone)
+  (number, letters) = each(
+    (1, "JJJJFFADAAJHJJHFDSSAJHJJFFD/JJJGFFF/JJHFDDFDAAJJJHGGFSAA"),
+    (2, "JHJGDGFASAJHHF/JJHHH/JJGHD/J/J/JHGJG/JHJGFGSSAAJHJ/JHHHHSAAAA"),
+  )
+  tab = open_on(screen)
+  tab.set_reduced_motion(true)
+  tab.set_frame_rate(4)
+  open_special(tab, number)
+  expect_playable_throughout(tab, screen, letters)
+  expect remarks(tab).size >= 370
+}
+
+test "after every stroke of a showing, so are Back to my game and all eight tabs" {
+  set_time_limit(240s)
+  screen = each(Screen.laptop, Screen.phone)
+  tab = open_on(screen)
+  tab.set_reduced_motion(true)
+  tab.set_frame_rate(4)
+  open_special(tab, 3)
+  tab.click("Show me")
   keys = tab.bounding_box(css(".flavors"))
-  for letter in careless_play(day).chars {
-    tab.press(key_for(letter))
+  loop {
     expect_playable(tab, screen, keys)
-    if letter == '/' or place(tab) == 10 {
-      wait(2100ms)
-      expect_playable(tab, screen, keys)
+    expect tab.texts(css(".show-me")) == ["Back to my game"]
+    expect_in_view(tab, screen, "[role=tab], [role=tab] span")
+    expect not tab.overflows_horizontally(css("html"))
+    if screen == :phone {
+      expect tab.texts(css(".slate dd")) == [figures(tab)[0], "112"]
     }
+
+    // On a phone these two stand beside the bottles.
+    for box in tab.bounding_boxes(css(".show-me, .slate")) {
+      expect tab.bounding_boxes(css(".bottle, .glass")).all(other => not other.overlaps(box))
+    }
+
+    if press_lit_key(tab) is none { break }
   }
 
-  expect day == :sunday or remarks(tab).size > 300
+  expect figures(tab) == ["110", "11/11", "0"]
+  tabs = tab.bounding_boxes(css("[role=tab]"))
+  expect tabs.size == 8 and tabs.all(box => box.y == tabs[0].y)
+}
+
+test "a phone's slate has the ticks, and a par only on a puzzle" {
+  set_time_limit(120s)
+  tab = open_on(:phone)
+  type_moves(tab, "J/")
+  expect tab.texts(css(".slate dt, .slate dd")) == ["Ticks", "6", "Par", "32"]
+  tab.click("Sun")
+  expect tab.texts(css(".slate dt, .slate dd")) == ["Ticks", "0"]
+}
+
+test "a full queue's chips are large enough to read, and stay on their board" {
+  set_time_limit(120s)
+  tab = open_on(each(Screen.laptop, Screen.phone))
+  tab.set_reduced_motion(true)
+  tab.click("Sat")
+  type_moves(tab, "_/".repeat(7))
+  board = tab.bounding_box(css(".waiting"))
+  chips = tab.bounding_boxes(css(".wish i"))
+  expect chips.size == 15 and chips.all(chip => chip.width >= 15.0 and chip.height >= 15.0)
+  for box in tab.bounding_boxes(css(".waiting *")) {
+    expect box.x >= board.x and box.x + box.width <= board.x + board.width
+    expect box.y >= board.y and box.y + box.height <= board.y + board.height
+  }
 }
 
 test "the notice of an unreadable menu covers nothing, and pushes nothing out of view" {
@@ -92,12 +169,12 @@ test "the notice of an unreadable menu covers nothing, and pushes nothing out of
   tab.set_reduced_motion(true)
   tab.store(:local, "soda-fountain-keepsakes", "not a menu")
   tab.reload()
-  for day in Day.all {
-    tab.click(day.label[..3])
+  for label in "Mon Tue Wed Thu Fri Sat Sun Specials Next Next".words().list() + ["Show me"] {
+    tab.click(label)
     expect_in_view(tab, screen, ".notice")
     expect_playable(tab, screen, tab.bounding_box(css(".flavors")))
     notice = tab.bounding_box(css(".notice"))
-    expect tab.bounding_boxes(css(".bottle, .glass, .slip, .key, .board"))
+    expect tab.bounding_boxes(css(".bottle, .glass, .slip, .key, .board, .controls button"))
       .all(box => not box.overlaps(notice))
   }
 }

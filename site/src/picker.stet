@@ -55,7 +55,10 @@ view NumberBox() {
       enterkeyhint="go"
       value={edit @text}
       on.input={@is_refused = false}
-      on.blur={@is_refused = false}
+      on.blur={
+        if @is_refused { @text = "" }
+        @is_refused = false
+      }
     />
     if @is_refused {
       <p class="refusal" role="alert">"Specials run from 1 to {last_number}."</p>
