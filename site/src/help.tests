@@ -9,6 +9,7 @@ test "the help's pictures show what its words say, and it lists every key" with 
   expect results
     == ["hazelnut, julep and ginger", "ginger, ice and hazelnut", "damson, strawberry and julep"]
   expect tab.count(css(".keys dt")) == 14
+  expect tab.texts(css("dialog > p > b")) == ["Specials", "Show me", "Your best"]
   tab.click("Close")
   expect tab.count(css("dialog")) == 0
 }
