@@ -52,6 +52,7 @@ pub fn Booth.allows(self, move: Move) -> Bool {
 pub fn Booth.play(edit self, move: Move) -> List<News> {
   claim @spares_own_game(old self)
   claim if not (old self).allows(move) { identical(self, old self) }
+  claim if (old self).allows(move) and not @own.setup.is_rush() { @undoes_to(old self) }
 
   if not @allows(move) { return [] }
   if edit @showing is some(showing) { showing.play(move) } else { @own.play(move) }
@@ -72,8 +73,16 @@ pub fn Booth.undo(edit self) {
 
 pub fn Booth.start_over(edit self, seed: Int) {
   claim if (old self).is_showing() { identical(self, old self) }
+  claim @is_showing() or @own.setup.is_rush() or @undoes_to(old self)
 
   if not @is_showing() { @own.start_over(seed) }
+}
+
+// Whether Undo is on offer, and would put exactly what was there back on the screen.
+spec fn Booth.undoes_to(self, before: Booth) -> Bool {
+  var booth = self
+  booth.undo()
+  @front().can_undo() and identical(booth.front().shift, before.front().shift)
 }
 
 // A showing stays on, and leaves the player's own game and its Undo exactly as they were.

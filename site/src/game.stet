@@ -82,7 +82,6 @@ pub fn choose(level: Level) {
 pub fn start_over() {
   claim never uses Storage
 
-  if @is_showing { return }
   come_to_rest()
   @booth.start_over(fresh_seed())
 }
