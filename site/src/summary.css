@@ -15,4 +15,9 @@ ul, li { margin: 0; padding: 0; list-style: none }
 .drinks li { display: grid; justify-items: center; align-content: start; width: 136px; font: bold 13px / 1.15 var(--font-typed) }
 footer { display: flex; flex-wrap: wrap; justify-content: center; gap: 10px }
 
+/* On a phone the words and buttons above and below take more lines. */
+@media (max-width: 600px) {
+  .drinks { max-height: max(100dvh - 490px, 150px) }
+}
+
 @keyframes award { from { opacity: 0; scale: 2.2; rotate: -50deg } }
