@@ -48,7 +48,7 @@ Where the brief is silent:
 - The menu has each word once. No play takes off a word or a star, or makes a best worse. The menu, the stars, the bests, the best rush and the sound setting are saved in the browser. A day or a special that's under way is kept while you look at another, but not over a reload.
 - A puzzle's best is the fewest ticks in which everyone has been served without a spill. The chalkboard and the summary show it, once there is one. Stars from before bests were kept give none.
 - If the saved menu and stars can't be read, the player starts afresh, and the old text stays in the browser's storage. A notice says so, in place of the day's lesson, until it's dismissed or the page is closed.
-- In a window of 1366x650 or 390x664, the spouts, glasses, tickets, keys, remarks, ticks and par are all in view after any stroke, and so is Back to my game in a showing. A remark of over 180 letters may be set in smaller type. In a narrow window the spouts stand closer together than the keys, to leave room for the glasses, and on a phone each bottle has its key's letter in place of its name.
+- In a window of 1366x650 or 390x664, the spouts, glasses, tickets, keys, remarks, ticks and par are all in view after any stroke, and so is Back to my game in a showing. A remark of over 180 letters may be set in smaller type. In a narrow window the spouts stand closer together than the keys, to leave room for the glasses, and on a phone each bottle has its key's letter in place of its name. There the ticks and par are to the left of the bottles, and Show me is to their right.
 - Each color chip in the queue has its key's letter. A drink's chips run from its bottom to its top.
 - One press of a key makes at most one move, and it's that key's move, whatever was clicked before. Only Backspace repeats when it's held.
 - For the first second that a day's summary is open, Space and Enter do nothing. Nor does one that's still held down from before. A click and Escape work at once.
@@ -61,8 +61,9 @@ The Specials:
 - Each has both kinds of ticket, and an answer that serves everyone without a spill. Par is that answer's ticks plus two, and always pressing the leftmost lit key would miss it. The answer may not be the quickest there is.
 - The first time that the tab is opened after the page loads, it shows today's special, by the player's own calendar. That's number 1 up to 1 January 2027, and one more each day after, with 1 following 999. From then on it shows the one that was chosen last, and that one's stars.
 - Previous and Next stop at the ends. A summary offers the next number, so Special 999's offers none.
-- The box takes a number on Enter, and hands the keys back to the machine. Spaces around it and zeros before it make no difference. Anything else is refused, and stays in the box. Typing there never works the machine.
+- The box takes a number on Enter, and hands the keys back to the machine. Spaces around it and zeros before it make no difference. Anything else is refused, and stays in the box until it's edited or left. Typing there never works the machine.
 - A special's drinks go on the menu as "First poured for Mabel, in Special 212".
+- A tab that still has the page from before the Specials can read what's saved now. If a drink is served there, every drink and star is kept, but the bests are dropped, and a special's drinks are credited to a Saturday.
 
 Show me:
 
@@ -99,24 +100,33 @@ These hold for every input to the rules' code. The proofs stop at the page: that
 
 **Undo**
 
-- From Monday to Saturday, an Undo straight after the player's move or Start over gives back exactly the day that was there. Going further back, or past the margin's own return, is only tested. Sunday has no Undo.
+- In a puzzle, an Undo straight after the player's move or Start over gives back exactly the day that was there. So does one after a move in a showing. Going further back, or past the margin's own return, is only tested. Sunday has no Undo.
 - The code for Start over and Undo never uses the browser's storage, where the menu and the stars are kept.
 
-**Stars and the menu**
+**Showings**
+
+- Starting a showing, ending it, and any move, Undo or Start over while it's on all leave the player's own game exactly as it was, with its Undo. None of those moves ends the showing. Going to another puzzle and back is only tested.
+- The one function that saves drinks, stars and bests is never called during a showing.
+- Every puzzle can have a showing, and Sunday can't. Outside one, the rules above are all that refuse a move.
+
+**Stars, bests and the menu**
 
 - A puzzle gives no star unless everyone was served. Then it gives one, another if nothing was spilled, and another for making par. The rush gives one for every ten drinks, up to three.
 - Only a move that serves a drink changes the stars, and no move changes a goal that's been earned or missed.
-- Recording a result keeps the better of the old and new stars for that day, and on Sunday the better rush. It changes nothing else.
-- Adding a drink to the menu adds one entry, with its word, customer and day, unless the word is there already. So it never repeats a word, and never drops or changes an entry. A saved menu that was edited by hand isn't checked for repeats.
+- Recording a result keeps the better of the old and new stars for that day or special, and on Sunday the better rush. A puzzle's best changes just when everyone was served without a spill, in fewer ticks than any best that it had, and is then those ticks. Nothing else changes, so no star is lost and no best gets worse.
+- Adding a drink to the menu adds one entry, with its word, its customer and its day or special, unless the word is there already. So it never repeats a word, and never drops or changes an entry. A saved menu that was edited by hand isn't checked for repeats.
 
 ## What's only tested
 
 - When people arrive, that they keep their order and their patience until they're seated, who gets which holder, which people leave the queue, which flavors reach the tray other than by a miss, and what the page is told of pours, spills and walkouts. Generated days are compared, move by move, with a plain version of the rules.
-- The tables and numbers that the claims share with the code: the syrups' weights, where the spouts and holders stand, a glass's five measures and its red line at three, the ticks that each move takes, and each day's par.
-- That each of the six puzzles can be played for three stars, that following the lamps always serves everyone without a spill, and that the rush's orders can be made. Par is a little above the best play that a search found, which may not be the best there is.
-- That a glass which isn't spoiled can always be finished. Every way of following the ticket is tried, for each order of the six puzzles and of 300 rushes.
+- The tables and numbers that the claims share with the code: the syrups' weights, where the spouts and holders stand, a glass's five measures and its red line at three, the ticks that each move takes, and each puzzle's par.
+- All that the rules above say of a special's customers, answer and par. The tests try every one of the 999, and compare them with a fingerprint, so that no change can quietly give a number another puzzle. They run as native code, and only Special 212 is compared with a browser's. Once, by hand, the fingerprint was also checked on the page's JavaScript, where the slowest special took about 40 ms to make.
+- That every puzzle's showing takes just one move at a time, and ends in a three-star finish. All 1,005 are played.
+- Which special is today's, and what the box takes for a number.
+- That each of the six days' puzzles can be played for three stars, that following the lamps always serves everyone without a spill, in a special too, and that the rush's orders can be made. A day's par is a little above the best play that a search found, which may not be the best there is.
+- That a glass which isn't spoiled can always be finished. Every way of following the ticket is tried, for each order of every puzzle and of 300 rushes.
 - The choice between Space's lamp and Return's, the wording and the rest of the advice on the counter, and how a word is spelled.
-- Everything on the page: the keys, the locking and the automatic return, the controls for Undo and Start over, Sunday's clock, the summary's first second, the drawings and figures, saving, the notice, and the layout. Two tests play the page beside the rules, and read the glasses, tickets and lamps back after every move. Another measures what's in view at 1366x650 and 390x664 after each stroke of a careless week, with remarks of up to 377 letters. A much longer remark, or a wider font, could still run past the edge.
+- Everything on the page: the keys, the locking and the automatic return, the controls for Undo, Start over, Show me and choosing a special, Sunday's clock, the summary's first second, the drawings and figures, saving, opening what was saved before the Specials, the notice, and the layout. Two tests play the page beside the rules, and read the glasses, tickets and lamps back after every move. Others measure what's in view at 1366x650 and 390x664 after each stroke of a careless week, two careless specials and a showing, with remarks of up to 396 letters. A much longer remark, or a wider font, could still run past the edge.
 - That Print asks for one printout, and that with print styles on, the menu has every drink, no buttons, and nothing cut off at the width of an A4 sheet. The one line that then opens the browser's print dialog is proved to do so.
 
 No test sees the animations, how the menu breaks across sheets, or that the shop stays off the paper. Those were only looked at, the last two in PDFs from Chromium. The sounds play without a fault in Chromium, but nobody has listened to them.
@@ -127,9 +137,11 @@ It's all in site/src/. A view's styles are in the .css file of the same name.
 
 | | Files |
 |-|-|
-| The rules, which have no vars or views | flavor, layers, glass, carriage, order, customer, shift, day, rush, session, goals, coach, keepsakes |
+| The rules, which have no vars or views | flavor, layers, glass, carriage, order, customer, shift, day, rush, special, solver, level, session, booth, goals, coach, keepsakes |
 | What a move should do, and the proofs' lemmas, none of which runs | rulebook, shift_stages, order_lemmas |
 | The state | game, saved, panels, commands, sound, speaker, printer |
-| The views | app, machine, stage, splashes, glass_picture, word, keyboard, tickets, portrait, boards, summary, menu, help |
+| The views | app, machine, stage, splashes, glass_picture, word, keyboard, tickets, portrait, boards, picker, summary, menu, help |
 
-It uses Stet's look, icons, dialog, tabs, shortcuts and extra/undo. It leaves out extra/data_table, since the menu is a card to print and has nothing to sort or filter. It leaves out toasts, since nearly every stroke has something to say, which one line on the counter does without covering the machine. The notice of an unreadable menu isn't a toast either, since one floats over the window and would cover a phone's keys or glasses. It leaves out tooltips, since the keys have their names on them.
+A special isn't stored anywhere. Its number seeds a draw of customers, solver.stet searches for an answer by the real rules, and a draw is thrown out if none is found or the lamps alone would make par. So a change to the solver, the lamps or the rules of a move can change the specials, which the fingerprint's test would show.
+
+It uses Stet's look, icons, dialog, tabs, shortcuts and extra/undo. It leaves out extra/data_table, since the menu is a card to print and has nothing to sort or filter. It leaves out toasts, since nearly every stroke has something to say, which one line on the counter does without covering the machine. The notice of an unreadable menu isn't a toast either, since one floats over the window and would cover a phone's keys or glasses. Nor is the box's refusal, which belongs beside the box. It leaves out tooltips, since the keys have their names on them, and the browser's own will do for the Previous and Next arrows. The box isn't a combobox, since there's nothing to pick from but the numbers.
