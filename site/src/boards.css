@@ -40,7 +40,7 @@ dd { font: bold 1.55em / 1.1 var(--font-typed) }
 .stools { place-self: center; width: 100%; max-width: 15em }
 .leg { stroke: #aab6ba; stroke-width: 4; stroke-linecap: round }
 .cushion { fill: #e58591 }
-.more { color: #6d5b55; font-size: 0.8em }
+.more { margin-inline: -0.75em; color: #6d5b55; font-size: 0.8em }
 
 /* Each customer has a row, which leaves room for five chips with letters that can be read. */
 .queue { display: grid; gap: 1px; align-content: start }

@@ -152,7 +152,8 @@ test "a full queue's chips are large enough to read, and stay on their board" {
   tab = open_on(each(Screen.laptop, Screen.phone))
   tab.set_reduced_motion(true)
   tab.click("Sat")
-  type_moves(tab, "_/".repeat(7))
+  type_moves(tab, "_/".repeat(8))
+  expect tab.is_visible("4 more at the door. Nobody else is coming.")
   board = tab.bounding_box(css(".waiting"))
   chips = tab.bounding_boxes(css(".wish i"))
   expect chips.size == 15 and chips.all(chip => chip.width >= 15.0 and chip.height >= 15.0)
