@@ -144,4 +144,4 @@ It's all in site/src/. A view's styles are in the .css file of the same name.
 
 A special isn't stored anywhere. Its number seeds a draw of customers, solver.stet searches for an answer by the real rules, and a draw is thrown out if none is found or the lamps alone would make par. So a change to the solver, the lamps or the rules of a move can change the specials, which the fingerprint's test would show.
 
-It uses Stet's look, icons, dialog, tabs, shortcuts and extra/undo. It leaves out extra/data_table, since the menu is a card to print and has nothing to sort or filter. It leaves out toasts, since nearly every stroke has something to say, which one line on the counter does without covering the machine. The notice of an unreadable menu isn't a toast either, since one floats over the window and would cover a phone's keys or glasses. Nor is the box's refusal, which belongs beside the box. It leaves out tooltips, since the keys have their names on them, and the browser's own will do for the Previous and Next arrows. The box isn't a combobox, since there's nothing to pick from but the numbers.
+It uses Stet's look, icons, dialog, tabs, shortcuts and extra/undo. It leaves out extra/data_table, since the menu is a card to print and has nothing to sort or filter. It leaves out toasts, since nearly every stroke has something to say, which one line on the counter does without covering the machine. The notice of an unreadable menu isn't a toast either, since one floats over the window and would cover a phone's keys or glasses. Nor is the box's refusal, which belongs beside the box. It leaves out tooltips, since the keys have their names on them, and an open one takes the Escape that should end a showing. So the Previous and Next arrows have the browser's own. The box isn't a combobox, since there's nothing to pick from but the numbers.

@@ -1,4 +1,4 @@
-import test_tabs { css, open_tab }
+import test_tabs { css, open_tab, wait }
 import ./player { Silence, enter_number, figures, heading, open_special, type_moves }
 import ./speaker { Speaker }
 
@@ -74,4 +74,14 @@ test "Previous and Next go one number at a time, and each special keeps its own 
   expect not tab.is_visible("Next")
   tab.click("Specials")
   expect heading(tab) == "Special 61" and figures(tab) == ["2", "0/5", "0"]
+}
+
+test "resting the pointer on an arrow doesn't keep Escape from ending a showing" {
+  tab = open_tab("/")
+  tab.click("Specials")
+  tab.click("Show me")
+  tab.hover("Next")
+  wait(1s)
+  tab.press("escape")
+  expect tab.is_visible("Show me")
 }
