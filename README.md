@@ -43,6 +43,8 @@ Where the brief is silent:
 - Every order is one that can be finished from any glass that isn't spoiled.
 - The next customer comes early if the shop is empty. The rush ends once three have walked out.
 - A word has a syllable for each key that poured into its glass, and a hyphen where the glass rode back. A rinse starts a new word.
+- A drink's name is its word, without the hyphen at the end that's left when a slosh finishes it. The menu says "Finished by a slosh." after the recipe of just those drinks, including any that were saved before it said so.
+- So two different drinks can share a name, if a pour finished one and a slosh the other. Their words still differ, and the menu has both, each with its own recipe.
 - Whatever reaches the drip tray counts as spilled, including a rinsed glass and the glass of someone who walked out. No puzzle earns a star unless everyone is served.
 - In a puzzle, Undo takes back Start over as it does a move, after any moves that were made since. The day comes back exactly as it was, and its earlier moves can still be taken back. The summary's Play again begins with nothing to undo.
 - The menu has each word once. No play takes off a word or a star, or makes a best worse. The menu, the stars, the bests, the best rush and the sound setting are saved in the browser. A day or a special that's under way is kept while you look at another, but not over a reload.
