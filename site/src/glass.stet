@@ -97,9 +97,27 @@ pub fn Glass.from_word(word: [Mark]) -> Glass {
   glass
 }
 
-// The word's pieces as they're printed, with a capital at the start.
+// Whether a slosh finished the drink that was served with this word. A drink is served as soon as
+// it's right, so one that last rode back was made right by what it lost on the way.
+pub fn is_finished_by_slosh(word: [Mark]) -> Bool { word.last() == :hyphen }
+
+// The pieces of a drink's name, with a capital at the start. A last hyphen isn't printed, but it
+// stays in the word, which wouldn't make the same layers without it.
 pub fn spell_pieces(word: [Mark]) -> List<Text> {
-  List.filled_by(word.size, i => match word[i] {
+  claim result.size <= word.size
+  claim every i, mark in word {
+    (i >= result.size) == (mark == :hyphen and i == word.size - 1)
+  }
+
+  // No syllable is cut off, and nor is a hyphen that leads to one.
+  claim every i in 1..word.size {
+    if word[i] is :syllable(flavor) {
+      result.get(i) == flavor.syllable and (word[i - 1] != :hyphen or result[i - 1] == "-")
+    }
+  }
+
+  count = if is_finished_by_slosh(word) { word.size - 1 } else { word.size }
+  List.filled_by(count, i => match word[i] {
     :syllable(flavor) if i == 0 => flavor.syllable[..1].upper_ascii() + flavor.syllable[1..]
     :syllable(flavor) => flavor.syllable
     :hyphen => "-"

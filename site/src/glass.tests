@@ -24,7 +24,7 @@ test "a return leaves three measures alone, and sloshes out any more" {
   _ = glass.pour(:strawberry)
   expect glass.ride_back() == [:julep, :ginger]
   expect glass.layers == [:hazelnut, :damson, :strawberry]
-  expect spell(glass.word) == "Humdeejib-glosip-"
+  expect spell(glass.word) == "Humdeejib-glosip" and glass.word.last() == :hyphen
 }
 
 test "returns leave no hyphen in an empty glass, and never two in a row" {
@@ -33,7 +33,11 @@ test "returns leave no hyphen in an empty glass, and never two in a row" {
   expect spell([]) == ""
 }
 
-// The menu compares words by their marks, so two that differ mustn't look the same in print.
+test "however a glass was filled, its name doesn't end in a hyphen" (marks: List<Mark>) {
+  expect not spell(Glass.from_word(marks).word).ends_with("-")
+}
+
+// The menu compares words by their marks, so different syllables mustn't look the same in print.
 test "each syllable begins with its key's letter, and so no two begin alike" {
   for flavor in Flavor.all {
     expect flavor.syllable.starts_with(flavor.letter.lower_ascii())

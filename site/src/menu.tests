@@ -2,7 +2,7 @@ import test_tabs { css, open_tab, wait }
 import ./day { Day, solution }
 import ./flavor { Flavor }
 import ./moves { play_all }
-import ./player { Silence, figures, type_moves }
+import ./player { Silence, figures, remarks, type_moves }
 import ./speaker { Speaker }
 
 with test_tabs, Speaker = Silence {}
@@ -116,14 +116,35 @@ test "a perfect day puts each of its drinks on the menu, and saves three stars f
     == drinks.map(drink => "First poured for {drink.customer.name()}, on a {day.label}")
 }
 
+test "a drink that a slosh finishes has no last hyphen, whether Return or the margin set it off" {
+  (keys, ticks) = each(("___G_DSA/", "13"), ("___G_DSA__", "15"))
+  tab = open_tab("/")
+  tab.click("Tue")
+  type_moves(tab, keys)
+  expect figures(tab) == [ticks, "1/7", "1"]
+  expect remarks(tab) == "Glass 2 sloshed out its ginger. One Glodeesipaloo for Otis!"
+  expect tab.texts(css(".lines :is(b, span)")) == ["Glodeesipaloo", "Otis"]
+
+  tab.reload()
+  tab.click("Keepsake menu")
+  expect tab.texts(css(".items :is(h3, p)")) == [
+    "Glodeesipaloo",
+    "From the bottom: damson, strawberry and apricot.",
+    "First poured for Otis, on a Tuesday",
+  ]
+  expect tab.texts(css(".items .layer")) == ["A", "S", "D"]
+}
+
 test "two drinks that one return sloshes right both go on the menu, without what sloshed out" {
   tab = open_tab("/")
   tab.click("Tue")
   type_moves(tab, "__G/__G/JH_G_DSA")
   expect tab.texts(css(".count")) == ["0"]
   type_moves(tab, "/")
+  expect tab.texts(css(".remarks span"))[0]
+    .ends_with("One Glo-glo-jibhum for Mabel! One Glodeesipaloo for Otis!")
   tab.click("Keepsake menu")
-  expect tab.texts(css(".items h3")) == ["Glodeesipaloo-", "Glo-glo-jibhum-"]
+  expect tab.texts(css(".items h3")) == ["Glodeesipaloo", "Glo-glo-jibhum"]
   expect tab.texts(css(".items .recipe")) == [
     "From the bottom: damson, strawberry and apricot.",
     "From the bottom: hazelnut, julep and ginger.",

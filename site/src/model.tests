@@ -3,9 +3,9 @@ import random
 import ./customer { Customer }
 import ./day { Day }
 import ./flavor { Flavor }
-import ./glass { spell }
+import ./glass { is_finished_by_slosh, spell }
 import ./order { Order, Style }
-import ./shift { Move, News, Shift }
+import ./shift { Drink, Move, News, Shift }
 
 const spouts: List<Flavor> = [:apricot, :strawberry, :damson, :ice, :ginger, :hazelnut, :julep]
 const syllables: List<Text> = ["aloo", "sip", "dee", "friz", "glo", "hum", "jib"]
@@ -13,6 +13,7 @@ const heaviest_first: List<Flavor> = [:hazelnut, :damson, :strawberry, :julep, :
 
 data Guest { id: Size, order: Order, arrives: Int, leaves: Int }
 data Seat { guest: Guest, layers: List<Flavor> = [], word: Text = "" }
+data Served { seat: Seat, name: Text, is_by_slosh: Bool }
 
 data Shop {
   place: Int = 0,
@@ -21,7 +22,7 @@ data Shop {
   queue: List<Guest> = [],
   seats: List<Seat?> = [none, none, none, none],
   tray: List<Flavor> = [],
-  served: List<Seat> = [],
+  served: List<Served> = [],
   walkouts: Int = 0,
   limit: Int?,
 }
@@ -114,7 +115,9 @@ fn Shop.serve(edit self, edit news: List<Text>) {
 
     if not is_right { continue }
     news.push("{seat.guest.id} served")
-    @served.push(seat)
+    name = seat.word.strip_suffix("-") else seat.word
+    is_by_slosh = news.any(item => item.starts_with("{holder} sloshed"))
+    @served.push(Served { seat, name, is_by_slosh })
     @seats[holder] = none
   }
 }
@@ -167,7 +170,16 @@ fn guest_of(customer: Customer) -> Guest {
 }
 
 fn seat_of(customer: Customer, glass: glass.Glass) -> Seat {
-  Seat { guest: guest_of(customer), layers: glass.layers, word: spell(glass.word).lower_ascii() }
+  pieces = glass.word.map(mark => if mark is :syllable(flavor) { flavor.syllable } else { "-" })
+  Seat { guest: guest_of(customer), layers: glass.layers, word: pieces.join("") }
+}
+
+fn served_of(drink: Drink) -> Served {
+  Served {
+    seat: seat_of(drink.customer, drink.glass),
+    name: spell(drink.glass.word).lower_ascii(),
+    is_by_slosh: is_finished_by_slosh(drink.glass.word),
+  }
 }
 
 fn shop_of(shift: Shift) -> Shop {
@@ -180,7 +192,7 @@ fn shop_of(shift: Shift) -> Shop {
       some(seat_of((try shift.tickets[holder]).customer, try shift.carriage.glasses[holder]))
     }),
     tray: shift.carriage.tray,
-    served: shift.drinks.map(drink => seat_of(drink.customer, drink.glass)),
+    served: shift.drinks.map(served_of),
     walkouts: shift.walkouts,
     limit: shift.walkout_limit,
   }

@@ -21,6 +21,17 @@ test "a perfect Monday gets three stars, lists its words, and leads on to Tuesda
   expect figures(tab) == ["2", "0/7", "0"]
 }
 
+test "the summary leaves off a name's last hyphen, and keeps one between syllables" {
+  tab = open_tab("/")
+  tab.click("Tue")
+  type_moves(tab, "___G_DSA/JHGHH_DD_AJJ_GD_SS/___HG")
+  wait(2s)
+  expect tab.count(css(".stars .earned")) == 1
+  expect tab.is_visible("7 drinks in 46 ticks, with 1 measure spilled and 0 walkouts.")
+  expect tab.texts(css(".drinks span"))
+    == ["Glodeesipaloo", "Jibhumglo", "Humdee", "Humdeealoo", "Jibdee", "Jibglosip", "Sip-humglo"]
+}
+
 test "a spill costs a star, and Play again starts afresh" {
   tab = open_tab("/")
   type_moves(tab, "JA_/_HJGH/J___DSSDA")
