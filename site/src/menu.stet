@@ -2,7 +2,7 @@
 import icons { Icon }
 import widgets/dialog { Dialog }
 import ./game
-import ./glass { Glass, spell }
+import ./glass { Glass, is_finished_by_slosh, spell }
 import ./glass_picture { Standalone }
 import ./keepsakes { Entry }
 import ./layers { describe }
@@ -44,12 +44,13 @@ pub view Menu() {
 
 view Item(entry: Entry) {
   live layers = Glass.from_word(entry.word).layers
+  live finish = if is_finished_by_slosh(entry.word) { " Finished by a slosh." } else { "" }
 
   <li>
     <Standalone layers={@layers} aria-hidden="true"/>
     <div>
       <h3><Word marks={entry.word}/></h3>
-      <p class="recipe">"From the bottom: {describe(@layers)}."</p>
+      <p class="recipe">"From the bottom: {describe(@layers)}.{@finish}"</p>
       <p class="credit">"First poured for {entry.customer}, {occasion(entry.level())}"</p>
     </div>
   </li>

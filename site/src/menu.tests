@@ -2,7 +2,7 @@ import test_tabs { css, open_tab, wait }
 import ./day { Day, solution }
 import ./flavor { Flavor }
 import ./moves { play_all }
-import ./player { Silence, figures, remarks, type_moves }
+import ./player { Silence, figures, open_special, remarks, type_moves }
 import ./speaker { Speaker }
 
 with test_tabs, Speaker = Silence {}
@@ -129,7 +129,7 @@ test "a drink that a slosh finishes has no last hyphen, whether Return or the ma
   tab.click("Keepsake menu")
   expect tab.texts(css(".items :is(h3, p)")) == [
     "Glodeesipaloo",
-    "From the bottom: damson, strawberry and apricot.",
+    "From the bottom: damson, strawberry and apricot. Finished by a slosh.",
     "First poured for Otis, on a Tuesday",
   ]
   expect tab.texts(css(".items .layer")) == ["A", "S", "D"]
@@ -146,8 +146,39 @@ test "two drinks that one return sloshes right both go on the menu, without what
   tab.click("Keepsake menu")
   expect tab.texts(css(".items h3")) == ["Glodeesipaloo", "Glo-glo-jibhum"]
   expect tab.texts(css(".items .recipe")) == [
-    "From the bottom: damson, strawberry and apricot.",
-    "From the bottom: hazelnut, julep and ginger.",
+    "From the bottom: damson, strawberry and apricot. Finished by a slosh.",
+    "From the bottom: hazelnut, julep and ginger. Finished by a slosh.",
+  ]
+}
+
+test "the menu says nothing of a slosh along the way, if a pour finished the drink" {
+  tab = open_tab("/")
+  tab.click("Fri")
+  type_moves(tab, "JHGF/__JFD")
+  expect figures(tab) == ["14", "1/8", "1"]
+  tab.click("Keepsake menu")
+  expect tab.texts(css(".items :is(h3, .recipe)"))
+    == ["Jibhumglofriz-frizdee", "From the bottom: hazelnut, julep, ginger, ice and damson."]
+}
+
+test "a poured drink and a sloshed one that share a name are each on the menu once" {
+  tab = open_tab("/")
+  for _ in 0..2 {
+    tab.click("Tue")
+    type_moves(tab, "___G_DSA/")
+    open_special(tab, 3)
+    type_moves(tab, "____G_DSA")
+    tab.reload()
+  }
+
+  tab.click("Keepsake menu")
+  expect tab.texts(css(".items :is(h3, p)")) == [
+    "Glodeesipaloo",
+    "From the bottom: damson, strawberry, apricot and ginger.",
+    "First poured for Pearl, in Special 3",
+    "Glodeesipaloo",
+    "From the bottom: damson, strawberry and apricot. Finished by a slosh.",
+    "First poured for Otis, on a Tuesday",
   ]
 }
 

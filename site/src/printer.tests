@@ -3,6 +3,7 @@ import test_tabs { BoundingBox, BrowserTab, css, open_tab }
 import ./flavor { Flavor }
 import ./glass { Mark }
 import ./keepsakes { Entry, Keepsakes }
+import ./player { type_moves }
 
 data NoPaper {}
 
@@ -45,6 +46,21 @@ test "on paper the menu has each drink's word, recipe and glass, and no buttons"
     "First poured for Mabel, on a Monday",
   ]
   expect tab.texts(css("dialog .layer")) == ["J", "H"]
+}
+
+test "on paper a drink that a slosh finished says so, and has no last hyphen" with test_tabs {
+  set_time_limit(120s)
+  tab = open_tab("/")
+  tab.click("Tue")
+  type_moves(tab, "___G_DSA/")
+  tab.reload()
+  tab.click("Keepsake menu")
+  tab.set_printing(true)
+  expect tab.texts(css(".items :is(h3, p)")) == [
+    "Glodeesipaloo",
+    "From the bottom: damson, strawberry and apricot. Finished by a slosh.",
+    "First poured for Otis, on a Tuesday",
+  ]
 }
 
 fn is_inside(inner: BoundingBox, outer: BoundingBox) -> Bool {

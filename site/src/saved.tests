@@ -151,3 +151,22 @@ test "what was saved before the Specials opens whole, and outlasts a special's d
   tab.reload()
   expect_old_keepsakes(tab, ["Jibhumdee"])
 }
+
+// The page wrote this while it still named the drink "Glodeesipaloo-", after ___G_DSA/ on Tuesday.
+const old_sloshed_save = """
+  \{"menu":[\{"word":[
+  \{"syllable":"ginger"},\{"syllable":"damson"},\{"syllable":"strawberry"},\{"syllable":"apricot"},"hyphen"
+  ],"customer":"Otis","day":"tuesday"}],"stars":\{"tuesday":0},"bests":\{},"best_rush":0}
+  """
+
+test "a sloshed drink that was already saved gets the new name and the sentence" {
+  tab = open_with(old_sloshed_save)
+  expect not tab.is_visible(notice)
+  tab.click("Keepsake menu")
+  expect tab.texts(css(".items :is(h3, p)")) == [
+    "Glodeesipaloo",
+    "From the bottom: damson, strawberry and apricot. Finished by a slosh.",
+    "First poured for Otis, on a Tuesday",
+  ]
+  expect tab.texts(css(".items .layer")) == ["A", "S", "D"]
+}

@@ -30,6 +30,12 @@ test "the summary leaves off a name's last hyphen, and keeps one between syllabl
   expect tab.is_visible("7 drinks in 46 ticks, with 1 measure spilled and 0 walkouts.")
   expect tab.texts(css(".drinks span"))
     == ["Glodeesipaloo", "Jibhumglo", "Humdee", "Humdeealoo", "Jibdee", "Jibglosip", "Sip-humglo"]
+
+  // The menu has the newest first.
+  tab.press("escape")
+  tab.click("Keepsake menu")
+  expect tab.texts(css(".recipe")).map(recipe => recipe.contains("Finished by a slosh."))
+    == [false, false, false, false, false, false, true]
 }
 
 test "a spill costs a star, and Play again starts afresh" {
