@@ -43,7 +43,7 @@ Where the brief is silent:
 - Every order is one that can be finished from any glass that isn't spoiled.
 - The next customer comes early if the shop is empty. The rush ends once three have walked out.
 - A word has a syllable for each key that poured into its glass, and a hyphen where the glass rode back. A rinse starts a new word.
-- A drink's name is its word, without the hyphen at the end that's left when a slosh finishes it. The menu says "Finished by a slosh." after the recipe of just those drinks, including any that were saved before it said so.
+- A drink's name is its word, without the hyphen at the end that's left when a slosh finishes it. The menu says "Finished by a slosh." after the recipe of just those drinks, including any that an older page saved. A tab that still has such a page shows the hyphen.
 - So two different drinks can share a name, if a pour finished one and a slosh the other. Their words still differ, and the menu has both, each with its own recipe.
 - Whatever reaches the drip tray counts as spilled, including a rinsed glass and the glass of someone who walked out. No puzzle earns a star unless everyone is served.
 - In a puzzle, Undo takes back Start over as it does a move, after any moves that were made since. The day comes back exactly as it was, and its earlier moves can still be taken back. The summary's Play again begins with nothing to undo.
@@ -90,6 +90,7 @@ These hold for every input to the rules' code. The proofs stop at the page: that
 
 - A drink is served just when a move makes a glass match its ticket, as the two kinds are described above. It's served once, to the customer whose holder it stood in, with that glass's own layers and word. The page is told of each such drink, and of no other.
 - A glass's word gains a syllable for each key that pours into it, and a hyphen when it rides back after one, and starts afresh at a rinse. Its layers are always what that word makes when it's typed into an empty glass, which is how the menu draws them.
+- A drink's name leaves out a hyphen that ends its word, and nothing else. So it keeps every syllable, and each hyphen between two. How the syllables are spelled and joined is only tested.
 - A seated customer walks out just when their patience is gone and their drink isn't right. The count of walkouts rises by those, and by the number in the queue whose patience is gone.
 - The customers who are yet to come, waiting, seated, served and gone always add up to the day's total. The day is over just when none is left to serve, or the rush has had its walkouts. Until then, a line never starts without a glass to fill.
 
@@ -121,6 +122,7 @@ These hold for every input to the rules' code. The proofs stop at the page: that
 ## What's only tested
 
 - When people arrive, that they keep their order and their patience until they're seated, who gets which holder, which people leave the queue, which flavors reach the tray other than by a miss, and what the page is told of pours, spills and walkouts. Generated days are compared, move by move, with a plain version of the rules.
+- That a drink counts as finished by a slosh just when its glass sloshed on the move that served it. The plain version checks that too, and each drink's name.
 - The tables and numbers that the claims share with the code: the syrups' weights, where the spouts and holders stand, a glass's five measures and its red line at three, the ticks that each move takes, and each puzzle's par.
 - All that the rules above say of a special's customers, answer and par. The tests try every one of the 999, and compare them with a fingerprint, so that no change can quietly give a number another puzzle. They run as native code, and only Special 212 is compared with a browser's. Once, by hand, the fingerprint was also checked on the page's JavaScript, where the slowest special took about 40 ms to make.
 - That every puzzle's showing takes just one move at a time, and ends in a three-star finish. All 1,005 are played.
@@ -128,7 +130,7 @@ These hold for every input to the rules' code. The proofs stop at the page: that
 - That each of the six days' puzzles can be played for three stars, that following the lamps always serves everyone without a spill, in a special too, and that the rush's orders can be made. A day's par is a little above the best play that a search found, which may not be the best there is.
 - That a glass which isn't spoiled can always be finished. Every way of following the ticket is tried, for each order of every puzzle and of 300 rushes.
 - The choice between Space's lamp and Return's, the wording and the rest of the advice on the counter, and how a word is spelled.
-- Everything on the page: the keys, the locking and the automatic return, the controls for Undo, Start over, Show me and choosing a special, Sunday's clock, the summary's first second, the drawings and figures, saving, opening what was saved before the Specials, the notice, and the layout. Two tests play the page beside the rules, and read the glasses, tickets and lamps back after every move. Others measure what's in view at 1366x650 and 390x664 after each stroke of a careless week, two careless specials and a showing, with remarks of up to 396 letters. A much longer remark, or a wider font, could still run past the edge.
+- Everything on the page: the keys, the locking and the automatic return, the controls for Undo, Start over, Show me and choosing a special, Sunday's clock, the summary's first second, the drawings and figures, saving, opening what older pages saved, the notice, and the layout. Two tests play the page beside the rules, and read the glasses, tickets and lamps back after every move. Others measure what's in view at 1366x650 and 390x664 after each stroke of a careless week, two careless specials and a showing, with remarks of up to 396 letters. A much longer remark, or a wider font, could still run past the edge.
 - That Print asks for one printout, and that with print styles on, the menu has every drink, no buttons, and nothing cut off at the width of an A4 sheet. The one line that then opens the browser's print dialog is proved to do so.
 
 No test sees the animations, how the menu breaks across sheets, or that the shop stays off the paper. Those were only looked at, the last two in PDFs from Chromium. The sounds play without a fault in Chromium, but nobody has listened to them.
