@@ -75,31 +75,32 @@ Show me:
 
 ## What's proved
 
-These hold for every input to the rules' code. The proofs stop at the page: that it passes on the key that was pressed, and draws and saves what the rules give it, is only tested.
+These hold for every input to the rules. The code around them is only tested. It hands them the move that you made, passes back the result, and draws and saves it. The page also locks the keys and puts out the lamps during a return, which the proofs leave out.
 
 **Moves**
 
 - While the day is on and the carriage is short of the margin, a flavor key pours one measure and advances one place, and no other move pours. The flavor that was typed lands in the glass beneath its spout, or in the tray if there's none, and goes into no other glass.
 - Space advances one place, and changes no glass. A return takes the carriage to the start, and leaves each glass its lowest three measures. A rinse empties just its own glass, and doesn't move the carriage.
-- Whoever is still waiting after a move has the same holder, and the same glass with just those changes. Any other holder is left with no glass, or with a clean one at the start of a line.
+- A seated customer who is still waiting after a move has the same holder and the same glass, changed only as above. Any other holder is left with no glass, or with a clean one at the start of a line.
 - The rules refuse only a key or Space at the margin, a return at the start, a rinse of nothing, and any move once the day is over. A move that's refused changes nothing.
 - A new measure sinks past every lighter syrup until it meets ice, the bottom, or a syrup that's at least as heavy. It never gets beneath ice, and the other layers keep their order.
 - The number of measures poured is always the number in the glasses, in the tray and in the drinks that were served. No move takes anything out of the tray.
 
 **Drinks and customers**
 
-- A drink is served just when a move makes a glass match its ticket, as the two kinds are described above. It's served once, to the customer whose holder it stood in, with that glass's own layers and word. The page is told of each such drink, and of no other.
+- A drink is served just when a move makes a glass match its ticket, as the two kinds are described above. It's served once, to the customer whose holder it stood in, with that glass's own layers and word. The move reports each such drink, and no other.
 - A glass's word gains a syllable for each key that pours into it, and a hyphen when it rides back after one, and starts afresh at a rinse. Its layers are always what that word makes when it's typed into an empty glass, which is how the menu draws them.
-- A drink's name leaves out a hyphen that ends its word, and nothing else. So it keeps every syllable, and each hyphen between two. How the syllables are spelled and joined is only tested.
+- A drink's name leaves out a hyphen that ends its word. It keeps every syllable after the first, and each hyphen between two syllables. The first syllable, with its capital, is only tested, and so is how the rest are spelled and joined.
 - A seated customer walks out just when their patience is gone and their drink isn't right. The count of walkouts rises by those, and by the number in the queue whose patience is gone.
 - The customers who are yet to come, waiting, seated, served and gone always add up to the day's total. The day is over just when none is left to serve, or the rush has had its walkouts. Until then, a line never starts without a glass to fill.
 
 **Tickets and lamps**
 
-- On an "any order" ticket, a flavor has a tick for each of its measures in the glass, up to the number ordered. On a "stack as shown" ticket, the ticked lines are the glass's lowest layers, in their real sequence. On both, every measure has a tick unless the glass is spoiled.
-- A glass that's called spoiled isn't right, and is still spoiled with any measure added. Any other is right, or is short of measures and has a pour that leaves it unspoiled. That leaves out the slosh and the order of the spouts, and needs an order whose syrups don't sink out of sequence. So it's only tested that such a glass can really be finished.
-- The glass that the counter picks for a rinse is spoiled, and would still be after a return, and it picks one whenever there is one. A spoiled glass's ticket says "return to serve" just when a return would serve it.
-- On a day with lamps, a flavor's is lit just when its key would pour into a glass and leave it unspoiled. Space and Return are never lit while there's such a pour.
+- On an "any order" ticket, a flavor has a check mark for each of its measures in the glass, up to the number ordered. On a "stack as shown" ticket, the checked lines are the glass's lowest layers, in their real sequence. On both, every measure in the glass has a check mark unless the glass is spoiled.
+- A glass that's called spoiled isn't right, and pouring can't mend it unless something sloshes out or runs over.
+- Any other glass is right, or can take a measure that brings it closer, so long as its ticket doesn't ask for a heavier syrup straight above a lighter one. That it can really be finished, given the slosh and the order of the spouts, is only tested.
+- A glass is picked for a rinse only if it's spoiled, and would still be after a return. If there's such a glass, one is picked. A glass counts as "return to serve" just when a return would serve it. That the counter and the ticket then say so is only tested.
+- In your own game of a puzzle with lamps, a flavor key is lit just when it would pour into a glass and leave it unspoiled. Space and Return are never lit while there's such a pour.
 
 **Undo**
 
@@ -110,14 +111,14 @@ These hold for every input to the rules' code. The proofs stop at the page: that
 
 - Starting a showing, ending it, and any move, Undo or Start over while it's on all leave the player's own game exactly as it was, with its Undo. None of those moves ends the showing. Going to another puzzle and back is only tested.
 - The one function that saves drinks, stars and bests is never called during a showing.
-- Every puzzle can have a showing, and Sunday can't. Outside one, the rules above are all that refuse a move.
+- Every puzzle can have a showing, and Sunday can't. Outside one, the rules refuse only what's listed under Moves.
 
 **Stars, bests and the menu**
 
 - A puzzle gives no star unless everyone was served. Then it gives one, another if nothing was spilled, and another for making par. The rush gives one for every ten drinks, up to three.
 - Only a move that serves a drink changes the stars, and no move changes a goal that's been earned or missed.
 - Recording a result keeps the better of the old and new stars for that day or special, and on Sunday the better rush. A puzzle's best changes just when everyone was served without a spill, in fewer ticks than any best that it had, and is then those ticks. Nothing else changes, so no star is lost and no best gets worse.
-- Adding a drink to the menu adds one entry, with its word, its customer and its day or special, unless the word is there already. So it never repeats a word, and never drops or changes an entry. A saved menu that was edited by hand isn't checked for repeats.
+- Adding a drink to the menu adds one entry, with its word, its customer and its day or special, unless the word is there already. So it never drops or changes an entry, and never repeats a word, though two words can print as the same name. A saved menu that was edited by hand isn't checked for repeats.
 
 ## What's only tested
 
@@ -130,7 +131,7 @@ These hold for every input to the rules' code. The proofs stop at the page: that
 - That each of the six days' puzzles can be played for three stars, that following the lamps always serves everyone without a spill, in a special too, and that the rush's orders can be made. A day's par is a little above the best play that a search found, which may not be the best there is.
 - That a glass which isn't spoiled can always be finished. Every way of following the ticket is tried, for each order of every puzzle and of 300 rushes.
 - The choice between Space's lamp and Return's, the wording and the rest of the advice on the counter, and how a word is spelled.
-- Everything on the page: the keys, the locking and the automatic return, the controls for Undo, Start over, Show me and choosing a special, Sunday's clock, the summary's first second, the drawings and figures, saving, opening what older pages saved, the notice, and the layout. Two tests play the page beside the rules, and read the glasses, tickets and lamps back after every move. Others measure what's in view at 1366x650 and 390x664 after each stroke of a careless week, two careless specials and a showing, with remarks of up to 396 letters. A much longer remark, or a wider font, could still run past the edge.
+- Everything on the page: the keys, the locking and the automatic return, the controls for Undo, Start over, Show me and choosing a special, Sunday's clock, the summary's first second, the drawings and figures, saving, opening what older pages saved, the notice, and the layout. Two tests play the page beside the rules, and read the glasses, tickets and lamps back after every move. Others measure what's in view at 1366x650 and 390x664 after each stroke of a careless week, two careless specials and a showing, with remarks of up to 396 letters. A much longer remark, or a wider font, could still run past the edge. The ticket of a drink with a very long name does cover the keys and block them, which is an open bug in REVIEWS.md.
 - That Print asks for one printout, and that with print styles on, the menu has every drink, no buttons, and nothing cut off at the width of an A4 sheet. The one line that then opens the browser's print dialog is proved to do so.
 
 No test sees the animations, how the menu breaks across sheets, or that the shop stays off the paper. Those were only looked at, the last two in PDFs from Chromium. The sounds play without a fault in Chromium, but nobody has listened to them.
