@@ -2,7 +2,8 @@
 import test_tabs { BoundingBox, BrowserTab, css, open_blank_tab, wait }
 import ./day { Day }
 import ./player {
-  Silence, figures, key_for, open_special, place, press_lit_key, remarks, type_moves,
+  Silence, drawn_layers, figures, key_for, menu_words, open_special, place, point_at_middle,
+  press_lit_key, put_finger_on, remarks, type_moves,
 }
 import ./speaker { Speaker }
 
@@ -178,4 +179,48 @@ test "the notice of an unreadable menu covers nothing, and pushes nothing out of
     expect tab.bounding_boxes(css(".bottle, .glass, .slip, .key, .board, .controls button"))
       .all(box => not box.overlaps(notice))
   }
+}
+
+// Mabel's glass is overfilled on each of `lines` lines before it's finished.
+fn serve_long_name(screen: Screen, lines: Size) -> BrowserTab {
+  tab = open_on(screen)
+  tab.set_reduced_motion(true)
+  tab.set_frame_rate(4)
+  tab.click("Fri")
+  type_moves(tab, "JHGF_SA/" + "__GFDSA/".repeat(lines) + "___FD")
+  tab
+}
+
+test "a name of 64 characters leaves the keys clear on a phone, and is whole on the menu" {
+  set_time_limit(120s)
+  name = "Jibhumglofrizsipaloo-glofrizdeesipaloo-glofrizdeesipaloo-frizdee"
+  tab = serve_long_name(:phone, 2)
+  expect figures(tab)[..2] == ["41", "1/8"]
+  expect_playable(tab, :phone, tab.bounding_box(css(".flavors")))
+  put_finger_on(tab, "Ginger")
+  tab.finger_up()
+  expect figures(tab)[0] == "42" and drawn_layers(tab, 4) == ["ginger"]
+  expect menu_words(tab) == [name]
+  tab.click("Keepsake menu")
+  tab.set_printing(true)
+  expect tab.texts(css(".items h3")) == [name] and not tab.overflows_horizontally(css("dialog"))
+}
+
+test "a longer name doesn't block Return on a phone" {
+  set_time_limit(120s)
+  tab = serve_long_name(:phone, 4)
+  expect figures(tab)[0] == "65"
+  put_finger_on(tab, "Return")
+  tab.finger_up()
+  expect figures(tab)[0] == "70"
+}
+
+test "a long name doesn't block Ginger on a laptop" {
+  set_time_limit(120s)
+  tab = serve_long_name(:laptop, 3)
+  expect figures(tab)[0] == "53"
+  expect_playable(tab, :laptop, tab.bounding_box(css(".flavors")))
+  point_at_middle(tab, "Ginger")
+  tab.click("Ginger")
+  expect figures(tab)[0] == "54"
 }

@@ -37,6 +37,17 @@ pub fn type_moves(tab: BrowserTab, letters: Str) {
   }
 }
 
+// These two fail if something else would take the press.
+pub fn point_at_middle(tab: BrowserTab, label: Str) {
+  box = tab.bounding_box(label)
+  tab.point_at(label, box.width / 2.0, box.height / 2.0)
+}
+
+pub fn put_finger_on(tab: BrowserTab, label: Str, finger: Int = 1) {
+  box = tab.bounding_box(label)
+  tab.finger_down(label, box.width / 2.0, box.height / 2.0, finger: finger)
+}
+
 // Such as "Monday" or "Special 212".
 pub fn heading(tab: BrowserTab) -> Text { tab.texts(css(".lesson small")).join("") }
 
