@@ -1,6 +1,9 @@
 // What a player needs is in view together, on a laptop's short window and on a phone.
+import random
 import test_tabs { BoundingBox, BrowserTab, css, open_blank_tab, wait }
 import ./day { Day }
+import ./glass { spell }
+import ./moves { play_all }
 import ./player {
   Silence, drawn_layers, figures, key_for, menu_words, open_special, place, point_at_middle,
   press_lit_key, put_finger_on, remarks, type_moves,
@@ -223,4 +226,51 @@ test "a long name doesn't block Ginger on a laptop" {
   point_at_middle(tab, "Ginger")
   tab.click("Ginger")
   expect figures(tab)[0] == "54"
+}
+
+// Draws the keys of a Friday on which Mabel's glass rides back `returns` times before it's served.
+// Each line pours whatever it likes into it, so long as the return leaves the right three layers.
+fn draw_long_drink(edit rng: random.Rng, returns: Int) -> (Text, Text) {
+  var keys = "", shift = Day.friday.open(0)
+  for line_number in 0..returns {
+    loop {
+      var line = if line_number == 0 { Text("JHG") } else { Text("___") }, tried = copy shift
+      for letter in "FDSA".chars {
+        line.push_char(if rng.chance(0.7) { letter } else { '_' })
+      }
+
+      play_all(edit tried, "{line}/")
+      if (tried.carriage.glasses[0]?.layers else []) != [:hazelnut, :julep, :ginger] { continue }
+      (keys, shift) = ("{keys}{line}/", tried)
+      break
+    }
+  }
+
+  play_all(edit shift, "___FD")
+  ("{keys}___FD", spell(shift.drinks[0].glass.word))
+}
+
+test "however long a name is, its ticket shows it or its start, and every key is clear of it" {
+  set_time_limit(240s)
+  screen = each(Screen.laptop, Screen.phone)
+  seed = each(0..10)
+  var rng = random.new(seed)
+  (letters, name) = draw_long_drink(edit rng, max(seed - 2, 1))
+  tab = open_on(screen)
+  tab.set_reduced_motion(true)
+  tab.set_frame_rate(4)
+  tab.click("Fri")
+  keys = tab.bounding_box(css(".flavors"))
+  type_moves(tab, letters)
+
+  shown = tab.texts(css("#ticket-1 .word")).join("")
+  start = shown.strip_suffix("…")
+  expect shown == name or (name.size > 30 and start is some(it) and name.starts_with(it))
+  expect menu_words(tab) == [name] and not tab.overflows_horizontally(css(".slip"))
+
+  expect_playable(tab, screen, keys)
+  for label in "Apricot Strawberry Damson Ice Ginger Hazelnut Julep Undo Space Return".words() {
+    // This fails if anything lies over the key's top edge.
+    tab.point_at(label, tab.bounding_box(label).width / 2.0, 1.0)
+  }
 }
