@@ -51,6 +51,7 @@ Where the brief is silent:
 - A puzzle's best is the fewest ticks in which everyone has been served without a spill. The chalkboard and the summary show it, once there is one. Stars from before bests were kept give none.
 - If the saved menu and stars can't be read, the player starts afresh, and the old text stays in the browser's storage. A notice says so, in place of the day's lesson, until it's dismissed or the page is closed.
 - In a window of 1366x650 or 390x664, the spouts, glasses, tickets, keys, remarks, ticks and par are all in view after any stroke, and so is Back to my game in a showing. A remark of over 180 letters may be set in smaller type. In a narrow window the spouts stand closer together than the keys, to leave room for the glasses, and on a phone each bottle has its key's letter in place of its name. There the ticks and par are to the left of the bottles, and Show me is to their right.
+- In those windows no ticket hides any part of a key, or takes its press. A served ticket cuts a name of over 30 characters short, with "…". The menu has every name whole.
 - Each color chip in the queue has its key's letter. A drink's chips run from its bottom to its top.
 - One press of a key makes at most one move, and it's that key's move, whatever was clicked before. Only Backspace repeats when it's held.
 - For the first second that a day's summary is open, Space and Enter do nothing. Nor does one that's still held down from before. A click and Escape work at once.
@@ -91,6 +92,7 @@ These hold for every input to the rules. The code around them is only tested. It
 - A drink is served just when a move makes a glass match its ticket, as the two kinds are described above. It's served once, to the customer whose holder it stood in, with that glass's own layers and word. The move reports each such drink, and no other.
 - A glass's word gains a syllable for each key that pours into it, and a hyphen when it rides back after one, and starts afresh at a rinse. Its layers are always what that word makes when it's typed into an empty glass, which is how the menu draws them.
 - A drink's name leaves out a hyphen that ends its word. It keeps every syllable after the first, and each hyphen between two syllables. The first syllable, with its capital, is only tested, and so is how the rest are spelled and joined.
+- The part of a name that's picked for a served ticket is the longest start of it that fits the room that's given, so a name that fits is whole. That the ticket gives it 30 characters, and draws it, is only tested.
 - A seated customer walks out just when their patience is gone and their drink isn't right. The count of walkouts rises by those, and by the number in the queue whose patience is gone.
 - The customers who are yet to come, waiting, seated, served and gone always add up to the day's total. The day is over just when none is left to serve, or the rush has had its walkouts. Until then, a line never starts without a glass to fill.
 
@@ -131,7 +133,7 @@ These hold for every input to the rules. The code around them is only tested. It
 - That each of the six days' puzzles can be played for three stars, that following the lamps always serves everyone without a spill, in a special too, and that the rush's orders can be made. A day's par is a little above the best play that a search found, which may not be the best there is.
 - That a glass which isn't spoiled can always be finished. Every way of following the ticket is tried, for each order of every puzzle and of 300 rushes.
 - The choice between Space's lamp and Return's, the wording and the rest of the advice on the counter, and how a word is spelled.
-- Everything on the page: the keys, the locking and the automatic return, the controls for Undo, Start over, Show me and choosing a special, Sunday's clock, the summary's first second, the drawings and figures, saving, opening what older pages saved, the notice, and the layout. Two tests play the page beside the rules, and read the glasses, tickets and lamps back after every move. Others measure what's in view at 1366x650 and 390x664 after each stroke of a careless week, two careless specials and a showing, with remarks of up to 396 letters. A much longer remark, or a wider font, could still run past the edge. The ticket of a drink with a very long name does cover the keys and block them, which is an open bug in REVIEWS.md.
+- Everything on the page: the keys, the locking and the automatic return, the controls for Undo, Start over, Show me and choosing a special, Sunday's clock, the summary's first second, the drawings and figures, saving, opening what older pages saved, the notice, and the layout. Two tests play the page beside the rules, and read the glasses, tickets and lamps back after every move. Others measure what's in view at 1366x650 and 390x664 after each stroke of a careless week, two careless specials and a showing, with remarks of up to 396 letters. A much longer remark, or a wider font, could still run past the edge. That the tickets stay clear of the keys is also measured with served names of up to 100 characters.
 - That Print asks for one printout, and that with print styles on, the menu has every drink, no buttons, and nothing cut off at the width of an A4 sheet. The one line that then opens the browser's print dialog is proved to do so.
 
 No test sees the animations, how the menu breaks across sheets, or that the shop stays off the paper. Those were only looked at, the last two in PDFs from Chromium. The sounds play without a fault in Chromium, but nobody has listened to them.

@@ -126,3 +126,13 @@ pub fn spell_pieces(word: [Mark]) -> List<Text> {
 
 // Such as "Jibfriz-hum".
 pub fn spell(word: [Mark]) -> Text { spell_pieces(word).join("") }
+
+// The longest start of a word whose name has at most `room` characters.
+pub fn start_that_fits(word: [Mark], room: Size) -> [Mark] {
+  claim word[..result.size] == result and spell(result).size <= room
+  claim every size in result.size + 1..=word.size { spell(word[..size]).size > room }
+
+  var size = word.size
+  while size > 0 and spell(word[..size]).size > room { size -= 1 }
+  word[..size]
+}

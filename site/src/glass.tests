@@ -46,3 +46,10 @@ test "each syllable begins with its key's letter, and so no two begin alike" {
 
   expect spell(Flavor.all.map(flavor => Mark.syllable(flavor))) == "Aloosipdeefrizglohumjib"
 }
+
+test "a name is cut between syllables, and only if it has more characters than there's room for" {
+  word: List<Mark> = [:syllable(:ice), :hyphen, :syllable(:damson), :syllable(:apricot), :hyphen]
+  expect start_that_fits(word, 12) == word
+  expect [11, 8, 7, 3].map(room => spell(start_that_fits(word, room)))
+    == ["Friz-dee", "Friz-dee", "Friz", ""]
+}

@@ -13,6 +13,9 @@
   list-style: none;
   translate: calc(var(--column) * 100 * var(--u));
   transition: var(--carriage-step);
+
+  /* The list's box is as tall as its tallest ticket, so only the tickets themselves take a press. */
+  pointer-events: none;
 }
 
 .tickets.rolling { transition: var(--carriage-return) }
@@ -30,6 +33,7 @@ li, p { margin: 0 }
   text-align: center;
   transform-origin: top;
   animation: unroll 400ms;
+  pointer-events: auto;
 }
 
 .who { display: grid; grid-template-columns: calc(34 * var(--t)) 1fr; gap: 0 calc(3 * var(--t)); align-items: center; text-align: left }

@@ -4,10 +4,14 @@ import ./carriage { Holder, column_of, holder_count }
 import ./coach
 import ./customer { Customer }
 import ./game
+import ./glass { start_that_fits }
 import ./order { Order }
 import ./portrait { Mood, Portrait }
 import ./shift { Ticket }
 import ./word { Word }
+
+// A name of this many characters takes at most five lines, which is all that fits above the keys.
+const room_for_name = 30
 
 pub view Tickets() {
   live column = column_of(0, game.shift.carriage.position)
@@ -45,8 +49,12 @@ view Slip(ticket: Ticket, holder: Holder) {
     match ticket.status {
       :open => <Progress order={@customer.order} holder={holder}/>
       :served(glass) => {
+        shown = start_that_fits(glass.word, room_for_name)
         <p class="stamp">"Served"</p>
-        <p class="word"><Word marks={glass.word}/></p>
+        <p class="word">
+          <Word marks={shown}/>
+          if shown.size < glass.word.size { "…" }
+        </p>
       }
       :walked_out => <p class="stamp gone">"Walked out"</p>
     }
