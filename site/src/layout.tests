@@ -1,30 +1,16 @@
 // What a player needs is in view together, on a laptop's short window and on a phone.
 import random
-import test_tabs { BoundingBox, BrowserTab, css, open_blank_tab, wait }
+import test_tabs { BoundingBox, BrowserTab, css, wait }
 import ./day { Day }
 import ./glass { spell }
 import ./moves { play_all }
 import ./player {
-  Silence, drawn_layers, figures, key_for, menu_words, open_special, place, point_at_middle,
+  Screen, Silence, drawn_layers, figures, key_for, menu_words, open_on, open_special, place, point_at_middle,
   press_lit_key, put_finger_on, remarks, type_moves,
 }
 import ./speaker { Speaker }
 
 with test_tabs, Speaker = Silence {}
-
-table Screen | width: Int | height: Int {
-  laptop     | 1366       | 650
-  phone      | 390        | 664
-}
-
-// A touch screen gets larger buttons, so the phone has one.
-fn open_on(screen: Screen) -> BrowserTab {
-  tab = open_blank_tab()
-  if screen == :phone { tab.add_touch_screen() }
-  tab.visit("/")
-  tab.resize(screen.width, screen.height)
-  tab
-}
 
 fn expect_in_view(tab: BrowserTab, screen: Screen, selector: Str) {
   for box in tab.bounding_boxes(css(selector)) {

@@ -1,6 +1,20 @@
 // What the page tests share: playing by the keyboard, and reading the drawing back.
-import test_tabs { BrowserTab, css, wait }
+import test_tabs { BrowserTab, css, open_blank_tab, wait }
 import ./speaker { Speaker, Tone }
+
+pub table Screen | width: Int | height: Int {
+  laptop     | 1366       | 650
+  phone      | 390        | 664
+}
+
+// A touch screen gets larger buttons, so the phone has one.
+pub fn open_on(screen: Screen) -> BrowserTab {
+  tab = open_blank_tab()
+  if screen == :phone { tab.add_touch_screen() }
+  tab.visit("/")
+  tab.resize(screen.width, screen.height)
+  tab
+}
 
 // The layers that are drawn in a holder's glass, from the bottom up. Holders count from 1.
 pub fn drawn_layers(tab: BrowserTab, holder: Int) -> List<Text> {
