@@ -1,9 +1,13 @@
 // Pressing the keys on the screen, with a mouse or with fingers.
+import random
 import test_tabs { BrowserTab, css, wait }
+import ./day { Day }
 import ./flavor { Flavor }
 import ./player {
-  Screen, Silence, drawn_layers, figures, open_on, place, point_at_middle, remarks, type_moves,
+  Screen, Silence, drawn_layers, figures, open_on, place, point_at_middle, put_finger_on, remarks,
+  type_moves,
 }
+import ./shift { Move, Shift }
 import ./speaker { Speaker }
 
 with test_tabs, Speaker = Silence {}
@@ -53,4 +57,73 @@ test "a second click counts though customers walk out during it" {
   expect remarks(tab).starts_with("Otis got tired of waiting, and left. Pearl got tired")
   tab.pointer_up()
   expect figures(tab) == ["101", "1", "2/3"] and place(tab) == 2
+}
+
+type Pointer = mouse | finger(Int)
+
+// A key's label, what's typed for it, and its move. Undo has none.
+data Stroke { label: Text, typed: Text, move: Move? }
+
+const keys = Flavor.all.map(flavor => {
+  Stroke { label: flavor.label, typed: flavor.letter.lower_ascii(), move: Move.key(flavor) }
+})
+  + [
+    Stroke { label: "Space", typed: "space", move: Move.space },
+    Stroke { label: "Return", typed: "enter", move: Move.carriage_return },
+    Stroke { label: "Undo", typed: "backspace", move: none },
+  ]
+
+// Makes a key's move by the rules, and waits out any return. `earlier` has what Undo brings back.
+fn follow(edit shift: Shift, edit earlier: List<Shift>, key: Stroke) {
+  move = key.move else {
+    if earlier.pop() is some(last) { shift = last }
+    return
+  }
+
+  if shift.allows(move) { earlier.push(shift) }
+  _ = shift.play(move)
+  if shift.carriage.is_at_margin() { _ = shift.play(:carriage_return) }
+  if shift.carriage.position == 0 { wait(2100ms) }
+}
+
+// Puts the pointers down on keys and lifts them in any order, and types in between. Half the time
+// it's the key that was struck last, which is the one that the page redraws.
+fn expect_each_press_to_count(screen: Screen, pointers: [Pointer], seed: Int) {
+  tab = open_day(screen, "Sat")
+  var rng = random.new(seed), shift = Day.saturday.open(0), earlier = List<Shift>()
+  var held = Map<Pointer, Stroke>(), last = keys[0]
+  for _ in 0..60 {
+    pointer = pointers[rng.below(pointers.size)]
+    key = if rng.chance(0.5) { last } else { keys[rng.below(keys.size)] }
+    if rng.chance(0.25) {
+      tab.press(key.typed)
+      last = key
+      follow(edit shift, edit earlier, last)
+    } else if held.swap_remove(pointer) is some(lifted) {
+      if pointer is :finger(number) { tab.finger_up(finger: number) } else { tab.pointer_up() }
+      last = lifted
+      follow(edit shift, edit earlier, last)
+    } else {
+      match pointer {
+        :mouse => hold_mouse_on(tab, key.label)
+        :finger(number) => put_finger_on(tab, key.label, finger: number)
+      }
+
+      held[pointer] = key
+    }
+
+    expect figures(tab)[0] == "{shift.clock}" and place(tab) == shift.carriage.position
+  }
+
+  for holder, glass in shift.carriage.glasses {
+    if glass is some(it) {
+      expect drawn_layers(tab, holder + 1) == it.layers.map(flavor => Text(flavor.name))
+    }
+  }
+}
+
+test "whatever is typed during a press, it makes its key's move once, when it's let go" {
+  set_time_limit(240s)
+  (screen, pointer) = each((Screen.laptop, Pointer.mouse), (Screen.phone, Pointer.finger(1)))
+  expect_each_press_to_count(screen, [pointer], each(0..4))
 }
