@@ -54,6 +54,7 @@ Where the brief is silent:
 - In those windows no ticket hides any part of a key, or takes its press. A served ticket cuts a name of over 30 characters short, with "…". The menu has every name whole.
 - Each color chip in the queue has its key's letter. A drink's chips run from its bottom to its top.
 - One press of a key makes at most one move, and it's that key's move, whatever was clicked before. Only Backspace repeats when it's held.
+- A click or a tap counts when it's let go, whatever has happened since it began.
 - For the first second that a day's summary is open, Space and Enter do nothing. Nor does one that's still held down from before. A click and Escape work at once.
 - Sunday's clock stands still behind a dialog and in a hidden tab. After a look at another day, it waits for your next stroke.
 

@@ -23,6 +23,9 @@
   line-height: 1;
   box-shadow: 0 calc(6 * var(--u)) 0 #0a2422;
   transition: filter 200ms;
+
+  /* A cap is replaced to restart its animation, and a press that had begun on it would be lost. */
+  pointer-events: none;
 }
 
 .key:not([aria-disabled="true"]):hover .cap { filter: brightness(1.08) }
