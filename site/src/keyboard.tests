@@ -59,6 +59,85 @@ test "a second click counts though customers walk out during it" {
   expect figures(tab) == ["101", "1", "2/3"] and place(tab) == 2
 }
 
+test "two taps that overlap each count, in the order that they lift" {
+  set_time_limit(120s)
+  (first, second, glass) = each((1, 2, 1), (2, 1, 2))
+  tab = open_day(:phone, "Tue")
+  put_finger_on(tab, "Julep", finger: 1)
+  put_finger_on(tab, "Space", finger: 2)
+  expect figures(tab)[0] == "0"
+  tab.finger_up(finger: first)
+  tab.finger_up(finger: second)
+  expect figures(tab)[0] == "2"
+  expect drawn_layers(tab, glass) == ["julep"] and drawn_layers(tab, 3 - glass).is_empty()
+}
+
+test "a tap on Undo or Rinse counts though it overlaps another" {
+  set_time_limit(120s)
+  (label, ticks) = each(("Undo", "6"), ("Rinse glass 1", "9"))
+  tab = open_day(:phone, "Sat")
+  type_moves(tab, "JJ")
+  put_finger_on(tab, label, finger: 1)
+  put_finger_on(tab, "Return", finger: 2)
+  tab.finger_up(finger: 1)
+  tab.finger_up(finger: 2)
+  expect figures(tab)[0] == ticks
+}
+
+test "a finger that scrolls the page, slides off its key or is interrupted makes no move" {
+  set_time_limit(120s)
+  tab = open_day(:phone, "Tue")
+  julep = tab.bounding_box("Julep")
+  (x, y) = (julep.width / 2.0, julep.height / 2.0)
+  put_finger_on(tab, "Julep")
+  tab.finger_move("Julep", x - julep.width, y)
+  tab.finger_up()
+  put_finger_on(tab, "Julep")
+  tab.cancel_touch()
+  put_finger_on(tab, "Julep")
+  tab.finger_move("Julep", x, y - 150.0)
+  tab.finger_up()
+  expect figures(tab)[0] == "0" and tab.bounding_box("Julep").y < julep.y
+
+  tab.tap("Julep")
+  expect figures(tab)[0] == "1"
+}
+
+test "two fingers that pinch make no move, even if they stay on their key" {
+  set_time_limit(120s)
+  tab = open_day(:phone, "Tue")
+  tab.finger_down("Space", 80.0, 18.0, finger: 1)
+  tab.finger_down("Space", 120.0, 18.0, finger: 2)
+  tab.finger_move("Space", 200.0, 18.0, finger: 2)
+  tab.finger_up(finger: 1)
+  tab.finger_up(finger: 2)
+  expect figures(tab)[0] == "0"
+}
+
+test "a finger that slides along its key counts" {
+  set_time_limit(120s)
+  tab = open_day(:phone, "Tue")
+  tab.finger_down("Space", 80.0, 18.0)
+  tab.finger_move("Space", 140.0, 18.0)
+  tab.finger_up()
+  expect figures(tab)[0] == "1"
+}
+
+test "a tap is dropped if the keys are locked when it lifts, and counts if they're free again" {
+  set_time_limit(120s)
+  tab = open_day(:phone, "Tue")
+  type_moves(tab, "_")
+  put_finger_on(tab, "Return", finger: 1)
+  put_finger_on(tab, "Julep", finger: 2)
+  tab.finger_up(finger: 1)
+  put_finger_on(tab, "Space", finger: 3)
+  tab.finger_up(finger: 2)
+  wait(2s)
+  expect figures(tab)[0] == "6"
+  tab.finger_up(finger: 3)
+  expect figures(tab) == ["7", "0/7", "0"] and drawn_layers(tab, 1).is_empty()
+}
+
 type Pointer = mouse | finger(Int)
 
 // A key's label, what's typed for it, and its move. Undo has none.
