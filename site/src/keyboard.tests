@@ -206,3 +206,8 @@ test "whatever is typed during a press, it makes its key's move once, when it's 
   (screen, pointer) = each((Screen.laptop, Pointer.mouse), (Screen.phone, Pointer.finger(1)))
   expect_each_press_to_count(screen, [pointer], each(0..4))
 }
+
+test "however several fingers overlap, each makes its key's move once, in the order that they lift" {
+  set_time_limit(240s)
+  expect_each_press_to_count(:phone, [:finger(1), :finger(2), :finger(3)], each(0..4))
+}
