@@ -54,7 +54,8 @@ Where the brief is silent:
 - In those windows no ticket hides any part of a key, or takes its press. A served ticket cuts a name of over 30 characters short, with "…". The menu has every name whole.
 - Each color chip in the queue has its key's letter. A drink's chips run from its bottom to its top.
 - One press of a key makes at most one move, and it's that key's move, whatever was clicked before. Only Backspace repeats when it's held.
-- A click or a tap counts when it's let go, whatever has happened since it began.
+- A press that starts and ends on a key, Undo or Rinse makes its move once, by mouse or by finger, whatever has happened in between. It counts when it's let go, so taps that overlap count in the order that they lift, and it's dropped if the keys are locked then or a dialog has opened.
+- A press that ends off its key makes no move, and nor does one that the browser takes for a scroll or a zoom. A finger that's dragged up or down is taken for a scroll even at the end of the page. One that slides sideways along its key is still a press.
 - For the first second that a day's summary is open, Space and Enter do nothing. Nor does one that's still held down from before. A click and Escape work at once.
 - Sunday's clock stands still behind a dialog and in a hidden tab. After a look at another day, it waits for your next stroke.
 
@@ -135,6 +136,7 @@ These hold for every input to the rules. The code around them is only tested. It
 - That a glass which isn't spoiled can always be finished. Every way of following the ticket is tried, for each order of every puzzle and of 300 rushes.
 - The choice between Space's lamp and Return's, the wording and the rest of the advice on the counter, and how a word is spelled.
 - Everything on the page: the keys, the locking and the automatic return, the controls for Undo, Start over, Show me and choosing a special, Sunday's clock, the summary's first second, the drawings and figures, saving, opening what older pages saved, the notice, and the layout. Two tests play the page beside the rules, and read the glasses, tickets and lamps back after every move. Others measure what's in view at 1366x650 and 390x664 after each stroke of a careless week, two careless specials and a showing, with remarks of up to 396 letters. A much longer remark, or a wider font, could still run past the edge. That the tickets stay clear of the keys is also measured with served names of up to 100 characters.
+- That each press counts once. Drawn runs of presses by a mouse, one finger and three, with typing in between, are compared with the rules after every step. The fingers are Chromium's emulation, and no real phone has been tried.
 - That Print asks for one printout, and that with print styles on, the menu has every drink, no buttons, and nothing cut off at the width of an A4 sheet. The one line that then opens the browser's print dialog is proved to do so.
 
 No test sees the animations, how the menu breaks across sheets, or that the shop stays off the paper. Those were only looked at, the last two in PDFs from Chromium. The sounds play without a fault in Chromium, but nobody has listened to them.
@@ -148,8 +150,8 @@ It's all in site/src/. A view's styles are in the .css file of the same name.
 | The rules, which have no vars or views | flavor, layers, glass, carriage, order, customer, shift, day, rush, special, solver, level, session, booth, goals, coach, keepsakes |
 | What a move should do, and the proofs' lemmas, none of which runs | rulebook, shift_stages, order_lemmas |
 | The state | game, saved, panels, commands, sound, speaker, printer |
-| The views | app, machine, stage, splashes, glass_picture, word, keyboard, tickets, portrait, boards, picker, summary, menu, help |
+| The views | app, machine, stage, splashes, glass_picture, word, keyboard, press, tickets, portrait, boards, picker, summary, menu, help |
 
 A special isn't stored anywhere. Its number seeds a draw of customers, solver.stet searches for an answer by the real rules, and a draw is thrown out if none is found or the lamps alone would make par. So a change to the solver, the lamps or the rules of a move can change the specials, which the fingerprint's test would show.
 
-It uses Stet's look, icons, dialog, tabs, shortcuts and extra/undo. It leaves out extra/data_table, since the menu is a card to print and has nothing to sort or filter. It leaves out toasts, since nearly every stroke has something to say, which one line on the counter does without covering the machine. The notice of an unreadable menu isn't a toast either, since one floats over the window and would cover a phone's keys or glasses. Nor is the box's refusal, which belongs beside the box. It leaves out tooltips, since the keys have their names on them, and an open one takes the Escape that should end a showing. So the Previous and Next arrows have the browser's own. The box isn't a combobox, since there's nothing to pick from but the numbers.
+It uses Stet's look, icons, dialog, tabs, shortcuts and extra/undo. It leaves out extra/data_table, since the menu is a card to print and has nothing to sort or filter. It leaves out toasts, since nearly every stroke has something to say, which one line on the counter does without covering the machine. The notice of an unreadable menu isn't a toast either, since one floats over the window and would cover a phone's keys or glasses. Nor is the box's refusal, which belongs beside the box. It leaves out tooltips, since the keys have their names on them, and an open one takes the Escape that should end a showing. So the Previous and Next arrows have the browser's own. It leaves out extra/gestures, which counts a tap only if it's the one pointer that's down. The box isn't a combobox, since there's nothing to pick from but the numbers.

@@ -9,7 +9,7 @@
 .typebar { stroke: var(--syrup, #6f8483); stroke-width: 4; stroke-linecap: round }
 .swung { animation: swing 220ms ease-out }
 
-.key { display: block; padding: 0; border: 0; background: none; opacity: 1; cursor: pointer; touch-action: manipulation; user-select: none }
+.key { display: block; padding: 0; border: 0; background: none; opacity: 1; cursor: pointer; user-select: none }
 .key[aria-disabled="true"] { cursor: not-allowed }
 .key[aria-disabled="true"] .cap { filter: saturate(0.5) brightness(0.78) }
 

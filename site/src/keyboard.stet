@@ -1,6 +1,7 @@
 // The typewriter's keys. In a wide window, each flavor's is straight below its spout.
 import ./flavor { Flavor }
 import ./game
+import ./press { MachineButton }
 import ./shift { Move }
 
 pub view Keyboard() {
@@ -20,17 +21,15 @@ pub view Keyboard() {
       }
     </div>
     <div class="bars">
-      <button
-        type="button"
-        tabindex="-1"
+      <MachineButton
         class="plain key bar"
         aria-label="Undo"
         aria-keyshortcuts="Backspace"
         aria-disabled={not game.can_undo}
-        on.click={game.undo()}
+        on.press={game.undo()}
       >
         <span class="cap">"← Undo"</span>
-      </button>
+      </MachineButton>
       <Key move={:space} label="Space" shortcut="Space" class="bar space">"Space"</Key>
       <Key move={:carriage_return} label="Return" shortcut="Enter" class="bar">"Return ↵"</Key>
     </div>
@@ -67,21 +66,18 @@ fn stroke_number(move: Move) -> Int {
   if game.stroke is some(stroke) and stroke.move == move { stroke.number } else { 0 }
 }
 
-// Every key has a shortcut, so Tab skips them, and Space and Enter always mean the same thing.
 view Key(move: Move, label: Str, shortcut: Str, children: view(), ...button) {
   live number = stroke_number(move)
 
-  <button
-    type="button"
-    tabindex="-1"
+  <MachineButton
     class="plain key"
     class.lit={game.is_lit(move)}
     aria-label={label}
     aria-keyshortcuts={shortcut}
     aria-disabled={not game.can_play(move)}
-    on.click={game.play(move)}
+    on.press={game.play(move)}
     ...
   >
     <span class="cap" class.struck={@number > 0} key={@number}>children()</span>
-  </button>
+  </MachineButton>
 }

@@ -138,6 +138,39 @@ test "a tap is dropped if the keys are locked when it lifts, and counts if they'
   expect figures(tab) == ["7", "0/7", "0"] and drawn_layers(tab, 1).is_empty()
 }
 
+test "a key that's held while a dialog opens makes no move behind it" {
+  set_time_limit(120s)
+  tab = open_day(:phone, "Mon")
+  type_moves(tab, "J__/_HJGH/J___DSSDA")
+  put_finger_on(tab, "Undo")
+  wait(2s)
+  tab.finger_up()
+  expect tab.is_visible("Play again") and figures(tab)[0] == "27"
+}
+
+test "a click that no pointer made counts, and the mouse's other button doesn't" {
+  set_time_limit(120s)
+  tab = open_day(:laptop, "Tue")
+  tab.fire_event("Julep", "click")
+  tab.right_click("Julep")
+  expect figures(tab)[0] == "1"
+}
+
+test "a click that leaves its key and comes back counts, and one that began elsewhere doesn't" {
+  set_time_limit(120s)
+  tab = open_day(:laptop, "Tue")
+  for (start, stops) in [
+    ("Julep", ["Ginger", "Julep"]),
+    ("Julep", ["Ice", "Ginger"]),
+    ("Ginger", ["Ice", "Julep"]),
+  ] {
+    hold_mouse_on(tab, start)
+    for label in stops { point_at_middle(tab, label) }
+    tab.pointer_up()
+    expect figures(tab)[0] == "1"
+  }
+}
+
 type Pointer = mouse | finger(Int)
 
 // A key's label, what's typed for it, and its move. Undo has none.

@@ -7,6 +7,7 @@ import ./game
 import ./glass { start_that_fits }
 import ./order { Order }
 import ./portrait { Mood, Portrait }
+import ./press { MachineButton }
 import ./shift { Ticket }
 import ./word { Word }
 
@@ -107,17 +108,15 @@ view Progress(order: Order, holder: Holder) {
   } else if coach.is_served_by_return(game.shift, holder) {
     <p class="style">"return to serve"</p>
   } else {
-    <button
-      type="button"
+    <MachineButton
       class="plain rinse"
-      tabindex="-1"
       aria-label="Rinse glass {holder + 1}"
       aria-keyshortcuts="{holder + 1}"
       aria-disabled={not game.can_play(:rinse(holder))}
-      on.click={game.play(:rinse(holder))}
+      on.press={game.play(:rinse(holder))}
     >
       "Rinse"
       <kbd>"{holder + 1}"</kbd>
-    </button>
+    </MachineButton>
   }
 }
