@@ -1,11 +1,15 @@
 import test_tabs { BrowserTab, css, open_blank_tab, open_tab, wait }
-import ./player { Silence, best, figures, menu_words, open_special, type_moves }
+import ./player {
+  Screen, Silence, best, figures, menu_words, open_on, open_special, point_at_middle, remarks,
+  type_moves,
+}
 import ./speaker { Speaker }
 
 with test_tabs, Speaker = Silence {}
 
 const menu_key = "soda-fountain-keepsakes"
 const notice = "Your saved menu and stars couldn't be read, so you're starting afresh."
+const warning = "Your menu and stars couldn't be saved on this device."
 
 fn open_with(saved_text: Str) -> BrowserTab {
   tab = open_blank_tab()
@@ -169,4 +173,38 @@ test "a sloshed drink that was already saved gets the new name and the sentence"
     "First poured for Otis, on a Tuesday",
   ]
   expect tab.texts(css(".items .layer")) == ["A", "S", "D"]
+}
+
+fn serve_with_storage_full(screen: Screen) -> BrowserTab {
+  tab = open_on(screen)
+  tab.click("Tue")
+  tab.set_storage_full(true)
+  type_moves(tab, "JHG")
+  tab
+}
+
+test "a warning that was dismissed comes back with the next drink that can't be saved" {
+  set_time_limit(120s)
+  tab = serve_with_storage_full(each(Screen.laptop, Screen.phone))
+  tab.click("Dismiss")
+  type_moves(tab, "H_D")
+  expect not tab.is_visible("Dismiss")
+  type_moves(tab, "D")
+  expect figures(tab)[..2] == ["7", "2/7"] and remarks(tab).contains("One Humdee for Pearl!")
+  expect tab.is_visible("Dismiss") and tab.is_visible(warning)
+}
+
+test "the warning leaves the remarks to be read, and goes when a save works, which misses nothing" {
+  set_time_limit(120s)
+  tab = serve_with_storage_full(each(Screen.laptop, Screen.phone))
+  expect remarks(tab) == "Ginger into glass 1. One Jibhumglo for Mabel!"
+  point_at_middle(tab, css(".remarks"))
+  wait(1m)
+  expect tab.is_visible(warning)
+
+  tab.set_storage_full(false)
+  type_moves(tab, "H_DD")
+  expect not tab.is_visible(warning)
+  tab.reload()
+  expect menu_words(tab) == ["Humdee", "Jibhumglo"]
 }
