@@ -5,8 +5,8 @@ import ./day { Day }
 import ./glass { spell }
 import ./moves { play_all }
 import ./player {
-  Screen, Silence, drawn_layers, figures, key_for, menu_words, open_on, open_special, place, point_at_middle,
-  press_lit_key, put_finger_on, remarks, type_moves,
+  Screen, Silence, drawn_layers, figures, key_for, menu_words, open_on, open_special, place,
+  point_at_middle, press_lit_key, put_finger_on, remarks, type_moves,
 }
 import ./speaker { Speaker }
 
@@ -167,6 +167,45 @@ test "the notice of an unreadable menu covers nothing, and pushes nothing out of
     notice = tab.bounding_box(css(".notice"))
     expect tab.bounding_boxes(css(".bottle, .glass, .slip, .key, .board, .controls button"))
       .all(box => not box.overlaps(notice))
+  }
+}
+
+test "no warning, alone or with others, covers anything or moves it" {
+  set_time_limit(240s)
+  screen = each(Screen.laptop, Screen.phone)
+  (is_lost, is_unsaved, is_sound_unsaved) =
+    (each(false, true), each(false, true), each(false, true))
+  tab = open_on(screen)
+  tab.set_reduced_motion(true)
+  labels = "Tue Mon Wed Thu Fri Sat Sun Specials Next Next".words().list() + ["Show me"]
+  places = labels.map(label => {
+    tab.click(label)
+    tab.bounding_boxes(css(".key, .remarks"))
+  })
+
+  if is_lost { tab.store(:local, "soda-fountain-keepsakes", "not a menu") }
+  tab.reload()
+  tab.set_storage_full(true)
+  if is_unsaved { type_moves(tab, "JH") }
+  if is_sound_unsaved { tab.click("Sound") }
+  count = [is_lost, is_unsaved, is_sound_unsaved].count(it => it)
+  if count == 0 { return }
+
+  for i, label in labels {
+    tab.click(label)
+    expect_playable(tab, screen, tab.bounding_box(css(".flavors")))
+    expect tab.bounding_boxes(css(".key, .remarks")) == places[i]
+
+    warnings = "[role=alert], [role=alert] *, .notice, .notice button"
+    expect_in_view(tab, screen, warnings)
+    others = tab.bounding_boxes(
+      css(".bottle, .glass, .slip, .key, .remarks, .board, .lesson h2, .controls button")
+    )
+    for box in tab.bounding_boxes(css(warnings)) {
+      expect others.all(other => not other.overlaps(box))
+    }
+
+    expect tab.texts(css("[role=alert]")).join("").split('.').list().size == count + 1
   }
 }
 

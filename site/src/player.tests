@@ -3,8 +3,8 @@ import test_tabs { BrowserTab, css, open_blank_tab, wait }
 import ./speaker { Speaker, Tone }
 
 pub table Screen | width: Int | height: Int {
-  laptop     | 1366       | 650
-  phone      | 390        | 664
+  laptop         | 1366       | 650
+  phone          | 390        | 664
 }
 
 // A touch screen gets larger buttons, so the phone has one.

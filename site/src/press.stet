@@ -6,7 +6,8 @@ import ./panels
 const tap_slack = 10.0
 
 // A pointer's own click comes within this many milliseconds of its lift. It may come after the next
-// press has begun, or go to the button next door, so all the buttons share the time of the last lift.
+// press has begun, or go to the button next door, so all the buttons share the time of the last
+// lift.
 const click_delay = 1000.0
 var lifted_at: F64? = none
 

@@ -1,4 +1,6 @@
+import json
 import test_tabs { BrowserTab, css, open_blank_tab, open_tab, wait }
+import ./glass { spell }
 import ./player {
   Screen, Silence, best, figures, menu_words, open_on, open_special, point_at_middle, remarks,
   type_moves,
@@ -10,6 +12,7 @@ with test_tabs, Speaker = Silence {}
 const menu_key = "soda-fountain-keepsakes"
 const notice = "Your saved menu and stars couldn't be read, so you're starting afresh."
 const warning = "Your menu and stars couldn't be saved on this device."
+const sound_warning = "Your sound setting couldn't be saved."
 
 fn open_with(saved_text: Str) -> BrowserTab {
   tab = open_blank_tab()
@@ -207,4 +210,64 @@ test "the warning leaves the remarks to be read, and goes when a save works, whi
   expect not tab.is_visible(warning)
   tab.reload()
   expect menu_words(tab) == ["Humdee", "Jibhumglo"]
+}
+
+type Event = serve | serve_again | serve_in_other_tab | fill | free | dismiss | toggle_sound
+type Events = List<Event> where it.size <= 8
+
+fn saved_names(tab: BrowserTab) -> List<Text> {
+  text = tab.stored(:local, menu_key) else return []
+  json.decode<Keepsakes>(text).menu.map(entry => spell(entry.word))
+}
+
+// Serves Mabel on a fresh Monday, and gives the drink's name. There are three names to go round.
+fn serve_numbered(tab: BrowserTab, number: Size) -> Text {
+  if tab.is_enabled("Start over") { tab.click("Start over") }
+  (keys, name) =
+    [("JH", "Jibhum"), ("J/_H", "Jib-hum"), ("_H/J", "Hum-jib"), ("JH_G__S", "Glosip")][number % 4]
+  type_moves(tab, keys)
+  name
+}
+
+test "whatever happens to the storage, each drink is saved or brings the warning" (events: Events) {
+  set_time_limit(120s)
+  tab = open_tab("/")
+  other = open_tab("/")
+  other.click("Tue")
+  var served = List<Text>(), number = 0, is_full = true, is_warned = false
+  var is_sound_warned = false, has_other_served = false
+  tab.set_storage_full(is_full)
+  for event in events {
+    match event {
+      :serve | :serve_again => {
+        if event == :serve { number += 1 }
+        served.push(serve_numbered(tab, number))
+        is_warned = not served.all(name => saved_names(tab).has(name))
+
+        // The one save that may fail with room to spare would erase what another tab has saved.
+        expect is_full or has_other_served or not is_warned
+      }
+      :serve_in_other_tab => if not has_other_served and not is_full {
+        type_moves(other, "JHG")
+        has_other_served = true
+      }
+      :fill | :free => {
+        is_full = event == :fill
+        tab.set_storage_full(is_full)
+      }
+      :dismiss => if is_warned or is_sound_warned {
+        tab.click("Dismiss")
+        (is_warned, is_sound_warned) = (false, false)
+      }
+      :toggle_sound => {
+        tab.click("Sound")
+        is_muted = tab.attribute("Sound", "aria-pressed") == "false"
+        is_sound_warned = tab.stored(:local, "soda-fountain-muted") != "{is_muted}"
+      }
+    }
+
+    expect tab.is_visible(warning) == is_warned
+    expect tab.is_visible(sound_warning) == is_sound_warned
+    expect saved_names(tab).has("Jibhumglo") == has_other_served
+  }
 }
