@@ -50,6 +50,8 @@ Where the brief is silent:
 - The menu has each word once. No play takes off a word or a star, or makes a best worse. The menu, the stars, the bests, the best rush and the sound setting are saved in the browser. A day or a special that's under way is kept while you look at another, but not over a reload.
 - A puzzle's best is the fewest ticks in which everyone has been served without a spill. The chalkboard and the summary show it, once there is one. Stars from before bests were kept give none.
 - If the saved menu and stars can't be read, the player starts afresh, and the old text stays in the browser's storage. A notice says so, in place of the day's lesson, until it's dismissed or the page is closed.
+- Every drink that can't be saved brings the warning "Your menu and stars couldn't be saved on this device." It stays until it's dismissed, or a later drink's save works, which saves all that was missed too. If another tab has saved in between, this one can't save again until it's reloaded, and goes on warning, so as not to erase that tab's drinks.
+- A sound setting that can't be saved has a warning of its own, until it's dismissed or the setting is saved. The warnings share that one notice and its Dismiss, in smaller type if there are several. It covers only the lesson, and moves nothing.
 - In a window of 1366x650 or 390x664, the spouts, glasses, tickets, keys, remarks, ticks and par are all in view after any stroke, and so is Back to my game in a showing. A remark of over 180 letters may be set in smaller type. In a narrow window the spouts stand closer together than the keys, to leave room for the glasses, and on a phone each bottle has its key's letter in place of its name. There the ticks and par are to the left of the bottles, and Show me is to their right.
 - In those windows no ticket hides any part of a key, or takes its press. A served ticket cuts a name of over 30 characters short, with "…". The menu has every name whole.
 - Each color chip in the queue has its key's letter. A drink's chips run from its bottom to its top.
@@ -137,6 +139,7 @@ These hold for every input to the rules. The code around them is only tested. It
 - The choice between Space's lamp and Return's, the wording and the rest of the advice on the counter, and how a word is spelled.
 - Everything on the page: the keys, the locking and the automatic return, the controls for Undo, Start over, Show me and choosing a special, Sunday's clock, the summary's first second, the drawings and figures, saving, opening what older pages saved, the notice, and the layout. Two tests play the page beside the rules, and read the glasses, tickets and lamps back after every move. Others measure what's in view at 1366x650 and 390x664 after each stroke of a careless week, two careless specials and a showing, with remarks of up to 396 letters. A much longer remark, or a wider font, could still run past the edge. That the tickets stay clear of the keys is also measured with served names of up to 100 characters.
 - That each press counts once. Drawn runs of presses by a mouse, one finger and three, with typing in between, are compared with the rules after every step. The fingers are Chromium's emulation, and no real phone has been tried.
+- That a drink is saved or brings the warning. Drawn runs fill and free the storage between drinks, and compare the warnings with what's stored. Each mix of warnings is measured on every day, at both sizes.
 - That Print asks for one printout, and that with print styles on, the menu has every drink, no buttons, and nothing cut off at the width of an A4 sheet. The one line that then opens the browser's print dialog is proved to do so.
 
 No test sees the animations, how the menu breaks across sheets, or that the shop stays off the paper. Those were only looked at, the last two in PDFs from Chromium. The sounds play without a fault in Chromium, but nobody has listened to them.
@@ -150,8 +153,8 @@ It's all in site/src/. A view's styles are in the .css file of the same name.
 | The rules, which have no vars or views | flavor, layers, glass, carriage, order, customer, shift, day, rush, special, solver, level, session, booth, goals, coach, keepsakes |
 | What a move should do, and the proofs' lemmas, none of which runs | rulebook, shift_stages, order_lemmas |
 | The state | game, saved, panels, commands, sound, speaker, printer |
-| The views | app, machine, stage, splashes, glass_picture, word, keyboard, press, tickets, portrait, boards, picker, summary, menu, help |
+| The views | app, machine, stage, splashes, glass_picture, word, keyboard, press, tickets, portrait, boards, picker, warnings, summary, menu, help |
 
 A special isn't stored anywhere. Its number seeds a draw of customers, solver.stet searches for an answer by the real rules, and a draw is thrown out if none is found or the lamps alone would make par. So a change to the solver, the lamps or the rules of a move can change the specials, which the fingerprint's test would show.
 
-It uses Stet's look, icons, dialog, tabs, shortcuts and extra/undo. It leaves out extra/data_table, since the menu is a card to print and has nothing to sort or filter. It leaves out toasts, since nearly every stroke has something to say, which one line on the counter does without covering the machine. The notice of an unreadable menu isn't a toast either, since one floats over the window and would cover a phone's keys or glasses. Nor is the box's refusal, which belongs beside the box. It leaves out tooltips, since the keys have their names on them, and an open one takes the Escape that should end a showing. So the Previous and Next arrows have the browser's own. It leaves out extra/gestures, which counts a tap only if it's the one pointer that's down. The box isn't a combobox, since there's nothing to pick from but the numbers.
+It uses Stet's look, icons, dialog, tabs, shortcuts and extra/undo. It leaves out extra/data_table, since the menu is a card to print and has nothing to sort or filter. It leaves out toasts, since nearly every stroke has something to say, which one line on the counter does without covering the machine. The warnings about storage aren't toasts or Stet's own notices either, since those float over the window and would cover the keys or the remarks. Nor is the box's refusal, which belongs beside the box. It leaves out tooltips, since the keys have their names on them, and an open one takes the Escape that should end a showing. So the Previous and Next arrows have the browser's own. It leaves out extra/gestures, which counts a tap only if it's the one pointer that's down. The box isn't a combobox, since there's nothing to pick from but the numbers.

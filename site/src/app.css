@@ -94,24 +94,11 @@ header :global(:focus-visible) { outline: 2px solid #ffe9a8; outline-offset: 1px
 .lesson small { display: block; color: var(--teal); font: bold 13px var(--font-typed); text-transform: uppercase }
 .lesson p { margin: 0; font-size: max(14px, calc(17 * var(--u))); line-height: 1.3 }
 
+.message { position: relative; align-self: stretch; align-content: center; min-height: 38px }
+.warned p { visibility: hidden }
 .showing b { color: var(--deep-cherry) }
 .show-me { min-width: 124px }
 .controls { display: flex; align-items: center; gap: 8px }
-
-.notice {
-  display: flex;
-  align-items: center;
-  justify-content: space-between;
-  gap: 10px;
-  padding: 4px 4px 4px 12px;
-  border: 2px solid var(--cherry);
-  border-radius: var(--radius);
-  background: var(--paper);
-  color: var(--deep-cherry);
-  font-size: 14px;
-  font-weight: bold;
-  line-height: 1.2;
-}
 
 .corner { position: absolute; pointer-events: auto; width: calc(272 * var(--u)); font-size: calc(16.5 * var(--u)) }
 .top { top: calc(14 * var(--u)); height: calc(168 * var(--u)) }
@@ -196,8 +183,8 @@ header :global(:focus-visible) { outline: 2px solid #ffe9a8; outline-offset: 1px
   /* The heading's row is full, but there's room beside the bottles. */
   .lesson .show-me { position: absolute; z-index: 3; top: calc(100% + 4px); right: 4px; flex-direction: column; gap: 0; width: 17cqw; min-width: 0; height: 44px; padding: 0 2px; font-size: 12px; line-height: 1.15; white-space: normal }
 
-  .lesson p { order: 1; grid-column: span 2; font-size: 13.5px; line-height: 1.2 }
-  .notice { order: 1; grid-column: span 2; margin-top: 3px; font-size: 13px }
+  .lesson p { font-size: 13.5px; line-height: 1.2 }
+  .message { order: 1; grid-column: span 2 }
 
   .stage { left: 50%; justify-self: start; translate: -50% }
   .body { margin-top: calc(-34 * var(--scene-u)) }

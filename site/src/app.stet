@@ -19,6 +19,7 @@ import ./sound
 import ./speaker { Speaker, WebAudio }
 import ./summary { Summary }
 import ./tickets { Tickets }
+import ./warnings
 
 with Speaker = WebAudio {}, Printer = PrintDialog {}
 
@@ -92,17 +93,19 @@ view Tools() {
 view Lesson() {
   <div class="lesson" class.special={game.level is :special(_)}>
     <h2><small>{game.level.label()}</small> " {game.level.title()}"</h2>
-    // A short window has no room for both, and nothing that's needed for play may be covered.
-    if saved.shows_loss {
-      <LossNotice/>
-    } else if game.is_showing {
-      <p class="showing">
-        <b>"This is a showing"</b>
-        " of a three-star answer. It earns nothing, and your own game is kept as you left it."
-      </p>
-    } else {
-      <p>{game.level.lesson()}</p>
-    }
+    // A short window has no room for both, and nothing that's needed for play may be covered. The
+    // lesson keeps its space, so that a warning doesn't move the keys.
+    <div class="message" class.warned={not warnings.shown.is_empty()}>
+      if game.is_showing {
+        <p class="showing">
+          <b>"This is a showing"</b>
+          " of a three-star answer. It earns nothing, and your own game is kept as you left it."
+        </p>
+      } else {
+        <p>{game.level.lesson()}</p>
+      }
+      if not warnings.shown.is_empty() { <warnings.Notice/> }
+    </div>
     <Controls/>
   </div>
 }
@@ -143,24 +146,6 @@ view ShowMe() {
       "Show me"
     }
   </button>
-}
-
-view LossNotice() {
-  <div class="notice">
-    <span role="alert">
-      "Your saved menu and stars couldn't be read, so you're starting afresh."
-    </span>
-    <button
-      class="small"
-      on.keydown={commands.keep_button_keys(event)}
-      on.click={
-        saved.dismiss_loss()
-        panels.focus_typewriter()
-      }
-    >
-      "Dismiss"
-    </button>
-  </div>
 }
 
 view Stage() {

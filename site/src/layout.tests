@@ -205,6 +205,9 @@ test "no warning, alone or with others, covers anything or moves it" {
       expect others.all(other => not other.overlaps(box))
     }
 
+    // The words stay on their paper.
+    (words, paper) = (tab.bounding_box(css("[role=alert]")), tab.bounding_box(css(".notice")))
+    expect paper.y <= words.y and words.y + words.height <= paper.y + paper.height
     expect tab.texts(css("[role=alert]")).join("").split('.').list().size == count + 1
   }
 }

@@ -4,12 +4,15 @@ import ./booth { Booth }
 import ./keepsakes { Keepsakes }
 import ./shift { Drink }
 
-live slot = storage.slot("soda-fountain-keepsakes", Keepsakes {})
+live slot = storage.slot("soda-fountain-keepsakes", Keepsakes {}, shows_notice: false)
 
 pub live keepsakes = @slot.value
 
 // The slot can be read again after the next save, but the player may not have seen the notice yet.
 pub var shows_loss = false
+
+// Whether the last drink couldn't be saved, and the player hasn't dismissed the warning since.
+pub var shows_failure = false
 
 task watch_for_loss {
   run while @slot.is_unreadable
@@ -17,7 +20,10 @@ task watch_for_loss {
   @shows_loss = true
 }
 
-pub fn dismiss_loss() { @shows_loss = false }
+pub fn dismiss_warnings() {
+  @shows_loss = false
+  @shows_failure = false
+}
 
 // Stars and bests are only ever earned by serving a drink, so this is the one moment to save.
 pub fn keep(drink: Drink, booth: Booth) {
@@ -34,4 +40,6 @@ pub fn keep(drink: Drink, booth: Booth) {
     it.add_drink(booth.own.setup.level(), drink)
     it.add_result(booth.own.setup, booth.own.shift)
   })
+
+  @shows_failure = @slot.has_failed
 }
