@@ -1,7 +1,7 @@
 // What a player needs is in view together, on a laptop's short window and on a phone.
 import random
 import test_tabs { BoundingBox, BrowserTab, css, wait }
-import ./day { Day }
+import ./day { Day, solution }
 import ./glass { spell }
 import ./moves { play_all }
 import ./player {
@@ -210,6 +210,26 @@ test "no warning, alone or with others, covers anything or moves it" {
     expect paper.y <= words.y and words.y + words.height <= paper.y + paper.height
     expect tab.texts(css("[role=alert]")).join("").split('.').list().size == count + 1
   }
+}
+
+test "the summary repeats the warning that it hides, and its buttons stay in view" {
+  set_time_limit(120s)
+  screen = each(Screen.laptop, Screen.phone)
+  is_full = each(false, true)
+  tab = open_on(screen)
+  tab.set_reduced_motion(true)
+  tab.set_frame_rate(4)
+  tab.click("Sat")
+  letters = solution(:saturday)
+  type_moves(tab, letters[..letters.size - 1])
+  tab.set_storage_full(is_full)
+  type_moves(tab, letters[letters.size - 1..])
+  wait(2s)
+  expect tab.has_text(css("dialog"), "couldn't be saved on this device.") == is_full
+  card = tab.bounding_box(css("dialog"))
+  expect_in_view(tab, screen, "dialog, dialog p")
+  expect tab.bounding_boxes(css("dialog button"))
+    .all(box => box.y + box.height <= card.y + card.height)
 }
 
 // Mabel's glass is overfilled on each of `lines` lines before it's finished.

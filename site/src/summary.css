@@ -11,6 +11,7 @@ ul, li { margin: 0; padding: 0; list-style: none }
 .earned .star { color: #b9821a; fill: #ffd84d; animation: award 400ms calc(var(--order) * 220ms) backwards ease-out }
 
 .tally { margin: 0; color: var(--ink) }
+.warning { margin: 0; color: var(--deep-cherry); font-size: 14px; font-weight: bold }
 .drinks { display: flex; flex-wrap: wrap; justify-content: center; gap: 10px 4px; margin-top: 16px; max-height: max(100dvh - 440px, 150px); overflow-y: auto }
 .drinks li { display: grid; justify-items: center; align-content: start; width: 136px; font: bold 13px / 1.15 var(--font-typed) }
 footer { display: flex; flex-wrap: wrap; justify-content: center; gap: 10px }
@@ -18,6 +19,7 @@ footer { display: flex; flex-wrap: wrap; justify-content: center; gap: 10px }
 /* On a phone the words and buttons above and below take more lines. */
 @media (max-width: 600px) {
   .drinks { max-height: max(100dvh - 490px, 150px) }
+  .warning + .drinks { max-height: max(100dvh - 535px, 105px) }
 }
 
 @keyframes award { from { opacity: 0; scale: 2.2; rotate: -50deg } }
