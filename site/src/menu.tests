@@ -1,4 +1,4 @@
-import test_tabs { css, open_tab, wait }
+import test_tabs { BrowserTab, css, open_blank_tab, open_tab, wait }
 import ./day { Day, solution }
 import ./flavor { Flavor }
 import ./moves { play_all }
@@ -176,10 +176,78 @@ test "a poured drink and a sloshed one that share a name are each on the menu on
     "Glodeesipaloo",
     "From the bottom: damson, strawberry, apricot and ginger.",
     "First poured for Pearl, in Special 3",
-    "Glodeesipaloo",
     "From the bottom: damson, strawberry and apricot. Finished by a slosh.",
     "First poured for Otis, on a Tuesday",
   ]
+}
+
+const pearls_drink: List<Text> = [
+  "From the bottom: damson, strawberry, apricot and ginger.",
+  "First poured for Pearl, in Special 3",
+]
+
+const otiss_drink: List<Text> = [
+  "From the bottom: damson, strawberry and apricot. Finished by a slosh.",
+  "First poured for Otis, on a Tuesday",
+]
+
+fn expect_shared_name(tab: BrowserTab, is_pearls_newer: Bool) {
+  tab.click("Keepsake menu")
+  for is_printing in [true, false] {
+    tab.set_printing(is_printing)
+    expect tab.is_visible("3 drinks, typed fresh at the Soda Fountain")
+    expect tab.texts(css(".items h3")) == ["Glodeesipaloo", "Jib-hum"]
+    shared = ".items li:first-child"
+    expect tab.texts(css("{shared} p"))
+      == if is_pearls_newer { pearls_drink + otiss_drink } else { otiss_drink + pearls_drink }
+    expect tab.texts(css("{shared} .layer")).join("")
+      == if is_pearls_newer { "GASDASD" } else { "ASDGASD" }
+
+    name = tab.bounding_box(css("{shared} h3"))
+    pictures = tab.bounding_boxes(css("{shared} svg"))
+    expect pictures.size == 2 and pictures.all(picture => picture.y >= name.y + name.height)
+  }
+
+  tab.click("Close")
+}
+
+test "a name that two drinks share stands over both, where the newer one would" {
+  set_time_limit(120s)
+  is_pearls_newer = each(true, false)
+  tab = open_tab("/")
+  for day in if is_pearls_newer { ["Tue", "Mon", "Specials"] } else { ["Specials", "Mon", "Tue"] } {
+    if day == "Specials" { open_special(tab, 3) } else { tab.click(day) }
+    type_moves(tab, match day {
+      "Tue" => "___G_DSA/"
+      "Mon" => "J__/_H"
+      else => "____G_DSA"
+    })
+  }
+
+  expect_shared_name(tab, is_pearls_newer)
+  tab.reload()
+  expect_shared_name(tab, is_pearls_newer)
+}
+
+// The page wrote this while it still printed a shared name twice.
+const old_save = """
+  \{"menu":[\{"word":[
+  \{"syllable":"ginger"},\{"syllable":"damson"},\{"syllable":"strawberry"},\{"syllable":"apricot"},"hyphen"
+  ],"customer":"Otis","day":"tuesday"},\{"word":[
+  \{"syllable":"julep"},"hyphen",\{"syllable":"hazelnut"}
+  ],"customer":"Mabel","day":"monday"},\{"word":[
+  \{"syllable":"ginger"},\{"syllable":"damson"},\{"syllable":"strawberry"},\{"syllable":"apricot"}
+  ],"customer":"Pearl","day":"saturday","special":3}],
+  "stars":\{"tuesday":0,"monday":0,"3":0},"bests":\{},"best_rush":0}
+  """
+
+test "a menu that was already saved prints a shared name once, with no notice" {
+  set_time_limit(120s)
+  tab = open_blank_tab()
+  tab.store(:local, "soda-fountain-keepsakes", old_save)
+  tab.visit("/")
+  expect tab.count(css(".notice")) == 0
+  expect_shared_name(tab, true)
 }
 
 test "a drink from the rush goes on the menu, and counts toward the best rush" {
