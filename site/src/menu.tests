@@ -1,6 +1,9 @@
+import json
 import test_tabs { BrowserTab, css, open_blank_tab, open_tab, wait }
 import ./day { Day, solution }
 import ./flavor { Flavor }
+import ./glass { Mark }
+import ./keepsakes { Keepsakes }
 import ./moves { play_all }
 import ./player { Silence, figures, open_special, remarks, type_moves }
 import ./speaker { Speaker }
@@ -248,6 +251,48 @@ test "a menu that was already saved prints a shared name once, with no notice" {
   tab.visit("/")
   expect tab.count(css(".notice")) == 0
   expect_shared_name(tab, true)
+}
+
+// There are few of these, so that names are often shared. A hand-edited menu could repeat a word.
+data Recipe { has_julep: Bool, rode_back: Bool, is_sloshed: Bool }
+type Recipes = List<Recipe> where it.size <= 12
+
+fn word_for(recipe: Recipe) -> List<Mark> {
+  var word: List<Mark> = [:syllable(:ginger), :syllable(:damson), :syllable(:strawberry)]
+  if recipe.rode_back { word.push(:hyphen) }
+  word.push(:syllable(if recipe.has_julep { :julep } else { :apricot }))
+  if recipe.is_sloshed { word.push(:hyphen) }
+  word
+}
+
+test "whatever was served, each name is printed once, over just its own drinks, newest first" (
+  recipes: Recipes,
+) {
+  menu = List.filled_by(recipes.size, i => {
+    Entry { word: word_for(recipes[i]), customer: "number {i}", day: :monday }
+  })
+
+  tab = open_blank_tab()
+  tab.store(:local, "soda-fountain-keepsakes", json.encode(Keepsakes { menu }))
+  tab.visit("/")
+  tab.click("Keepsake menu")
+  expect tab.texts(css(".count")) == ["{menu.size}"]
+
+  var unprinted = menu.reversed()
+  for i, name in tab.texts(css(".items h3")) {
+    expect unprinted.first().map(entry => spell(entry.word)) == name
+    drinks = unprinted.filter(entry => spell(entry.word) == name)
+    unprinted.retain(entry => spell(entry.word) != name)
+
+    item = ".items li:nth-child({i + 1})"
+    expect tab.texts(css("{item} .credit"))
+      == drinks.map(entry => "First poured for {entry.customer}, on a Monday")
+    expect tab.texts(css("{item} .layer")) == drinks.flat_map(entry => {
+      Glass.from_word(entry.word).layers.reversed().map(flavor => Text(flavor.letter))
+    })
+  }
+
+  expect unprinted.is_empty()
 }
 
 test "a drink from the rush goes on the menu, and counts toward the best rush" {
