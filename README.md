@@ -44,10 +44,10 @@ Where the brief is silent:
 - The next customer comes early if the shop is empty. The rush ends once three have walked out.
 - A word has a syllable for each key that poured into its glass, and a hyphen where the glass rode back. A rinse starts a new word.
 - A drink's name is its word, without the hyphen at the end that's left when a slosh finishes it. The menu says "Finished by a slosh." after the recipe of just those drinks, including any that an older page saved. A tab that still has such a page shows the hyphen.
-- So two different drinks can share a name, if a pour finished one and a slosh the other. Their words still differ, and the menu has both, each with its own recipe.
+- So two different drinks can share a name, if a pour finished one and a slosh the other. The menu prints each name once, on screen and on paper. A shared name stands where its newer drink would, over both drinks, the newer first, each with its own picture, recipe and credit. They count as two drinks.
 - Whatever reaches the drip tray counts as spilled, including a rinsed glass and the glass of someone who walked out. No puzzle earns a star unless everyone is served.
 - In a puzzle, Undo takes back Start over as it does a move, after any moves that were made since. The day comes back exactly as it was, and its earlier moves can still be taken back. The summary's Play again begins with nothing to undo.
-- The menu has each word once. No play takes off a word or a star, or makes a best worse. The menu, the stars, the bests, the best rush and the sound setting are saved in the browser. A day or a special that's under way is kept while you look at another, but not over a reload.
+- The menu keeps one drink for each word. No play takes off a word or a star, or makes a best worse. The menu, the stars, the bests, the best rush and the sound setting are saved in the browser. A day or a special that's under way is kept while you look at another, but not over a reload.
 - A puzzle's best is the fewest ticks in which everyone has been served without a spill. The chalkboard and the summary show it, once there is one. Stars from before bests were kept give none.
 - If the saved menu and stars can't be read, the player starts afresh, and the old text stays in the browser's storage. A notice says so, in place of the day's lesson, until it's dismissed or the page is closed.
 - Every drink that can't be saved brings the warning "Your menu and stars couldn't be saved on this device." It stays until it's dismissed, or a later drink's save works, which saves all that was missed too. A summary that opens over it repeats it. If another tab has saved in between, this one can't save again until it's reloaded, and goes on warning, so as not to erase that tab's drinks.
@@ -124,7 +124,8 @@ These hold for every input to the rules. The code around them is only tested. It
 - A puzzle gives no star unless everyone was served. Then it gives one, another if nothing was spilled, and another for making par. The rush gives one for every ten drinks, up to three.
 - Only a move that serves a drink changes the stars, and no move changes a goal that's been earned or missed.
 - Recording a result keeps the better of the old and new stars for that day or special, and on Sunday the better rush. A puzzle's best changes just when everyone was served without a spill, in fewer ticks than any best that it had, and is then those ticks. Nothing else changes, so no star is lost and no best gets worse.
-- Adding a drink to the menu adds one entry, with its word, its customer and its day or special, unless the word is there already. So it never drops or changes an entry, and never repeats a word, though two words can print as the same name. A saved menu that was edited by hand isn't checked for repeats.
+- Adding a drink to the menu adds one entry, with its word, its customer and its day or special, unless the word is there already. So it never drops or changes an entry, and never repeats a word. A saved menu that was edited by hand isn't checked for repeats.
+- Sorting the menu by name gives each name once, with all the drinks that have it and no others, newest first. No drink is left out, and no name is without one. The order of the names, and that the page draws them so, is only tested.
 
 ## What's only tested
 

@@ -1,7 +1,7 @@
 // What outlasts a day: the menu of every drink that has been served, and the best results.
 import json { Json }
 import ./day { Day }
-import ./glass { Mark }
+import ./glass { Mark, spell }
 import ./goals { Goal }
 import ./level { Level, Setup }
 import ./shift { Drink, Shift }
@@ -52,7 +52,7 @@ pub fn Keepsakes.stars_for(self, level: Level) -> Stars { @stars.get(key_of(leve
 // The fewest ticks in which everyone has been served without a spill.
 pub fn Keepsakes.best_for(self, level: Level) -> Int? { @bests.get(key_of(level)) }
 
-// A word is printed once, under the name of whoever had it first.
+// A word is kept once, under the name of whoever had it first.
 pub fn Keepsakes.add_drink(edit self, level: Level, drink: Drink) {
   claim @menu.any(entry => entry.word == drink.glass.word)
   claim @menu.size >= old @menu.size and @menu[..old @menu.size] == old @menu
@@ -73,6 +73,28 @@ spec fn has_each_word_once(menu: [Entry]) -> Bool {
   every later in 0..menu.size {
     every earlier in 0..later { menu[earlier].word != menu[later].word }
   }
+}
+
+// The menu as it's printed, newest first. Two words have one name if they differ by a last hyphen.
+pub fn Keepsakes.menu_by_name(self) -> Map<Text, List<Entry>> {
+  claim every entry in @menu { result.has(spell(entry.word)) }
+  claim every name, entries in result {
+    not entries.is_empty() and entries == @menu.reversed().filter(it => spell(it.word) == name)
+  }
+
+  var named = Map<Text, List<Entry>>()
+  newest_first = @menu.reversed()
+  for at, entry in newest_first {
+    invariant every name: Text {
+      (named.get(name) else []) == newest_first[..at].filter(it => spell(it.word) == name)
+    }
+
+    invariant every _, entries in named { not entries.is_empty() }
+
+    named.get_or_insert(spell(entry.word), []).push(entry)
+  }
+
+  named
 }
 
 pub fn Keepsakes.add_result(edit self, setup: Setup, shift: Shift) {

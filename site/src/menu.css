@@ -10,10 +10,17 @@ header p { color: var(--teal); font: bold 14px var(--font-typed) }
 .actions { display: flex; gap: 8px }
 
 .items { display: grid; grid-template-columns: repeat(auto-fill, minmax(250px, 1fr)); gap: 14px 20px; --glass-width: 50px }
-.items li { display: grid; grid-template-columns: auto 1fr; align-items: center; gap: 12px; break-inside: avoid }
+.items li { display: grid; grid-template-columns: auto 1fr; align-items: center; gap: 0 12px; break-inside: avoid }
 h3 { font: bold 19px / 1.15 var(--font-typed) }
 .recipe { margin-block: 2px; font: 14px / 1.25 var(--font-heading) }
 .credit { color: #6d5b55; font: italic 12.5px var(--font-heading) }
+
+/* A name stands beside its one picture, and over several. */
+li:not(.shared) h3 { grid-area: 1 / 2; align-self: end }
+li:not(.shared) .picture { grid-row: span 2 }
+li:not(.shared) .about { align-self: start }
+.items .shared { grid-row: span 2; align-content: center; row-gap: 4px }
+.shared h3 { grid-column: span 2; padding-bottom: 2px; border-bottom: 2px dotted #c9bba8 }
 
 .today {
   display: grid;

@@ -37,23 +37,28 @@ pub view Menu() {
       </p>
     }
     <ul class="items">
-      for i, entry in reverse @entries key i { <Item entry={entry}/> }
+      for name, drinks in saved.keepsakes.menu_by_name() key name { <Item drinks={drinks}/> }
     </ul>
   </Dialog>
 }
 
-view Item(entry: Entry) {
+// A name, and the drinks that have it.
+view Item(drinks: [Entry]) {
+  <li class.shared={drinks.size > 1}>
+    if drinks.first() is some(newest) { <h3><Word marks={newest.word}/></h3> }
+    for i, entry in drinks key i { <PictureAndRecipe entry={entry}/> }
+  </li>
+}
+
+view PictureAndRecipe(entry: Entry) {
   live layers = Glass.from_word(entry.word).layers
   live finish = if is_finished_by_slosh(entry.word) { " Finished by a slosh." } else { "" }
 
-  <li>
-    <Standalone layers={@layers} aria-hidden="true"/>
-    <div>
-      <h3><Word marks={entry.word}/></h3>
-      <p class="recipe">"From the bottom: {describe(@layers)}.{@finish}"</p>
-      <p class="credit">"First poured for {entry.customer}, {occasion(entry.level())}"</p>
-    </div>
-  </li>
+  <Standalone class="picture" layers={@layers} aria-hidden="true"/>
+  <div class="about">
+    <p class="recipe">"From the bottom: {describe(@layers)}.{@finish}"</p>
+    <p class="credit">"First poured for {entry.customer}, {occasion(entry.level())}"</p>
+  </div>
 }
 
 fn occasion(level: Level) -> Text {

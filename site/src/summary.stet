@@ -59,7 +59,8 @@ pub view Summary() {
     if saved.keepsakes.best_for(game.level) is some(best) {
       <p class="tally">"Your best without a spill is {best} ticks."</p>
     }
-    // The card hides the notice just after the last drink, which may be the first that wasn't saved.
+    // The card hides the notice just after the last drink, which may be the first that wasn't
+    // saved.
     if saved.shows_failure { <p class="warning">{Warning.unsaved.text}</p> }
     <ul class="drinks">
       for drink in @shift.drinks key drink.customer.id {

@@ -5,9 +5,9 @@ import ./saved
 import ./sound
 
 pub table Warning | text: Str {
-  unreadable | "Your saved menu and stars couldn't be read, so you're starting afresh."
-  unsaved | "Your menu and stars couldn't be saved on this device."
-  sound_unsaved | "Your sound setting couldn't be saved."
+  unreadable      | "Your saved menu and stars couldn't be read, so you're starting afresh."
+  unsaved         | "Your menu and stars couldn't be saved on this device."
+  sound_unsaved   | "Your sound setting couldn't be saved."
 }
 
 pub live shown = Warning.all.filter(warning => match warning {
