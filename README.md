@@ -78,6 +78,13 @@ Show me:
 - The page says that it's a showing. It earns no word, star or best, lights no star on the chalkboard, and opens no summary. At its end, the remarks give its ticks.
 - Back to my game, Escape or going to another puzzle ends it. The player's own game is as they left it, with its Undo.
 
+## Limits
+
+- In a high-contrast theme the lamps can't be seen, and a screen reader isn't told which are lit.
+- Larger type spoils the layout. Tickets can overlap each other and the keys, and the remarks can run past the edge.
+- A small or zoomed window needs scrolling, and may not show the glasses and the keys together.
+- Sunday's Start over ends a rush at one click, and can't be taken back. The drinks and stars so far are kept.
+
 ## What's proved
 
 These hold for every input to the rules. The code around them is only tested. It hands them the move that you made, passes back the result, and draws and saves it. The page also locks the keys and puts out the lamps during a return, which the proofs leave out.

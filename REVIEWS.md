@@ -1,5 +1,7 @@
 # Reviews
 
+Each is of the commit that it names. Both bugs below have since been fixed, and so have the overlapping taps and the warning. The owner has left the rest as they are.
+
 ## 8 January 2027, of b0f00c7
 
 One bug was found. In the keys below, `_` is Space and `/` is Return.
