@@ -123,6 +123,30 @@ test "a finger that slides along its key counts" {
   expect figures(tab)[0] == "1"
 }
 
+test "a finger that rolls down its key counts, unless the page scrolls with it" {
+  set_time_limit(120s)
+  is_at_top = each(true, false)
+  tab = open_day(:phone, "Tue")
+  if not is_at_top { tab.scroll_by(css(".remarks"), 0.0, 100.0) }
+  wait(1s)
+  before = tab.bounding_box("Julep")
+  tab.finger_down("Julep", 25.0, 5.0)
+  tab.finger_move("Julep", 25.0, 40.0)
+  tab.finger_up()
+  expect (tab.bounding_box("Julep") == before) == is_at_top
+  expect figures(tab)[0] == if is_at_top { "1" } else { "0" }
+}
+
+test "a click counts though a showing ends during it" {
+  set_time_limit(120s)
+  tab = open_day(:laptop, "Tue")
+  tab.click("Show me")
+  hold_mouse_on(tab, "Julep")
+  tab.press("escape")
+  tab.pointer_up()
+  expect tab.is_visible("Show me") and drawn_layers(tab, 1) == ["julep"]
+}
+
 test "a tap is dropped if the keys are locked when it lifts, and counts if they're free again" {
   set_time_limit(120s)
   tab = open_day(:phone, "Tue")
