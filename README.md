@@ -57,7 +57,7 @@ Where the brief is silent:
 - Each color chip in the queue has its key's letter. A drink's chips run from its bottom to its top.
 - One press of a key makes at most one move, and it's that key's move, whatever was clicked before. Only Backspace repeats when it's held.
 - A press that starts and ends on a key, Undo or Rinse makes its move once, by mouse or by finger, whatever has happened in between. It counts when it's let go, so taps that overlap count in the order that they lift, and it's dropped if the keys are locked then or a dialog has opened.
-- A press that ends off its key makes no move, and nor does one that the browser takes for a scroll or a zoom. A finger that's dragged up or down is taken for a scroll even at the end of the page. One that slides sideways along its key is still a press.
+- A press that ends off its key makes no move, and nor does one that scrolls or zooms the page. A finger that slides within its key, in a direction that the page can't scroll, is still a press. So a zoomed page can't be dragged sideways from a key.
 - For the first second that a day's summary is open, Space and Enter do nothing. Nor does one that's still held down from before. A click and Escape work at once.
 - Sunday's clock stands still behind a dialog and in a hidden tab. After a look at another day, it waits for your next stroke.
 

@@ -17,6 +17,9 @@
   --radius: 10px;
 }
 
+/* press.css asks which ways the page can scroll. */
+html { container-type: scroll-state }
+
 body { background: var(--teal); color: var(--ink) }
 
 dialog { border: 5px double var(--cherry); background: var(--paper); color: var(--ink) }

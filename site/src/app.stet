@@ -33,7 +33,7 @@ view Page() {
     <main>
       <tabs.Panel id="days" class="shop">
         <Lesson/>
-        <Stage key={(game.level, game.is_showing)}/>
+        <Stage/>
         <div class="counter"><Remarks/></div>
         <Boards/>
       </tabs.Panel>
@@ -149,6 +149,9 @@ view ShowMe() {
 }
 
 view Stage() {
+  // Another game is drawn afresh, but the keys stay, since a press may be under way.
+  live shown = (game.level, game.is_showing)
+
   <div
     class="stage"
     id="typewriter"
@@ -157,8 +160,8 @@ view Stage() {
     aria-label="Typewriter"
     on.keydown={commands.release_clicked_key(event)}
   >
-    <div class="scene"><Machine/><boards.Slate/></div>
-    <Tickets/>
+    <div class="scene"><Machine key={@shown}/><boards.Slate/></div>
+    <Tickets key={@shown}/>
     <div class="body"><Keyboard/></div>
   </div>
 }
