@@ -50,7 +50,7 @@ Where the brief is silent:
 - The menu keeps one drink for each word. No play takes off a word or a star, or makes a best worse. The menu, the stars, the bests, the best rush and the sound setting are saved in the browser. A day or a special that's under way is kept while you look at another, but not over a reload.
 - A puzzle's best is the fewest ticks in which everyone has been served without a spill. The chalkboard and the summary show it, once there is one. Stars from before bests were kept give none.
 - If the saved menu and stars can't be read, the player starts afresh, and the old text stays in the browser's storage. A notice says so, in place of the day's lesson, until it's dismissed or the page is closed.
-- Every drink that can't be saved brings the warning "Your menu and stars couldn't be saved on this device." It stays until it's dismissed, or a later drink's save works, which saves all that was missed too. A summary that opens over it repeats it. If another tab has saved in between, this one can't save again until it's reloaded, and goes on warning, so as not to erase that tab's drinks.
+- Every drink that can't be saved brings the warning "Your menu and stars couldn't be saved on this device." It stays until it's dismissed, or a later drink's save works, which saves all that was missed too. A summary that opens over it repeats it. If another tab has saved in between, this one goes on warning and saves nothing, so as not to erase that tab's drinks. A reload lets it save again, without the drinks that it missed.
 - A sound setting that can't be saved has a warning of its own, until it's dismissed or the setting is saved. The warnings share that one notice and its Dismiss, in smaller type if there are several. It covers only the lesson, and moves nothing.
 - In a window of 1366x650 or 390x664, the spouts, glasses, tickets, keys, remarks, ticks and par are all in view after any stroke, and so is Back to my game in a showing. A remark of over 180 letters may be set in smaller type. In a narrow window the spouts stand closer together than the keys, to leave room for the glasses, and on a phone each bottle has its key's letter in place of its name. There the ticks and par are to the left of the bottles, and Show me is to their right.
 - In those windows no ticket hides any part of a key, or takes its press. A served ticket cuts a name of over 30 characters short, with "…". The menu has every name whole.
