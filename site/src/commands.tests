@@ -1,5 +1,5 @@
 import test_tabs { BrowserTab, css, open_tab, wait }
-import ./player { Silence, drawn_layers, figures, place, remarks, type_moves }
+import ./player { Silence, drawn_layers, figures, menu_words, place, remarks, type_moves }
 import ./speaker { Speaker }
 
 with test_tabs, Speaker = Silence {}
@@ -142,4 +142,31 @@ test "whatever was clicked, a key makes its own move with or without Shift, and 
     if held == "" or held == "shift+" { twin.press_in(css("#typewriter"), key) }
     expect tab.screen() == twin.screen()
   }
+}
+
+test "Backspace repeats when it's held, and takes no drink off the menu" {
+  tab = open_tab("/")
+  type_moves(tab, "JH_G__S")
+  tab.key_down("backspace")
+  for _ in 0..2 { tab.key_repeat("backspace") }
+  tab.key_up("backspace")
+  expect figures(tab)[..2] == ["4", "1/5"] and drawn_layers(tab, 2) == ["ginger"]
+  expect menu_words(tab) == ["Glosip", "Jibhum"]
+}
+
+test "a button that has the focus takes one Space or Enter, and the next is the typewriter's" {
+  tab = open_tab("/")
+  type_moves(tab, "J")
+  tab.press_in("Sound", "space")
+  expect tab.attribute("Sound", "aria-pressed") == "false" and figures(tab)[0] == "1"
+  tab.press("space")
+  expect tab.attribute("Sound", "aria-pressed") == "false" and figures(tab)[0] == "2"
+
+  tab.press_in("Show me", "enter")
+  expect tab.is_visible("This is a showing") and figures(tab)[0] == "0"
+  type_moves(tab, "J")
+  tab.press_in("Back to my game", "space")
+  expect not tab.is_visible("This is a showing") and figures(tab)[0] == "2"
+  tab.press("space")
+  expect not tab.is_visible("This is a showing") and figures(tab)[0] == "3"
 }

@@ -128,3 +128,13 @@ test "a day that was started over at the bell comes back at the bell, and its ca
   tab.click("Undo")
   expect figures(tab)[0] == "9"
 }
+
+test "the remarks tell of a rinse and of the bell, and the margin's return takes its five ticks" {
+  tab = open_tab("/")
+  type_moves(tab, "JJ2")
+  expect figures(tab) == ["4", "0/5", "1"] and remarks(tab) == "Glass 2 is clean again."
+  for _ in 0..8 { tab.press("space") }
+  expect figures(tab)[0] == "12" and remarks(tab) == "Ding! That's the margin, so back it goes."
+  wait(2100ms)
+  expect figures(tab)[0] == "17" and place(tab) == 0
+}

@@ -72,6 +72,22 @@ test "two taps that overlap each count, in the order that they lift" {
   expect drawn_layers(tab, glass) == ["julep"] and drawn_layers(tab, 3 - glass).is_empty()
 }
 
+test "a finger that rests on a key counts once, as it lifts, and so does each of two on one key" {
+  set_time_limit(120s)
+  tab = open_day(:phone, "Sat")
+  put_finger_on(tab, "Space")
+  wait(3s)
+  expect figures(tab)[0] == "0"
+  tab.finger_up()
+  expect figures(tab)[0] == "1"
+
+  tab.finger_down("Space", 40.0, 18.0, finger: 1)
+  tab.finger_down("Space", 140.0, 18.0, finger: 2)
+  tab.finger_up(finger: 1)
+  tab.finger_up(finger: 2)
+  expect figures(tab)[0] == "3"
+}
+
 test "a tap on Undo or Rinse counts though it overlaps another" {
   set_time_limit(120s)
   (label, ticks) = each(("Undo", "6"), ("Rinse glass 1", "9"))

@@ -271,3 +271,16 @@ test "whatever happens to the storage, each drink is saved or brings the warning
     expect saved_names(tab).has("Jibhumglo") == has_other_served
   }
 }
+
+test "the warnings share one notice and its Dismiss, and only one that happens again comes back" {
+  tab = open_with("not a menu")
+  tab.set_storage_full(true)
+  tab.click("Sound")
+  type_moves(tab, "JH")
+  expect tab.texts(css(".notice [role=alert]")) == ["{notice} {warning} {sound_warning}"]
+  tab.click("Dismiss")
+  expect tab.count(css(".notice")) == 0
+  type_moves(tab, "_G__S")
+  expect figures(tab)[0] == "7" and remarks(tab).contains("One Glosip for Otis!")
+  expect tab.texts(css(".notice [role=alert]")) == [warning]
+}

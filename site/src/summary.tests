@@ -1,6 +1,6 @@
 import test_tabs { BrowserTab, becomes_true, css, open_tab, wait }
 import ./day { solution }
-import ./player { Silence, figures, type_moves }
+import ./player { Silence, figures, remarks, type_moves }
 import ./speaker { Speaker }
 
 with test_tabs, Speaker = Silence {}
@@ -226,4 +226,19 @@ test "a click or Escape closes the summary at once, and the next summary has its
   wait(1410ms)
   tab.press_in(each("See the whole menu", "Play again"), "enter")
   expect tab.count(css("dialog.summary")) == 1
+}
+
+test "a day on which everyone walks out misses every goal, and leads to a blank menu" {
+  tab = open_tab("/")
+  type_moves(tab, "_/".repeat(12))
+  expect remarks(tab)
+    == "Dot got tired of waiting, and left. Gus got tired of waiting, and left. The shop is closed."
+  expect tab.texts(css("dialog h2")) == ["What a sticky day"]
+  expect tab.count(css(".stars .missed")) == 3
+  expect tab.is_visible("0 drinks in 72 ticks, with 0 measures spilled and 5 walkouts.")
+  tab.click("See the whole menu")
+  expect tab.has_text(css("dialog"), "The menu is blank.")
+  tab.click("Close")
+  wait(5s)
+  expect tab.count(css("dialog")) == 0 and figures(tab)[0] == "72"
 }

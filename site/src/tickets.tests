@@ -1,5 +1,5 @@
 import test_tabs { css, open_tab, wait }
-import ./player { Silence, drawn_layers }
+import ./player { Silence, drawn_layers, figures, menu_words, place, remarks, type_moves }
 import ./speaker { Speaker }
 
 with test_tabs, Speaker = Silence {}
@@ -32,7 +32,7 @@ test "a spoiled glass offers a rinse, which takes two ticks and doesn't move the
   tab.click("Rinse glass 2")
   expect drawn_layers(tab, 2).is_empty() and drawn_layers(tab, 1) == ["julep"]
   expect tab.texts(css("#ticket-2 .patience")) == ["56 ticks of patience"]
-  expect player.place(tab) == 2
+  expect place(tab) == 2
 }
 
 test "a customer who's kept waiting frowns, and then walks out" {
@@ -52,11 +52,11 @@ test "a customer who's kept waiting frowns, and then walks out" {
 
 test "the patience bar is the share that's left, and the face falls at 28 ticks" {
   tab = open_tab("/")
-  player.type_moves(tab, "_/".repeat(5))
+  type_moves(tab, "_/".repeat(5))
   expect (tab.attribute(css("#ticket-1 .patience"), "style") else "").contains("50%")
-  player.type_moves(tab, "_")
+  type_moves(tab, "_")
   expect tab.count(css("#ticket-1 .mouth.content")) == 1
-  player.type_moves(tab, "_")
+  type_moves(tab, "_")
   expect tab.count(css("#ticket-1 .mouth.restless")) == 1
 }
 
@@ -65,13 +65,39 @@ test "a glass that a return would serve isn't sent to be rinsed" {
   tab.click("Tue")
 
   // Glasses 1 and 2 each hold their order, with a measure of ginger on top.
-  player.type_moves(tab, "__G/__G/JH_G_DS")
+  type_moves(tab, "__G/__G/JH_G_DS")
   expect tab.is_visible("Rinse glass 2")
-  player.type_moves(tab, "A")
+  type_moves(tab, "A")
   expect tab.count(css(".rinse")) == 0
   expect tab.texts(css(".style"))[..2] == ["return to serve", "return to serve"]
-  expect player.remarks(tab)
+  expect remarks(tab)
     == "Apricot into glass 2. Glass 1 is right up to the red line, so a return will serve it."
-  player.type_moves(tab, "/")
-  expect player.figures(tab)[1] == "2/7"
+  type_moves(tab, "/")
+  expect figures(tab)[1] == "2/7"
+}
+
+test "a glass that's offered a rinse is still served if running over makes it right" {
+  tab = open_tab("/")
+  tab.click("Sat")
+  type_moves(tab, "_J__FD/_JH_F/___G__S")
+  expect figures(tab)[0] == "28" and tab.is_visible("Rinse glass 2")
+  type_moves(tab, "A")
+  expect figures(tab) == ["29", "2/12", "1"]
+  expect remarks(tab) == "Glass 2 ran over, and lost its ginger. One Jibhumfriz-glosipaloo for Dot!"
+  tab.click("Keepsake menu")
+  expect tab.texts(css(".items li:first-child :is(h3, .recipe)"))
+    == ["Jibhumfriz-glosipaloo", "From the bottom: hazelnut, julep, ice, strawberry and apricot."]
+}
+
+test "a ticket shows a name of 30 characters whole, and cuts one of 31, which the menu has whole" {
+  tab = open_tab("/")
+  tab.click("Fri")
+  type_moves(tab, "JHGF/___F__A/___FD")
+  expect figures(tab)[0] == "26"
+  expect tab.texts(css("#ticket-1 :is(b, .word)")) == ["Mabel", "Jibhumglofriz-frizaloo-frizdee"]
+  tab.click("Start over")
+  type_moves(tab, "JHG/__GFDS/___FD")
+  expect figures(tab)[0] == "24"
+  expect tab.texts(css("#ticket-1 :is(b, .word)")) == ["Mabel", "Jibhumglo-glofrizdeesip-friz…"]
+  expect menu_words(tab) == ["Jibhumglo-glofrizdeesip-frizdee", "Jibhumglofriz-frizaloo-frizdee"]
 }
