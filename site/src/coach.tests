@@ -1,6 +1,6 @@
 import ./customer { Customer }
 import ./day { Day }
-import ./moves { play_all }
+import ./moves { after, play_all }
 import ./order { mixed }
 import ./special { Special }
 
@@ -8,12 +8,6 @@ const choices: List<Move> =
   Flavor.all.map(flavor => Move.key(flavor)) + [Move.space, :carriage_return]
 
 fn lit_moves(shift: Shift) -> List<Move> { choices.filter(move => is_lit(shift, move)) }
-
-fn after(day: Day, letters: Str) -> Shift {
-  var shift = day.open(0)
-  play_all(edit shift, letters)
-  shift
-}
 
 test "the lamps show a wanted pour, or else Space, or else Return" {
   expect lit_moves(after(:monday, "")) == [:key(:julep)]

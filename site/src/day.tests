@@ -1,5 +1,6 @@
 import ./glass { slosh_line }
 import ./layers { with_measure }
+import ./moves { customers_of }
 import ./special { Special }
 
 type Layers = List<Flavor>
@@ -37,11 +38,6 @@ fn dead_ends(order: Order) -> List<Layers> {
   }
 }
 
-fn orders_of(shift: Shift) -> List<Order> {
-  seated = shift.tickets.filter_map(ticket => ticket?.customer)
-  (seated + shift.queue + shift.expected).map(customer => customer.order)
-}
-
 test "a glass is at a dead end when its last two measures can't share a line" {
   expect Set.of(dead_ends(layered([:hazelnut, :damson, :julep, :apricot, :ice])))
     == Set<Layers>.of([
@@ -56,7 +52,7 @@ test "on every day, a glass that isn't called spoiled can be finished on the rea
   var orders = Set<Order>()
   for day in Day.all {
     for seed in 0..(if day.is_rush() { 300 } else { 1 }) {
-      for order in orders_of(day.open(seed)) { orders.add(order) }
+      for customer in customers_of(day.open(seed)) { orders.add(customer.order) }
     }
   }
 
@@ -67,7 +63,7 @@ test "in every special, a glass that isn't called spoiled can be finished on the
   set_time_limit(120s)
   var orders = Set<Order>()
   for number in 1..=999 {
-    for order in orders_of(Special(number).opening) { orders.add(order) }
+    for customer in customers_of(Special(number).opening) { orders.add(customer.order) }
   }
 
   expect orders.filter(order => not dead_ends(order).is_empty()) == Set()

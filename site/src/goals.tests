@@ -2,14 +2,8 @@ import ./coach
 import ./day { Day, solution }
 import ./flavor { Flavor }
 import ./layers { with_measure }
-import ./moves { play_all }
+import ./moves { after, play_all }
 import ./shift { Ticket }
-
-fn after(day: Day, letters: Str) -> Shift {
-  var shift = day.open(0)
-  play_all(edit shift, letters)
-  shift
-}
 
 fn standings(day: Day, letters: Str) -> List<Standing> {
   shift = after(day, letters)

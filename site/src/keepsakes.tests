@@ -1,10 +1,10 @@
 import ./day { solution }
 import ./glass { spell }
-import ./moves { play_all }
+import ./moves { after }
 
 test "only Sunday's drinks count toward the best rush" {
-  var keepsakes = Keepsakes {}, shift = Day.monday.open(0)
-  play_all(edit shift, "JH_G__S")
+  var keepsakes = Keepsakes {}
+  shift = after(:monday, "JH_G__S")
   keepsakes.add_result(:day(:monday), shift)
   expect keepsakes.best_rush == 0
   keepsakes.add_result(:day(:sunday), shift)
@@ -17,9 +17,9 @@ test "someone who has stars for the whole week comes back to the rush" {
 }
 
 test "a word keeps its first credit, and the same layers by another word get an entry too" {
-  var keepsakes = Keepsakes {}, monday = Day.monday.open(0), again = Day.monday.open(0)
-  play_all(edit monday, "JH")
-  play_all(edit again, "J/_H")
+  var keepsakes = Keepsakes {}
+  monday = after(:monday, "JH")
+  again = after(:monday, "J/_H")
   keepsakes.add_drink(:day(:monday), monday.drinks[0])
   keepsakes.add_drink(:day(:friday), monday.drinks[0])
   keepsakes.add_drink(:day(:friday), again.drinks[0])
@@ -28,9 +28,9 @@ test "a word keeps its first credit, and the same layers by another word get an 
 }
 
 test "a day's stars go up with a better result, and stay with a worse one" {
-  var keepsakes = Keepsakes {}, sticky = Day.monday.open(0), perfect = Day.monday.open(0)
-  play_all(edit sticky, "JA_/_HJGH/J___DSSDA")
-  play_all(edit perfect, solution(:monday))
+  var keepsakes = Keepsakes {}
+  sticky = after(:monday, "JA_/_HJGH/J___DSSDA")
+  perfect = after(:monday, solution(:monday))
   keepsakes.add_result(:day(:monday), sticky)
   expect keepsakes.stars_for(:day(:monday)) == 2
   keepsakes.add_result(:day(:monday), perfect)
@@ -50,15 +50,15 @@ test "a special keeps its own stars, and is credited with its drinks" {
 }
 
 test "a day that's unfinished, or that someone walked out of, sets no best" {
-  var keepsakes = Keepsakes {}, shift = Day.monday.open(0)
-  play_all(edit shift, each("JH_G__S", "JH" + ".".repeat(80)))
+  var keepsakes = Keepsakes {}
+  shift = after(:monday, each("JH_G__S", "JH" + ".".repeat(80)))
   keepsakes.add_result(:day(:monday), shift)
   expect shift.carriage.tray.is_empty() and keepsakes.best_for(:day(:monday)) is none
 }
 
 test "a clean day sets a best even if it misses par, but the rush never does" {
-  var keepsakes = Keepsakes {}, shift = Day.monday.open(0)
-  play_all(edit shift, ".".repeat(10) + solution(:monday))
+  var keepsakes = Keepsakes {}
+  shift = after(:monday, ".".repeat(10) + solution(:monday))
   keepsakes.add_result(:day(:monday), shift)
   keepsakes.add_result(:day(:sunday), shift)
   expect Day.all.filter_map(day => keepsakes.best_for(:day(day))) == [37]
@@ -70,8 +70,7 @@ data OldKeepsakes is Json { menu: List<OldEntry>, stars: Map<Text, Stars>, best_
 
 test "a tab that still has the old page can read a special's drinks and stars" {
   var keepsakes = Keepsakes { stars: Map.of([0], _ => (key_of(:special(7)), 2)) }
-  var shift = Day.monday.open(0)
-  play_all(edit shift, "JH")
+  shift = after(:monday, "JH")
   keepsakes.add_drink(:special(7), shift.drinks[0])
   seen = json.decode<OldKeepsakes>(json.encode(keepsakes))
   expect seen.menu.map(entry => spell(entry.word)) == ["Jibhum"] and seen.stars == keepsakes.stars

@@ -4,7 +4,7 @@ import ./day { Day, solution }
 import ./flavor { Flavor }
 import ./glass { Mark }
 import ./keepsakes { Keepsakes }
-import ./moves { play_all }
+import ./moves { after }
 import ./player { Silence, figures, open_special, remarks, type_moves }
 import ./speaker { Speaker }
 
@@ -108,9 +108,7 @@ test "a perfect day puts each of its drinks on the menu, and saves three stars f
   expect tab.texts(css(".tab-stars"))
     == Day.all.map(it => Text(if it == day { "★★★" } else { "☆☆☆" })) + [Text("☆☆☆")]
 
-  var shift = day.open(0)
-  play_all(edit shift, solution(day))
-  drinks = shift.drinks.reversed()
+  drinks = after(day, solution(day)).drinks.reversed()
   tab.click("Keepsake menu")
   expect tab.texts(css(".items h3")) == drinks.map(drink => spell(drink.glass.word))
   expect tab.texts(css(".items .recipe"))

@@ -1,4 +1,6 @@
-// A short way for tests to write a run of moves.
+// What the tests of the rules share: a short way to write a run of moves, and to read a shift.
+import ./customer { Customer }
+import ./day { Day }
 import ./flavor { Flavor }
 import ./shift { Move, Shift }
 
@@ -16,4 +18,15 @@ pub fn move_for(letter: Char) -> Move {
 
 pub fn play_all(edit shift: Shift, letters: Str) {
   for letter in letters.chars { _ = shift.play(move_for(letter)) }
+}
+
+pub fn after(day: Day, letters: Str) -> Shift {
+  var shift = day.open(0)
+  play_all(edit shift, letters)
+  shift
+}
+
+// Everyone who is seated, waiting or yet to come. Before the first move, that's the whole day's.
+pub fn customers_of(shift: Shift) -> List<Customer> {
+  shift.tickets.filter_map(ticket => ticket?.customer) + shift.queue + shift.expected
 }

@@ -1,5 +1,6 @@
 import ./day { Day }
 import ./glass { capacity }
+import ./moves { customers_of }
 
 test "a layered order wants its exact sequence, and a mixed one takes any" {
   wanted: List<Flavor> = [:julep, :ice, :damson]
@@ -113,10 +114,7 @@ test "with all seven flavors, the ticks and the warning are right for every orde
 
 test "they're right for the week's own orders too, none of which is too tall or would sink" {
   for day in Day.all {
-    shift = day.open(0)
-    for customer in shift.tickets.filter_map(ticket => ticket?.customer)
-        + shift.queue
-        + shift.expected {
+    for customer in customers_of(day.open(0)) {
       expect customer.order.style == :mixed or is_settled(customer.order.layers)
       expect 2 <= customer.order.layers.size <= capacity
       expect_true_ticket(customer.order)

@@ -1,13 +1,10 @@
 import test_tabs { open_tab }
-import ./day { Day }
-import ./moves { play_all }
+import ./moves { after }
 import ./player { Silence, place }
 
 test "the bell rings on the stroke that reaches the margin, and not before" {
-  var shift = Day.monday.open(0)
-  play_all(edit shift, "_________")
-  expect machine_tones(:space, shift) == [clack]
-  play_all(edit shift, "_")
+  expect machine_tones(:space, after(:monday, "_".repeat(9))) == [clack]
+  shift = after(:monday, "_".repeat(10))
   expect machine_tones(:space, shift).size == 3 and machine_tones(:key(:ice), shift).size == 3
 }
 

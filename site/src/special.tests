@@ -1,12 +1,7 @@
 // There are only 999 specials, so these tests try every one.
 import codec
 import sha256
-import ./moves
-
-fn customers_of(special: Special) -> List<Customer> {
-  shift = special.opening
-  shift.tickets.filter_map(ticket => ticket?.customer) + shift.queue + shift.expected
-}
+import ./moves { customers_of, move_for }
 
 // Two tickets that say "any order" are the same whatever the sequence of their lines.
 fn order_in_letters(order: Order) -> Text {
@@ -15,7 +10,7 @@ fn order_in_letters(order: Order) -> Text {
 }
 
 fn orders_in_letters(special: Special) -> Text {
-  customers_of(special).map(customer => order_in_letters(customer.order)).join(" ")
+  customers_of(special.opening).map(customer => order_in_letters(customer.order)).join(" ")
 }
 
 test "every special has its number's customers, drinks and lamps, and both kinds of ticket" {
@@ -23,7 +18,7 @@ test "every special has its number's customers, drinks and lamps, and both kinds
   (first, count, shortest, tallest) = each((1, 5, 2, 3), (2, 8, 2, 4), (3, 11, 3, 5))
   var sizes = Set<Int>()
   for number in first..1000 by 3 {
-    orders = customers_of(Special(number)).map(customer => customer.order)
+    orders = customers_of(Special(number).opening).map(customer => customer.order)
     expect orders.size == count and tier_of(number).has_lamps == (first == 1)
     expect orders.any(it => it.style == :mixed) and orders.any(it => it.style == :layered)
     for order in orders { sizes.add(order.layers.size) }
@@ -49,7 +44,7 @@ test "every special's answer serves everyone without a spill, in two ticks under
 
 fn leftmost_lit_key(shift: Shift) -> Move {
   for letter in "ASDFGHJ_/".chars {
-    if coach.is_lit(shift, moves.move_for(letter)) { return moves.move_for(letter) }
+    if coach.is_lit(shift, move_for(letter)) { return move_for(letter) }
   }
 
   panic("no key is lit")
@@ -101,7 +96,7 @@ test "every number is still the puzzle that it first was" {
   for number in 1..=999 {
     special = Special(number)
     text.add("\n{number}, par {special.par()}:")
-    for customer in customers_of(special) {
+    for customer in customers_of(special.opening) {
       order = customer.order
       text.add(" {customer.name()} {customer.arrives} {customer.patience} {order.style.name} ")
       text.add(order.layers.map(flavor => flavor.letter).join(""))
