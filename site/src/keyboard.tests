@@ -4,8 +4,8 @@ import test_tabs { BrowserTab, css, wait }
 import ./day { Day }
 import ./flavor { Flavor }
 import ./player {
-  Screen, Silence, drawn_layers, figures, open_on, place, point_at_middle, put_finger_on, remarks,
-  type_moves,
+  Screen, Silence, drawn_layers, figures, open_still, place, point_at_middle, put_finger_on,
+  remarks, serve_first_on_sunday, type_moves,
 }
 import ./shift { Move, Shift }
 import ./speaker { Speaker }
@@ -13,9 +13,7 @@ import ./speaker { Speaker }
 with test_tabs, Speaker = Silence {}
 
 fn open_day(screen: Screen, day: Str) -> BrowserTab {
-  tab = open_on(screen)
-  tab.set_reduced_motion(true)
-  tab.set_frame_rate(4)
+  tab = open_still(screen)
   tab.click(day)
   tab
 }
@@ -44,11 +42,7 @@ test "a second click counts though Space is typed during it, but not if it moves
 test "a second click counts though customers walk out during it" {
   set_time_limit(120s)
   tab = open_day(:laptop, "Sun")
-  for label in tab.texts(css("#ticket-1 .flavor")).reversed() {
-    flavor = Flavor.all.first_where(it => it.label == label) else panic("no flavor has this label")
-    type_moves(tab, "_".repeat(6 - flavor.spout()) + flavor.letter + "/")
-  }
-
+  serve_first_on_sunday(tab)
   tab.click("Space")
   while figures(tab)[0] != "99" { wait(1s) }
   expect figures(tab) == ["99", "1", "0/3"] and place(tab) == 1

@@ -5,8 +5,8 @@ import ./day { Day, solution }
 import ./glass { spell }
 import ./moves { play_all }
 import ./player {
-  Screen, Silence, drawn_layers, figures, key_for, menu_words, open_on, open_special, place,
-  point_at_middle, press_lit_key, put_finger_on, remarks, type_moves,
+  Screen, Silence, drawn_layers, figures, keepsakes_key, key_for, menu_words, open_on, open_special,
+  open_still, place, point_at_middle, press_lit_key, put_finger_on, remarks, type_moves,
 }
 import ./speaker { Speaker }
 
@@ -73,9 +73,7 @@ test "after any stroke of any day, all that a player needs is in view" {
   set_time_limit(240s)
   screen = each(Screen.laptop, Screen.phone)
   day = Day.all[each(0..7)]
-  tab = open_on(screen)
-  tab.set_reduced_motion(true)
-  tab.set_frame_rate(4)
+  tab = open_still(screen)
   tab.click(day.label[..3])
   expect_playable_throughout(tab, screen, careless_play(day))
   expect day == :sunday or remarks(tab).size > 300
@@ -89,9 +87,7 @@ test "after any stroke of a special, all that a player needs is in view" {
     (1, "JJJJFFADAAJHJJHFDSSAJHJJFFD/JJJGFFF/JJHFDDFDAAJJJHGGFSAA"),
     (2, "JHJGDGFASAJHHF/JJHHH/JJGHD/J/J/JHGJG/JHJGFGSSAAJHJ/JHHHHSAAAA"),
   )
-  tab = open_on(screen)
-  tab.set_reduced_motion(true)
-  tab.set_frame_rate(4)
+  tab = open_still(screen)
   open_special(tab, number)
   expect_playable_throughout(tab, screen, letters)
   expect remarks(tab).size >= 370
@@ -100,9 +96,7 @@ test "after any stroke of a special, all that a player needs is in view" {
 test "after every stroke of a showing, so are Back to my game and all eight tabs" {
   set_time_limit(240s)
   screen = each(Screen.laptop, Screen.phone)
-  tab = open_on(screen)
-  tab.set_reduced_motion(true)
-  tab.set_frame_rate(4)
+  tab = open_still(screen)
   open_special(tab, 3)
   tab.click("Show me")
   keys = tab.bounding_box(css(".flavors"))
@@ -139,8 +133,7 @@ test "a phone's slate has the ticks, and a par only on a puzzle" {
 
 test "a full queue's chips are large enough to read, and stay on their board" {
   set_time_limit(120s)
-  tab = open_on(each(Screen.laptop, Screen.phone))
-  tab.set_reduced_motion(true)
+  tab = open_still(each(Screen.laptop, Screen.phone))
   tab.click("Sat")
   type_moves(tab, "_/".repeat(8))
   expect tab.is_visible("4 more at the door. Nobody else is coming.")
@@ -156,9 +149,8 @@ test "a full queue's chips are large enough to read, and stay on their board" {
 test "the notice of an unreadable menu covers nothing, and pushes nothing out of view" {
   set_time_limit(120s)
   screen = each(Screen.laptop, Screen.phone)
-  tab = open_on(screen)
-  tab.set_reduced_motion(true)
-  tab.store(:local, "soda-fountain-keepsakes", "not a menu")
+  tab = open_still(screen)
+  tab.store(:local, keepsakes_key, "not a menu")
   tab.reload()
   for label in "Mon Tue Wed Thu Fri Sat Sun Specials Next Next".words().list() + ["Show me"] {
     tab.click(label)
@@ -175,15 +167,14 @@ test "no warning, alone or with others, covers anything or moves it" {
   screen = each(Screen.laptop, Screen.phone)
   (is_lost, is_unsaved, is_sound_unsaved) =
     (each(false, true), each(false, true), each(false, true))
-  tab = open_on(screen)
-  tab.set_reduced_motion(true)
+  tab = open_still(screen)
   labels = "Tue Mon Wed Thu Fri Sat Sun Specials Next Next".words().list() + ["Show me"]
   places = labels.map(label => {
     tab.click(label)
     tab.bounding_boxes(css(".key, .remarks"))
   })
 
-  if is_lost { tab.store(:local, "soda-fountain-keepsakes", "not a menu") }
+  if is_lost { tab.store(:local, keepsakes_key, "not a menu") }
   tab.reload()
   tab.set_storage_full(true)
   if is_unsaved { type_moves(tab, "JH") }
@@ -216,9 +207,7 @@ test "the summary repeats the warning that it hides, and its buttons stay in vie
   set_time_limit(120s)
   screen = each(Screen.laptop, Screen.phone)
   is_full = each(false, true)
-  tab = open_on(screen)
-  tab.set_reduced_motion(true)
-  tab.set_frame_rate(4)
+  tab = open_still(screen)
   tab.click("Sat")
   letters = solution(:saturday)
   type_moves(tab, letters[..letters.size - 1])
@@ -234,9 +223,7 @@ test "the summary repeats the warning that it hides, and its buttons stay in vie
 
 // Mabel's glass is overfilled on each of `lines` lines before it's finished.
 fn serve_long_name(screen: Screen, lines: Size) -> BrowserTab {
-  tab = open_on(screen)
-  tab.set_reduced_motion(true)
-  tab.set_frame_rate(4)
+  tab = open_still(screen)
   tab.click("Fri")
   type_moves(tab, "JHGF_SA/" + "__GFDSA/".repeat(lines) + "___FD")
   tab
@@ -304,9 +291,7 @@ test "however long a name is, its ticket shows it or its start, and every key is
   seed = each(0..10)
   var rng = random.new(seed)
   (letters, name) = draw_long_drink(edit rng, max(seed - 2, 1))
-  tab = open_on(screen)
-  tab.set_reduced_motion(true)
-  tab.set_frame_rate(4)
+  tab = open_still(screen)
   tab.click("Fri")
   keys = tab.bounding_box(css(".flavors"))
   type_moves(tab, letters)

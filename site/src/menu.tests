@@ -1,11 +1,11 @@
-import json
-import test_tabs { BrowserTab, css, open_blank_tab, open_tab, wait }
+import test_tabs { BrowserTab, css, open_tab, wait }
 import ./day { Day, solution }
-import ./flavor { Flavor }
 import ./glass { Mark }
-import ./keepsakes { Keepsakes }
 import ./moves { after }
-import ./player { Silence, figures, open_special, remarks, type_moves }
+import ./player {
+  Silence, figures, open_special, open_with_menu, open_with_saved, remarks, serve_first_on_sunday,
+  type_moves,
+}
 import ./speaker { Speaker }
 
 with test_tabs, Speaker = Silence {}
@@ -84,9 +84,7 @@ test "two tabs add to one menu, and neither loses the other's drinks" {
 }
 
 test "saved text that can't be read gives a fresh menu" {
-  tab = open_tab("/")
-  tab.store(:local, "soda-fountain-keepsakes", `{"stars": {"monday": 9}}`)
-  tab.reload()
+  tab = open_with_saved(`{"stars": {"monday": 9}}`)
   type_moves(tab, "JH")
   expect tab.texts(css(".count")) == ["1"]
 }
@@ -244,9 +242,7 @@ const old_save = """
 
 test "a menu that was already saved prints a shared name once, with no notice" {
   set_time_limit(120s)
-  tab = open_blank_tab()
-  tab.store(:local, "soda-fountain-keepsakes", old_save)
-  tab.visit("/")
+  tab = open_with_saved(old_save)
   expect tab.count(css(".notice")) == 0
   expect_shared_name(tab, true)
 }
@@ -270,9 +266,7 @@ test "whatever was served, each name is printed once, over just its own drinks, 
     Entry { word: word_for(recipes[i]), customer: "number {i}", day: :monday }
   })
 
-  tab = open_blank_tab()
-  tab.store(:local, "soda-fountain-keepsakes", json.encode(Keepsakes { menu }))
-  tab.visit("/")
+  tab = open_with_menu(menu)
   tab.click("Keepsake menu")
   expect tab.texts(css(".count")) == ["{menu.size}"]
 
@@ -296,13 +290,7 @@ test "whatever was served, each name is printed once, over just its own drinks, 
 test "a drink from the rush goes on the menu, and counts toward the best rush" {
   tab = open_tab("/")
   tab.click("Sun")
-
-  // The first ticket has three lines at most, so each can be poured on a pass of its own.
-  for label in tab.texts(css("#ticket-1 .flavor")).reversed() {
-    flavor = Flavor.all.first_where(it => it.label == label) else panic("no flavor has this label")
-    type_moves(tab, "_".repeat(6 - flavor.spout()) + flavor.letter + "/")
-  }
-
+  serve_first_on_sunday(tab)
   expect figures(tab)[1] == "1"
   wait(5m)
   expect tab.is_visible("Your best rush is 1 drink.")

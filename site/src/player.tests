@@ -1,5 +1,8 @@
-// What the page tests share: playing by the keyboard, and reading the drawing back.
+// What the page tests share: opening the page, playing it, and reading it back.
+import json
 import test_tabs { BrowserTab, css, open_blank_tab, wait }
+import ./flavor { Flavor }
+import ./keepsakes { Entry, Keepsakes }
 import ./speaker { Speaker, Tone }
 
 pub table Screen | width: Int | height: Int {
@@ -14,6 +17,29 @@ pub fn open_on(screen: Screen) -> BrowserTab {
   tab.visit("/")
   tab.resize(screen.width, screen.height)
   tab
+}
+
+// For a test that measures the page or aims at it, so that nothing is caught halfway through a
+// slide. Chromium runs every frame of a wait, and with nothing moving, a few a second are enough.
+pub fn open_still(screen: Screen) -> BrowserTab {
+  tab = open_on(screen)
+  tab.set_reduced_motion(true)
+  tab.set_frame_rate(4)
+  tab
+}
+
+// This isn't taken from saved.stet, so that a change there, which would lose people's menus, fails.
+pub const keepsakes_key = "soda-fountain-keepsakes"
+
+pub fn open_with_saved(text: Str) -> BrowserTab {
+  tab = open_blank_tab()
+  tab.store(:local, keepsakes_key, text)
+  tab.visit("/")
+  tab
+}
+
+pub fn open_with_menu(menu: List<Entry>) -> BrowserTab {
+  open_with_saved(json.encode(Keepsakes { menu }))
 }
 
 // The layers that are drawn in a holder's glass, from the bottom up. Holders count from 1.
@@ -48,6 +74,15 @@ pub fn type_moves(tab: BrowserTab, letters: Str) {
   for letter in letters.chars {
     tab.press(key_for(letter))
     if letter == '/' or place(tab) == 10 { wait(2100ms) }
+  }
+}
+
+// Sunday's orders are random, but the first has three measures at most, so no return sloshes it.
+// Each is poured on a line of its own.
+pub fn serve_first_on_sunday(tab: BrowserTab) {
+  for label in tab.texts(css("#ticket-1 .flavor")).reversed() {
+    flavor = Flavor.all.first_where(it => it.label == label) else panic("no flavor has this label")
+    type_moves(tab, "_".repeat(6 - flavor.spout()) + flavor.letter + "/")
   }
 }
 

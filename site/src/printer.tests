@@ -1,9 +1,8 @@
-import json
 import test_tabs { BoundingBox, BrowserTab, css, open_tab }
 import ./flavor { Flavor }
 import ./glass { Mark }
-import ./keepsakes { Entry, Keepsakes }
-import ./player { type_moves }
+import ./keepsakes { Entry }
+import ./player { open_with_menu, type_moves }
 
 data NoPaper {}
 
@@ -12,9 +11,7 @@ NoPaper is Printer {
 }
 
 fn open_menu(words: [List<Mark>]) -> BrowserTab {
-  menu = words.map(word => Entry { word, customer: "Mabel", day: :monday })
-  tab = open_tab("/")
-  tab.store(:local, "soda-fountain-keepsakes", json.encode(Keepsakes { menu }))
+  tab = open_with_menu(words.map(word => Entry { word, customer: "Mabel", day: :monday }))
   tab.click("Keepsake menu")
   tab
 }

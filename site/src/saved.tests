@@ -1,32 +1,24 @@
 import json
-import test_tabs { BrowserTab, css, open_blank_tab, open_tab, wait }
+import test_tabs { BrowserTab, css, open_tab, wait }
 import ./glass { spell }
 import ./player {
-  Screen, Silence, best, figures, menu_words, open_on, open_special, point_at_middle, remarks,
-  type_moves,
+  Screen, Silence, best, figures, keepsakes_key, menu_words, open_on, open_special, open_with_saved,
+  point_at_middle, remarks, type_moves,
 }
 import ./speaker { Speaker }
 
 with test_tabs, Speaker = Silence {}
 
-const menu_key = "soda-fountain-keepsakes"
 const notice = "Your saved menu and stars couldn't be read, so you're starting afresh."
 const warning = "Your menu and stars couldn't be saved on this device."
 const sound_warning = "Your sound setting couldn't be saved."
-
-fn open_with(saved_text: Str) -> BrowserTab {
-  tab = open_blank_tab()
-  tab.store(:local, menu_key, saved_text)
-  tab.visit("/")
-  tab
-}
 
 fn is_in_storage(tab: BrowserTab, text: Str) -> Bool {
   tab.stored_keys(:local).any(key => tab.stored(:local, key) == text)
 }
 
 test "a menu that can't be read gets a notice, which outlasts a new drink but not a reload" {
-  tab = open_with("not a menu")
+  tab = open_with_saved("not a menu")
   expect tab.is_visible(notice)
   type_moves(tab, "JH")
   expect menu_words(tab) == ["Jibhum"] and tab.is_visible(notice)
@@ -40,9 +32,9 @@ type Arrival = before_opening | from_another_tab | unheard
 test "whenever saved text can't be read, the player is told until they dismiss it, and the text is kept" {
   text = each("", "[]", `{"menu": [{"word": [`, `{"stars": {"monday": 9}}`, `{"best_rush": "many"}`)
   arrival = Arrival.all[each(0..3)]
-  tab = if arrival == :before_opening { open_with(text) } else { open_tab("/") }
+  tab = if arrival == :before_opening { open_with_saved(text) } else { open_tab("/") }
   if arrival != :before_opening {
-    tab.store(:local, menu_key, text, is_heard: arrival == :from_another_tab)
+    tab.store(:local, keepsakes_key, text, is_heard: arrival == :from_another_tab)
   }
 
   expect tab.is_visible(notice) == (arrival != :unheard)
@@ -68,14 +60,14 @@ test "there's no notice on a first visit, or for a menu that can be read" {
 }
 
 test "Space or Enter on Dismiss presses it, and makes no move" {
-  tab = open_with("not a menu")
+  tab = open_with_saved("not a menu")
   type_moves(tab, "J")
   tab.press_in("Dismiss", each("space", "enter"))
   expect not tab.is_visible(notice) and figures(tab)[0] == "1"
 }
 
 test "the notice is each tab's own to dismiss, and a later save doesn't bring it back" {
-  first = open_with("not a menu")
+  first = open_with_saved("not a menu")
   second = open_tab("/")
   first.click("Dismiss")
   type_moves(first, "JH")
@@ -151,7 +143,7 @@ fn expect_old_keepsakes(tab: BrowserTab, new_words: List<Text>) {
 }
 
 test "what was saved before the Specials opens whole, and outlasts a special's drink" {
-  tab = open_with(old_save)
+  tab = open_with_saved(old_save)
   expect_old_keepsakes(tab, [])
   open_special(tab, 212)
   type_moves(tab, "JHH_D")
@@ -167,7 +159,7 @@ const old_sloshed_save = """
   """
 
 test "a sloshed drink that was already saved gets the new name and the sentence" {
-  tab = open_with(old_sloshed_save)
+  tab = open_with_saved(old_sloshed_save)
   expect not tab.is_visible(notice)
   tab.click("Keepsake menu")
   expect tab.texts(css(".items :is(h3, p)")) == [
@@ -216,7 +208,7 @@ type Event = serve | serve_again | serve_in_other_tab | fill | free | dismiss | 
 type Events = List<Event> where it.size <= 8
 
 fn saved_names(tab: BrowserTab) -> List<Text> {
-  text = tab.stored(:local, menu_key) else return []
+  text = tab.stored(:local, keepsakes_key) else return []
   json.decode<Keepsakes>(text).menu.map(entry => spell(entry.word))
 }
 
@@ -273,7 +265,7 @@ test "whatever happens to the storage, each drink is saved or brings the warning
 }
 
 test "the warnings share one notice and its Dismiss, and only one that happens again comes back" {
-  tab = open_with("not a menu")
+  tab = open_with_saved("not a menu")
   tab.set_storage_full(true)
   tab.click("Sound")
   type_moves(tab, "JH")

@@ -3,8 +3,8 @@ import random
 import test_tabs { BrowserTab, css, open_tab, wait }
 import ./day { Day }
 import ./player {
-  Silence, best, enter_number, figures, heading, menu_words, open_special, place, press_lit_key,
-  remarks, type_moves,
+  Silence, best, enter_number, figures, keepsakes_key, menu_words, open_special, place,
+  press_lit_key, remarks, type_moves,
 }
 import ./speaker { Speaker }
 
@@ -166,6 +166,5 @@ test "whatever is done in a showing, the game, its Undo and what's saved are as 
     expect tab.screen() == twin.screen()
   }
 
-  saved_as = "soda-fountain-keepsakes"
-  expect tab.stored(:local, saved_as) == twin.stored(:local, saved_as)
+  expect tab.stored(:local, keepsakes_key) == twin.stored(:local, keepsakes_key)
 }

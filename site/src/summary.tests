@@ -1,6 +1,6 @@
 import test_tabs { BrowserTab, becomes_true, css, open_tab, wait }
 import ./day { solution }
-import ./player { Silence, figures, remarks, type_moves }
+import ./player { Silence, figures, open_with_saved, remarks, type_moves }
 import ./speaker { Speaker }
 
 with test_tabs, Speaker = Silence {}
@@ -113,8 +113,7 @@ test "the summary doesn't push aside a menu that has just been opened" {
 }
 
 test "the rush's summary gives the best rush so far, even after a worse one" {
-  tab = open_tab("/")
-  tab.store(:local, "soda-fountain-keepsakes", `{"best_rush": 14}`)
+  tab = open_with_saved(`{"best_rush": 14}`)
   tab.click("Sun")
   type_moves(tab, "_")
   wait(110s)
