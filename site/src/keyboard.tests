@@ -1,13 +1,12 @@
 // Pressing the keys on the screen, with a mouse or with fingers.
 import random
 import test_tabs { BrowserTab, css, wait }
-import ./day { Day }
-import ./flavor { Flavor }
+import ./moves { move_for }
 import ./player {
-  Screen, Silence, drawn_layers, figures, open_still, place, point_at_middle, put_finger_on,
+  Screen, Silence, Stroke, drawn_layers, figures, open_still, place, point_at_middle, put_finger_on,
   remarks, serve_first_on_sunday, type_moves,
 }
-import ./shift { Move, Shift }
+import ./shadow { Shadow }
 import ./speaker { Speaker }
 
 with test_tabs, Speaker = Silence {}
@@ -207,61 +206,45 @@ test "a click that leaves its key and comes back counts, and one that began else
 
 type Pointer = mouse | finger(Int)
 
-// A key's label, what's typed for it, and its move. Undo has none.
-data Stroke { label: Text, typed: Text, move: Move? }
+const keys: List<Stroke> =
+  "ASDFGHJ_/".chars.list().map(letter => Stroke.play(move_for(letter))) + [Stroke.undo]
 
-const keys = Flavor.all.map(flavor => {
-  Stroke { label: flavor.label, typed: flavor.letter.lower_ascii(), move: Move.key(flavor) }
-})
-  + [
-    Stroke { label: "Space", typed: "space", move: Move.space },
-    Stroke { label: "Return", typed: "enter", move: Move.carriage_return },
-    Stroke { label: "Undo", typed: "backspace", move: none },
-  ]
-
-// Makes a key's move by the rules, and waits out any return. `earlier` has what Undo brings back.
-fn follow(edit shift: Shift, edit earlier: List<Shift>, key: Stroke) {
-  move = key.move else {
-    if earlier.pop() is some(last) { shift = last }
-    return
-  }
-
-  if shift.allows(move) { earlier.push(shift) }
-  _ = shift.play(move)
-  if shift.carriage.is_at_margin() { _ = shift.play(:carriage_return) }
-  if shift.carriage.position == 0 { wait(2100ms) }
+fn follow_and_wait_out_return(edit shadow: Shadow, key: Stroke) {
+  shadow.follow(key)
+  if key != :undo and shadow.shift.carriage.position == 0 { wait(2100ms) }
 }
 
 // Puts the pointers down on keys and lifts them in any order, and types in between. Half the time
 // it's the key that was struck last, which is the one that the page redraws.
 fn expect_each_press_to_count(screen: Screen, pointers: [Pointer], seed: Int) {
   tab = open_day(screen, "Sat")
-  var rng = random.new(seed), shift = Day.saturday.open(0), earlier = List<Shift>()
+  var rng = random.new(seed), shadow = Shadow(:saturday)
   var held = Map<Pointer, Stroke>(), last = keys[0]
   for _ in 0..60 {
     pointer = pointers[rng.below(pointers.size)]
     key = if rng.chance(0.5) { last } else { keys[rng.below(keys.size)] }
     if rng.chance(0.25) {
-      tab.press(key.typed)
+      tab.press(key.typed())
       last = key
-      follow(edit shift, edit earlier, last)
+      follow_and_wait_out_return(edit shadow, last)
     } else if held.swap_remove(pointer) is some(lifted) {
       if pointer is :finger(number) { tab.finger_up(finger: number) } else { tab.pointer_up() }
       last = lifted
-      follow(edit shift, edit earlier, last)
+      follow_and_wait_out_return(edit shadow, last)
     } else {
       match pointer {
-        :mouse => hold_mouse_on(tab, key.label)
-        :finger(number) => put_finger_on(tab, key.label, finger: number)
+        :mouse => hold_mouse_on(tab, key.label())
+        :finger(number) => put_finger_on(tab, key.label(), finger: number)
       }
 
       held[pointer] = key
     }
 
-    expect figures(tab)[0] == "{shift.clock}" and place(tab) == shift.carriage.position
+    expect figures(tab)[0] == "{shadow.shift.clock}"
+      and place(tab) == shadow.shift.carriage.position
   }
 
-  for holder, glass in shift.carriage.glasses {
+  for holder, glass in shadow.shift.carriage.glasses {
     if glass is some(it) {
       expect drawn_layers(tab, holder + 1) == it.layers.map(flavor => Text(flavor.name))
     }

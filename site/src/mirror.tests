@@ -5,42 +5,25 @@ import ./coach
 import ./day { Day, solution }
 import ./flavor { Flavor }
 import ./moves { move_for }
-import ./player { Silence, figures, place }
+import ./player { Silence, Stroke, figures, place }
+import ./shadow { Shadow }
 import ./shift { Move, Shift }
 import ./speaker { Speaker }
 
 with test_tabs, Speaker = Silence {}
 
-fn strike(tab: BrowserTab, move: Move, is_click: Bool) {
-  (label, key): (Str?, Text) = match move {
-    :key(flavor) => (flavor.label, flavor.letter.lower_ascii())
-    :space => ("Space", "space")
-    :carriage_return => ("Return", "enter")
-    :rinse(holder) => (none, "{holder + 1}")
-    :wait => panic("no key waits")
-  }
-
-  if is_click and label is some(name) and tab.is_enabled(name) {
-    tab.click(name)
+// A rinse is always typed, since only a spoiled glass has a button for it.
+fn play_both(tab: BrowserTab, edit shadow: Shadow, stroke: Stroke, is_click: Bool = false) {
+  if is_click and stroke is not :play(:rinse(_)) and tab.is_enabled(stroke.label()) {
+    tab.click(stroke.label())
   } else {
-    tab.press(key)
+    tab.press(stroke.typed())
   }
 
-  wait(2100ms)
-}
+  shadow.follow(stroke)
 
-// Makes a move on the page and in `shift`. `earlier` has what Undo should bring back.
-fn play_both(
-  tab: BrowserTab,
-  edit shift: Shift,
-  edit earlier: List<Shift>,
-  move: Move,
-  is_click: Bool = false,
-) {
-  strike(tab, move, is_click)
-  if shift.allows(move) { earlier.push(shift) }
-  _ = shift.play(move)
-  if shift.carriage.is_at_margin() { _ = shift.play(:carriage_return) }
+  // This is long enough for a return, or for the summary to open.
+  if stroke != :undo { wait(2100ms) }
 }
 
 fn expect_shows(tab: BrowserTab, shift: Shift, has_lamps: Bool) {
@@ -101,18 +84,17 @@ test "whatever is clicked, typed or taken back, the page shows what the rules ma
   day = Day.all[each(0..6)]
   tab = open_tab("/")
   tab.click(day.label[..3])
-  var rng = random.new(Int(day)), shift = day.open(0), earlier = List<Shift>()
+  var rng = random.new(Int(day)), shadow = Shadow(day)
   for _ in 0..40 {
-    if shift.is_over() { break }
+    if shadow.shift.is_over() { break }
     if rng.chance(0.15) {
-      tab.press("backspace")
-      if earlier.pop() is some(last) { shift = last }
+      play_both(tab, edit shadow, :undo)
     } else {
-      move = random_move(edit rng, shift)
-      play_both(tab, edit shift, edit earlier, move, is_click: rng.chance(0.5))
+      move = random_move(edit rng, shadow.shift)
+      play_both(tab, edit shadow, :play(move), is_click: rng.chance(0.5))
     }
 
-    expect_shows(tab, shift, day is :monday | :tuesday | :wednesday)
+    expect_shows(tab, shadow.shift, day is :monday | :tuesday | :wednesday)
   }
 }
 
@@ -132,24 +114,21 @@ test "Undo goes back through every move and Start over, and neither touches the 
   has_lamps = day is :monday | :tuesday | :wednesday
   tab = open_tab("/")
   tab.click(day.label[..3])
-  var shift = day.open(0), earlier = List<Shift>()
+  var shadow = Shadow(day)
   for letter in solution(day).first_bytes(length % 24).chars {
-    play_both(tab, edit shift, edit earlier, move_for(letter))
+    play_both(tab, edit shadow, :play(move_for(letter)))
   }
 
   if tab.is_visible("Play again") { tab.press("escape") }
   for step in steps + List.filled(steps.size, Step.undo) {
     keepsakes = keepsakes_shown(tab)
     match step {
-      :strike(flavor) => play_both(tab, edit shift, edit earlier, :key(flavor))
-      :start_over => if shift.clock > 0 {
+      :strike(flavor) => play_both(tab, edit shadow, :play(:key(flavor)))
+      :start_over => if shadow.shift.clock > 0 {
         tab.click("Start over")
-        earlier.push(replace(edit shift, day.open(0)))
+        shadow.start_over()
       }
-      :undo => {
-        tab.press("backspace")
-        if earlier.pop() is some(last) { shift = last }
-      }
+      :undo => play_both(tab, edit shadow, :undo)
       :look_away => {
         tab.click("Sun")
         tab.click(day.label[..3])
@@ -157,8 +136,8 @@ test "Undo goes back through every move and Start over, and neither touches the 
     }
 
     if tab.is_visible("Play again") { tab.press("escape") }
-    expect_shows(tab, shift, has_lamps)
-    expect tab.is_disabled("Undo") == earlier.is_empty()
+    expect_shows(tab, shadow.shift, has_lamps)
+    expect tab.is_disabled("Undo") == not shadow.can_undo()
     if step is not :strike(_) { expect keepsakes_shown(tab) == keepsakes }
   }
 }

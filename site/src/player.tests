@@ -3,6 +3,8 @@ import json
 import test_tabs { BrowserTab, css, open_blank_tab, wait }
 import ./flavor { Flavor }
 import ./keepsakes { Entry, Keepsakes }
+import ./moves { move_for }
+import ./shift { Move }
 import ./speaker { Speaker, Tone }
 
 pub table Screen | width: Int | height: Int {
@@ -61,13 +63,34 @@ pub fn place(tab: BrowserTab) -> Int {
   label.words().list()[4].to_int() else panic("the label has no place in it")
 }
 
-pub fn key_for(letter: Char) -> Text {
-  match letter {
-    '_' => "space"
-    '/' => "enter"
-    else => "{letter}".lower_ascii()
+// What one of the machine's keys does.
+pub type Stroke = play(Move) | undo
+
+// What to click for it.
+pub fn Stroke.label(self) -> Text {
+  match self {
+    :play(:key(flavor)) => flavor.label
+    :play(:space) => "Space"
+    :play(:carriage_return) => "Return"
+    :play(:rinse(holder)) => "Rinse glass {holder + 1}"
+    :play(:wait) => panic("no key waits")
+    :undo => "Undo"
   }
 }
+
+// What to type for it.
+pub fn Stroke.typed(self) -> Text {
+  match self {
+    :play(:key(flavor)) => flavor.letter.lower_ascii()
+    :play(:space) => "space"
+    :play(:carriage_return) => "enter"
+    :play(:rinse(holder)) => "{holder + 1}"
+    :play(:wait) => panic("no key waits")
+    :undo => "backspace"
+  }
+}
+
+pub fn key_for(letter: Char) -> Text { Stroke.play(move_for(letter)).typed() }
 
 // Types moves that are written as in moves.tests, and waits out each return.
 pub fn type_moves(tab: BrowserTab, letters: Str) {
