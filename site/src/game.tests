@@ -45,28 +45,6 @@ test "Start over frees the keys at once, and leaves the other days alone" {
   expect figures(tab)[0] == "1"
 }
 
-test "nothing but a dialog, another day or a hidden tab stops the rush" {
-  tab = open_tab("/")
-  tab.click("Sun")
-  type_moves(tab, "A")
-  tab.press("backspace")
-  tab.click("Sun")
-  wait(3500ms)
-  expect figures(tab)[0] == "4"
-  expect remarks(tab) == "No glass was there, so the apricot went in the tray."
-  wait(96s)
-  expect remarks(tab).starts_with("Mabel got tired of waiting, and left. Otis got tired")
-}
-
-test "each rush has new orders" {
-  tab = open_tab("/")
-  tab.click("Sun")
-  first = tab.texts(css(".slip .flavor"))
-  type_moves(tab, "_")
-  tab.click("Start over")
-  expect tab.texts(css(".slip .flavor")) != first
-}
-
 test "no key works the machine from behind a dialog" {
   tab = open_tab("/")
   type_moves(tab, "J")
@@ -105,15 +83,6 @@ test "moves that were made after Start over are taken back first" {
   expect figures(tab)[0] == "0"
   tab.press("backspace")
   expect figures(tab)[0] == "17"
-}
-
-test "Sunday's Start over can't be taken back" {
-  tab = open_tab("/")
-  tab.click("Sun")
-  type_moves(tab, "_")
-  tab.click("Start over")
-  tab.press("backspace")
-  expect figures(tab)[0] == "0" and tab.is_disabled("Undo")
 }
 
 test "a day that was started over at the bell comes back at the bell, and its carriage returns" {

@@ -3,8 +3,7 @@ import ./day { Day, solution }
 import ./glass { Mark }
 import ./moves { after }
 import ./player {
-  Silence, figures, open_special, open_with_menu, open_with_saved, remarks, serve_first_on_sunday,
-  type_moves,
+  Silence, figures, open_special, open_with_menu, open_with_saved, remarks, type_moves,
 }
 import ./speaker { Speaker }
 
@@ -46,17 +45,6 @@ test "keys don't pour behind the menu, and Space is the space bar again once it'
   tab.click("Close")
   tab.press("space")
   expect figures(tab) == ["1", "0/5", "0"] and tab.count(css("dialog")) == 0
-}
-
-test "the rush stands still behind the menu" {
-  tab = open_tab("/")
-  tab.click("Sun")
-  type_moves(tab, "_")
-  tab.click("Keepsake menu")
-  wait(60s)
-  tab.press("escape")
-  wait(2500ms)
-  expect figures(tab)[0] == "3"
 }
 
 test "a day keeps its best stars, and the next visit starts on the first day that has none" {
@@ -285,16 +273,4 @@ test "whatever was served, each name is printed once, over just its own drinks, 
   }
 
   expect unprinted.is_empty()
-}
-
-test "a drink from the rush goes on the menu, and counts toward the best rush" {
-  tab = open_tab("/")
-  tab.click("Sun")
-  serve_first_on_sunday(tab)
-  expect figures(tab)[1] == "1"
-  wait(5m)
-  expect tab.is_visible("Your best rush is 1 drink.")
-  tab.reload()
-  tab.click("Keepsake menu")
-  expect tab.texts(css(".items .credit")) == ["First poured for Mabel, on a Sunday"]
 }

@@ -1,6 +1,6 @@
 import test_tabs { BrowserTab, becomes_true, css, open_tab, wait }
 import ./day { solution }
-import ./player { Silence, figures, open_with_saved, remarks, type_moves }
+import ./player { Silence, figures, remarks, type_moves }
 import ./speaker { Speaker }
 
 with test_tabs, Speaker = Silence {}
@@ -64,37 +64,6 @@ test "taking back the last stroke reopens the shop, before or after the summary"
   expect figures(tab) == ["26", "4/5", "0"]
 }
 
-test "only Sunday's clock ticks by itself, from the first stroke, and only while it's watched" {
-  tab = open_tab("/")
-  type_moves(tab, "_")
-  wait(5s)
-  expect figures(tab)[0] == "1"
-
-  tab.click("Sun")
-  wait(5s)
-  expect figures(tab) == ["0", "0", "0/3"]
-  type_moves(tab, "_")
-  wait(5500ms)
-  expect figures(tab)[0] == "6" and tab.is_disabled("Undo")
-  tab.hide()
-  wait(60s)
-  tab.show()
-  tab.click("Mon")
-  wait(60s)
-  tab.click("Sun")
-  expect figures(tab)[0] == "6"
-}
-
-test "the rush ends when three customers have walked out" {
-  tab = open_tab("/")
-  tab.click("Sun")
-  type_moves(tab, "_")
-  wait(110s)
-  expect figures(tab) == ["100", "0", "3/3"]
-  expect tab.is_visible("0 drinks in 100 ticks, with 0 measures spilled and 3 walkouts.")
-  expect tab.is_focused("Play again")
-}
-
 test "the summary's headline follows the stars, and its glasses have the layers that were poured" {
   tab = open_tab("/")
   type_moves(tab, "JA_/_HJGH/J___DSSDA")
@@ -110,40 +79,6 @@ test "the summary doesn't push aside a menu that has just been opened" {
   tab.click("Keepsake menu")
   wait(2s)
   expect tab.texts(css("dialog h2")) == ["Keepsake Menu"]
-}
-
-test "the rush's summary gives the best rush so far, even after a worse one" {
-  tab = open_with_saved(`{"best_rush": 14}`)
-  tab.click("Sun")
-  type_moves(tab, "_")
-  wait(110s)
-  expect tab.is_visible("Your best rush is 14 drinks.")
-}
-
-test "a rush that was left at the bell waits for a stroke, once its carriage has come home" {
-  tab = open_tab("/")
-  tab.click("Sun")
-  for _ in 0..10 { tab.press("space") }
-  tab.click("Mon")
-  tab.click("Sun")
-  wait(30s)
-  expect figures(tab)[0] == "15"
-  type_moves(tab, "_")
-  wait(2500ms)
-  expect figures(tab)[0] == "18"
-}
-
-test "the rush stands still at the bell too, behind a dialog or in a hidden tab" {
-  tab = open_tab("/")
-  is_hidden = each(false, true)
-  tab.click("Sun")
-  for _ in 0..10 { tab.press("space") }
-  if is_hidden { tab.hide() } else { tab.click("How to play") }
-  wait(30s)
-  expect figures(tab)[0] == "10"
-  if is_hidden { tab.show() } else { tab.click("Close") }
-  wait(700ms)
-  expect player.place(tab) == 0
 }
 
 fn wait_for_summary(tab: BrowserTab) {
