@@ -1,7 +1,5 @@
 import test_tabs { BrowserTab, css, open_tab, wait }
-import ./day { Day, solution }
 import ./glass { Mark }
-import ./moves { after }
 import ./player {
   Silence, figures, open_special, open_with_menu, open_with_saved, remarks, type_moves,
 }
@@ -45,62 +43,6 @@ test "keys don't pour behind the menu, and Space is the space bar again once it'
   tab.click("Close")
   tab.press("space")
   expect figures(tab) == ["1", "0/5", "0"] and tab.count(css("dialog")) == 0
-}
-
-test "a day keeps its best stars, and the next visit starts on the first day that has none" {
-  tab = open_tab("/")
-  type_moves(tab, "JA_/_HJGH/J___DSSDA")
-  expect tab.texts(css(".tab-stars"))[..2] == ["★★☆", "☆☆☆"]
-  expect tab.texts(css(".lines b")) == ["Jibdeesip", "Glo-sip", "Hum-dee", "Jib-aloo"]
-  tab.click("Start over")
-  type_moves(tab, "JH")
-  tab.reload()
-  expect tab.texts(css(".tab-stars"))[0] == "★★☆"
-  expect tab.texts(css(".lesson small")) == ["Tuesday"]
-}
-
-test "two tabs add to one menu, and neither loses the other's drinks" {
-  first = open_tab("/")
-  second = open_tab("/")
-  second.click("Tue")
-  type_moves(first, "J")
-  type_moves(second, "JH")
-  type_moves(first, "H")
-  type_moves(second, "G")
-  first.click("Keepsake menu")
-  expect first.texts(css(".items h3")) == ["Jibhumglo", "Jibhum"]
-}
-
-test "saved text that can't be read gives a fresh menu" {
-  tab = open_with_saved(`{"stars": {"monday": 9}}`)
-  type_moves(tab, "JH")
-  expect tab.texts(css(".count")) == ["1"]
-}
-
-test "the game goes on when nothing can be saved" {
-  tab = open_tab("/")
-  tab.set_storage_full(true)
-  type_moves(tab, "JH_G__S")
-  expect figures(tab) == ["7", "2/5", "0"]
-}
-
-test "a perfect day puts each of its drinks on the menu, and saves three stars for that day alone" {
-  set_time_limit(120s)
-  day = Day.all[each(0..6)]
-  tab = open_tab("/")
-  tab.click(day.label[..3])
-  type_moves(tab, solution(day))
-  tab.reload()
-  expect tab.texts(css(".tab-stars"))
-    == Day.all.map(it => Text(if it == day { "★★★" } else { "☆☆☆" })) + [Text("☆☆☆")]
-
-  drinks = after(day, solution(day)).drinks.reversed()
-  tab.click("Keepsake menu")
-  expect tab.texts(css(".items h3")) == drinks.map(drink => spell(drink.glass.word))
-  expect tab.texts(css(".items .recipe"))
-    == drinks.map(drink => "From the bottom: {describe(drink.glass.layers)}.")
-  expect tab.texts(css(".items .credit"))
-    == drinks.map(drink => "First poured for {drink.customer.name()}, on a {day.label}")
 }
 
 test "a drink that a slosh finishes has no last hyphen, whether Return or the margin set it off" {

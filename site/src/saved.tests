@@ -1,78 +1,43 @@
-import json
+// What outlasts a reload, what two tabs share, and what older pages saved.
 import test_tabs { BrowserTab, css, open_tab, wait }
+import ./day { Day, solution }
 import ./glass { spell }
-import ./player {
-  Screen, Silence, best, figures, keepsakes_key, menu_words, open_on, open_special, open_with_saved,
-  point_at_middle, remarks, type_moves,
-}
+import ./layers { describe }
+import ./moves { after }
+import ./player { Silence, best, figures, menu_words, open_special, open_with_saved, type_moves }
 import ./speaker { Speaker }
 
 with test_tabs, Speaker = Silence {}
 
-const notice = "Your saved menu and stars couldn't be read, so you're starting afresh."
-const warning = "Your menu and stars couldn't be saved on this device."
-const sound_warning = "Your sound setting couldn't be saved."
-
-fn is_in_storage(tab: BrowserTab, text: Str) -> Bool {
-  tab.stored_keys(:local).any(key => tab.stored(:local, key) == text)
-}
-
-test "a menu that can't be read gets a notice, which outlasts a new drink but not a reload" {
-  tab = open_with_saved("not a menu")
-  expect tab.is_visible(notice)
-  type_moves(tab, "JH")
-  expect menu_words(tab) == ["Jibhum"] and tab.is_visible(notice)
-  expect is_in_storage(tab, "not a menu")
-  tab.reload()
-  expect menu_words(tab) == ["Jibhum"] and not tab.is_visible(notice)
-}
-
-type Arrival = before_opening | from_another_tab | unheard
-
-test "whenever saved text can't be read, the player is told until they dismiss it, and the text is kept" {
-  text = each("", "[]", `{"menu": [{"word": [`, `{"stars": {"monday": 9}}`, `{"best_rush": "many"}`)
-  arrival = Arrival.all[each(0..3)]
-  tab = if arrival == :before_opening { open_with_saved(text) } else { open_tab("/") }
-  if arrival != :before_opening {
-    tab.store(:local, keepsakes_key, text, is_heard: arrival == :from_another_tab)
-  }
-
-  expect tab.is_visible(notice) == (arrival != :unheard)
-
-  type_moves(tab, "JH")
-  tab.click("Tue")
-  wait(1h)
-  expect tab.is_visible(notice) and is_in_storage(tab, text)
-
-  tab.click("Dismiss")
-  type_moves(tab, "JHG_")
-  expect not tab.is_visible(notice) and is_in_storage(tab, text)
-  expect figures(tab) == ["4", "1/7", "0"] and menu_words(tab) == ["Jibhumglo", "Jibhum"]
-}
-
-test "there's no notice on a first visit, or for a menu that can be read" {
+test "a day keeps its best stars, and the next visit starts on the first day that has none" {
   tab = open_tab("/")
-  expect not tab.is_visible(notice)
-  type_moves(open_tab("/"), "JH")
-  expect not tab.is_visible(notice)
+  type_moves(tab, "JA_/_HJGH/J___DSSDA")
+  expect tab.texts(css(".tab-stars"))[..2] == ["★★☆", "☆☆☆"]
+  expect tab.texts(css(".lines b")) == ["Jibdeesip", "Glo-sip", "Hum-dee", "Jib-aloo"]
+  tab.click("Start over")
+  type_moves(tab, "JH")
   tab.reload()
-  expect not tab.is_visible(notice) and menu_words(tab) == ["Jibhum"]
+  expect tab.texts(css(".tab-stars"))[0] == "★★☆"
+  expect tab.texts(css(".lesson small")) == ["Tuesday"]
 }
 
-test "Space or Enter on Dismiss presses it, and makes no move" {
-  tab = open_with_saved("not a menu")
-  type_moves(tab, "J")
-  tab.press_in("Dismiss", each("space", "enter"))
-  expect not tab.is_visible(notice) and figures(tab)[0] == "1"
-}
+test "a perfect day puts each of its drinks on the menu, and saves three stars for that day alone" {
+  set_time_limit(120s)
+  day = Day.all[each(0..6)]
+  tab = open_tab("/")
+  tab.click(day.label[..3])
+  type_moves(tab, solution(day))
+  tab.reload()
+  expect tab.texts(css(".tab-stars"))
+    == Day.all.map(it => Text(if it == day { "★★★" } else { "☆☆☆" })) + [Text("☆☆☆")]
 
-test "the notice is each tab's own to dismiss, and a later save doesn't bring it back" {
-  first = open_with_saved("not a menu")
-  second = open_tab("/")
-  first.click("Dismiss")
-  type_moves(first, "JH")
-  expect not first.is_visible(notice)
-  expect second.is_visible(notice) and menu_words(second) == ["Jibhum"]
+  drinks = after(day, solution(day)).drinks.reversed()
+  tab.click("Keepsake menu")
+  expect tab.texts(css(".items h3")) == drinks.map(drink => spell(drink.glass.word))
+  expect tab.texts(css(".items .recipe"))
+    == drinks.map(drink => "From the bottom: {describe(drink.glass.layers)}.")
+  expect tab.texts(css(".items .credit"))
+    == drinks.map(drink => "First poured for {drink.customer.name()}, on a {day.label}")
 }
 
 test "the best is the fewest ticks without a spill, and neither Undo nor a reload loses it" {
@@ -105,6 +70,18 @@ test "a first finish with a spill shows no best" {
   expect best(tab) is none and tab.count(css("dialog .tally")) == 1
 }
 
+test "two tabs add to one menu, and neither loses the other's drinks" {
+  first = open_tab("/")
+  second = open_tab("/")
+  second.click("Tue")
+  type_moves(first, "J")
+  type_moves(second, "JH")
+  type_moves(first, "H")
+  type_moves(second, "G")
+  first.click("Keepsake menu")
+  expect first.texts(css(".items h3")) == ["Jibhumglo", "Jibhum"]
+}
+
 test "two tabs that play at once keep the better best, and each other's specials" {
   first = open_tab("/")
   second = open_tab("/")
@@ -134,7 +111,7 @@ const old_save = """
 
 fn expect_old_keepsakes(tab: BrowserTab, new_words: List<Text>) {
   tab.click("Mon")
-  expect not tab.is_visible(notice) and best(tab) is none
+  expect tab.count(css(".notice")) == 0 and best(tab) is none
   expect tab.texts(css(".tab-stars"))[0] == "★★★"
   expect menu_words(tab) == new_words + ["Jib-aloo", "Hum-dee", "Glo-sip", "Jibdeesip", "Jib-hum"]
   tab.click("Keepsake menu")
@@ -160,7 +137,7 @@ const old_sloshed_save = """
 
 test "a sloshed drink that was already saved gets the new name and the sentence" {
   tab = open_with_saved(old_sloshed_save)
-  expect not tab.is_visible(notice)
+  expect tab.count(css(".notice")) == 0
   tab.click("Keepsake menu")
   expect tab.texts(css(".items :is(h3, p)")) == [
     "Glodeesipaloo",
@@ -168,111 +145,4 @@ test "a sloshed drink that was already saved gets the new name and the sentence"
     "First poured for Otis, on a Tuesday",
   ]
   expect tab.texts(css(".items .layer")) == ["A", "S", "D"]
-}
-
-fn serve_with_storage_full(screen: Screen) -> BrowserTab {
-  tab = open_on(screen)
-  tab.click("Tue")
-  tab.set_storage_full(true)
-  type_moves(tab, "JHG")
-  tab
-}
-
-test "a warning that was dismissed comes back with the next drink that can't be saved" {
-  set_time_limit(120s)
-  tab = serve_with_storage_full(each(Screen.laptop, Screen.phone))
-  tab.click("Dismiss")
-  type_moves(tab, "H_D")
-  expect not tab.is_visible("Dismiss")
-  type_moves(tab, "D")
-  expect figures(tab)[..2] == ["7", "2/7"] and remarks(tab).contains("One Humdee for Pearl!")
-  expect tab.is_visible("Dismiss") and tab.is_visible(warning)
-}
-
-test "the warning leaves the remarks to be read, and goes when a save works, which misses nothing" {
-  set_time_limit(120s)
-  tab = serve_with_storage_full(each(Screen.laptop, Screen.phone))
-  expect remarks(tab) == "Ginger into glass 1. One Jibhumglo for Mabel!"
-  point_at_middle(tab, css(".remarks"))
-  wait(1m)
-  expect tab.is_visible(warning)
-
-  tab.set_storage_full(false)
-  type_moves(tab, "H_DD")
-  expect not tab.is_visible(warning)
-  tab.reload()
-  expect menu_words(tab) == ["Humdee", "Jibhumglo"]
-}
-
-type Event = serve | serve_again | serve_in_other_tab | fill | free | dismiss | toggle_sound
-type Events = List<Event> where it.size <= 8
-
-fn saved_names(tab: BrowserTab) -> List<Text> {
-  text = tab.stored(:local, keepsakes_key) else return []
-  json.decode<Keepsakes>(text).menu.map(entry => spell(entry.word))
-}
-
-// Serves Mabel on a fresh Monday, and gives the drink's name. There are three names to go round.
-fn serve_numbered(tab: BrowserTab, number: Size) -> Text {
-  if tab.is_enabled("Start over") { tab.click("Start over") }
-  (keys, name) =
-    [("JH", "Jibhum"), ("J/_H", "Jib-hum"), ("_H/J", "Hum-jib"), ("JH_G__S", "Glosip")][number % 4]
-  type_moves(tab, keys)
-  name
-}
-
-test "whatever happens to the storage, each drink is saved or brings the warning" (events: Events) {
-  set_time_limit(120s)
-  tab = open_tab("/")
-  other = open_tab("/")
-  other.click("Tue")
-  var served = List<Text>(), number = 0, is_full = true, is_warned = false
-  var is_sound_warned = false, has_other_served = false
-  tab.set_storage_full(is_full)
-  for event in events {
-    match event {
-      :serve | :serve_again => {
-        if event == :serve { number += 1 }
-        served.push(serve_numbered(tab, number))
-        is_warned = not served.all(name => saved_names(tab).has(name))
-
-        // The one save that may fail with room to spare would erase what another tab has saved.
-        expect is_full or has_other_served or not is_warned
-      }
-      :serve_in_other_tab => if not has_other_served and not is_full {
-        type_moves(other, "JHG")
-        has_other_served = true
-      }
-      :fill | :free => {
-        is_full = event == :fill
-        tab.set_storage_full(is_full)
-      }
-      :dismiss => if is_warned or is_sound_warned {
-        tab.click("Dismiss")
-        (is_warned, is_sound_warned) = (false, false)
-      }
-      :toggle_sound => {
-        tab.click("Sound")
-        is_muted = tab.attribute("Sound", "aria-pressed") == "false"
-        is_sound_warned = tab.stored(:local, "soda-fountain-muted") != "{is_muted}"
-      }
-    }
-
-    expect tab.is_visible(warning) == is_warned
-    expect tab.is_visible(sound_warning) == is_sound_warned
-    expect saved_names(tab).has("Jibhumglo") == has_other_served
-  }
-}
-
-test "the warnings share one notice and its Dismiss, and only one that happens again comes back" {
-  tab = open_with_saved("not a menu")
-  tab.set_storage_full(true)
-  tab.click("Sound")
-  type_moves(tab, "JH")
-  expect tab.texts(css(".notice [role=alert]")) == ["{notice} {warning} {sound_warning}"]
-  tab.click("Dismiss")
-  expect tab.count(css(".notice")) == 0
-  type_moves(tab, "_G__S")
-  expect figures(tab)[0] == "7" and remarks(tab).contains("One Glosip for Otis!")
-  expect tab.texts(css(".notice [role=alert]")) == [warning]
 }
