@@ -146,22 +146,6 @@ test "a full queue's chips are large enough to read, and stay on their board" {
   }
 }
 
-test "the notice of an unreadable menu covers nothing, and pushes nothing out of view" {
-  set_time_limit(120s)
-  screen = each(Screen.laptop, Screen.phone)
-  tab = open_still(screen)
-  tab.store(:local, keepsakes_key, "not a menu")
-  tab.reload()
-  for label in "Mon Tue Wed Thu Fri Sat Sun Specials Next Next".words().list() + ["Show me"] {
-    tab.click(label)
-    expect_in_view(tab, screen, ".notice")
-    expect_playable(tab, screen, tab.bounding_box(css(".flavors")))
-    notice = tab.bounding_box(css(".notice"))
-    expect tab.bounding_boxes(css(".bottle, .glass, .slip, .key, .board, .controls button"))
-      .all(box => not box.overlaps(notice))
-  }
-}
-
 test "no warning, alone or with others, covers anything or moves it" {
   set_time_limit(240s)
   screen = each(Screen.laptop, Screen.phone)

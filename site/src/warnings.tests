@@ -42,6 +42,7 @@ test "whenever saved text can't be read, the player is told until they dismiss i
   expect tab.is_visible(notice) == (arrival != :unheard)
 
   type_moves(tab, "JH")
+  expect tab.texts(css(".count")) == ["1"]
   tab.click("Tue")
   wait(1h)
   expect tab.is_visible(notice) and is_in_storage(tab, text)
@@ -85,14 +86,15 @@ fn serve_with_storage_full(screen: Screen) -> BrowserTab {
   tab
 }
 
-test "a warning that was dismissed comes back with the next drink that can't be saved" {
+test "the game goes on when nothing can be saved, and each drink brings the warning, dismissed or not" {
   set_time_limit(120s)
   tab = serve_with_storage_full(each(Screen.laptop, Screen.phone))
-  tab.click("Dismiss")
+  is_dismissed = each(true, false)
+  if is_dismissed { tab.click("Dismiss") }
   type_moves(tab, "H_D")
-  expect not tab.is_visible("Dismiss")
+  expect tab.is_visible("Dismiss") == not is_dismissed
   type_moves(tab, "D")
-  expect figures(tab)[..2] == ["7", "2/7"] and remarks(tab).contains("One Humdee for Pearl!")
+  expect figures(tab) == ["7", "2/7", "0"] and remarks(tab).contains("One Humdee for Pearl!")
   expect tab.is_visible("Dismiss") and tab.is_visible(warning)
 }
 
@@ -182,17 +184,4 @@ test "whatever happens to the storage, each drink is saved or brings the warning
     expect tab.is_visible(sound_warning) == is_sound_warned
     expect saved_names(tab).has("Jibhumglo") == has_other_served
   }
-}
-
-test "saved text that can't be read gives a fresh menu" {
-  tab = open_with_saved(`{"stars": {"monday": 9}}`)
-  type_moves(tab, "JH")
-  expect tab.texts(css(".count")) == ["1"]
-}
-
-test "the game goes on when nothing can be saved" {
-  tab = open_tab("/")
-  tab.set_storage_full(true)
-  type_moves(tab, "JH_G__S")
-  expect figures(tab) == ["7", "2/5", "0"]
 }
