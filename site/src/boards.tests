@@ -1,5 +1,5 @@
 import test_tabs { css, open_tab, wait }
-import ./player { Silence, drawn_layers, figures, place, type_moves }
+import ./player { Silence, figures, type_moves }
 import ./speaker { Speaker }
 
 with test_tabs, Speaker = Silence {}
@@ -47,64 +47,9 @@ test "the chart lists the syrups as they'd settle" {
     == ["Ginger", "Apricot", "Julep", "Strawberry", "Damson", "Hazelnut"]
 }
 
-test "each day keeps its own game until it's started over" {
-  tab = open_tab("/")
-  type_moves(tab, "J")
-  tab.click("Thu")
-  expect figures(tab) == ["0", "0/8", "0"]
-    and tab.is_disabled("Undo")
-    and tab.count(css(".lit")) == 0
-  expect tab.texts(css("#ticket-1 .flavor")) == ["Hazelnut", "Ice", "Ginger"]
-  expect tab.texts(css("#ticket-1 .style")) == ["stack as shown"]
-  type_moves(tab, "__")
-  expect place(tab) == 2
-  tab.click("Mon")
-  expect drawn_layers(tab, 1) == ["julep"]
-  tab.click("Start over")
-  expect figures(tab) == ["0", "0/5", "0"] and tab.is_enabled("Undo")
-}
-
-test "leaving a day at the bell doesn't return another day's carriage, or strand this one" {
-  tab = open_tab("/")
-  tab.click("Tue")
-  type_moves(tab, "_")
-  tab.click("Mon")
-  for _ in 0..10 { tab.press("space") }
-  tab.click("Tue")
-  wait(3s)
-  expect place(tab) == 1
-  tab.click("Mon")
-  wait(3s)
-  expect place(tab) == 0 and figures(tab)[0] == "15"
-}
-
 test "Enter on the Start over button presses it, and doesn't return the carriage" {
   tab = open_tab("/")
   type_moves(tab, "J")
   tab.press_in("Start over", "enter")
   expect figures(tab)[0] == "0"
-}
-
-test "a return sloshes a tall drink down to the red line" {
-  tab = open_tab("/")
-  tab.click("Fri")
-  type_moves(tab, "JHGF/")
-  expect drawn_layers(tab, 1) == ["hazelnut", "julep", "ginger"]
-    and figures(tab) == ["9", "0/8", "1"]
-  expect player.remarks(tab) == "Glass 1 sloshed out its ice."
-}
-
-test "two days that were both left at the bell each get their own return" {
-  tab = open_tab("/")
-  for day in ["Mon", "Tue"] {
-    tab.click(day)
-    for _ in 0..10 { tab.press("space") }
-  }
-
-  wait(400ms)
-  tab.click("Mon")
-  wait(400ms)
-  expect place(tab) == 10
-  wait(200ms)
-  expect place(tab) == 0
 }

@@ -26,44 +26,13 @@ test "a browser's shortcut doesn't pour" {
   expect place(tab) == 0
 }
 
-test "keys do nothing while the carriage rolls back, and a second Enter costs nothing" {
+test "no key works the machine from behind a dialog" {
   tab = open_tab("/")
-  for key in ["space", "enter", "enter", "j"] { tab.press(key) }
-  wait(2s)
-  tab.press("enter")
-  expect place(tab) == 0 and drawn_layers(tab, 1).is_empty()
-  expect tab.texts(css("#ticket-1 .patience")) == ["54 ticks of patience"]
-}
-
-test "Undo takes back a serving, a spill and the time they took" {
-  tab = open_tab("/")
-  expect tab.is_disabled("Undo")
-  type_moves(tab, "JHA")
-  expect remarks(tab) == "No glass was there, so the apricot went in the tray."
-  tab.click("Undo")
-  tab.press("backspace")
-  expect drawn_layers(tab, 1) == ["julep"] and tab.count(css(".puddle")) == 0
-  expect tab.texts(css("#ticket-1 .patience")) == ["59 ticks of patience"]
-}
-
-test "Undo at the margin goes back one stroke, before, during or after the return" {
-  for delay in [100ms, 1s, 3s] {
-    tab = open_tab("/")
-    for _ in 0..10 { tab.press("space") }
-    wait(delay)
-    tab.press("backspace")
-    expect not tab.is_disabled("Space")
-    wait(3s)
-    expect place(tab) == 9
-  }
-}
-
-test "the lit key is the one that the glass beneath needs" {
-  tab = open_tab("/")
-  expect tab.attribute(css(".lit"), "aria-label") == "Julep"
-  type_moves(tab, "JH")
-  expect tab.attribute(css(".lit"), "aria-label") == "Space"
-  expect remarks(tab) == "Hazelnut into glass 1. One Jibhum for Mabel!"
+  type_moves(tab, "J")
+  tab.click(each("Keepsake menu", "How to play"))
+  for key in ["h", "1", "backspace"] { tab.press(key) }
+  tab.press("escape")
+  expect figures(tab) == ["1", "0/5", "0"]
 }
 
 test "a key that's held down strikes only once" {

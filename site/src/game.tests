@@ -4,6 +4,17 @@ import ./speaker { Speaker }
 
 with test_tabs, Speaker = Silence {}
 
+test "at the margin the carriage returns by itself, and the keys are locked until it's home" {
+  tab = open_tab("/")
+  for _ in 0..10 { tab.click("Space") }
+  expect place(tab) == 10 and tab.is_disabled("Julep")
+  wait(1900ms)
+  expect place(tab) == 0 and tab.is_disabled("Julep")
+  wait(200ms)
+  tab.click("Julep")
+  expect place(tab) == 1
+}
+
 test "each digit rinses its own glass, and Undo takes back a rinse or a return by itself" {
   tab = open_tab("/")
   tab.click("Sat")
@@ -21,6 +32,23 @@ test "each digit rinses its own glass, and Undo takes back a rinse or a return b
   expect figures(tab) == ["10", "0/12", "3"]
 }
 
+test "keys do nothing while the carriage rolls back, and a second Enter costs nothing" {
+  tab = open_tab("/")
+  for key in ["space", "enter", "enter", "j"] { tab.press(key) }
+  wait(2s)
+  tab.press("enter")
+  expect place(tab) == 0 and drawn_layers(tab, 1).is_empty()
+  expect tab.texts(css("#ticket-1 .patience")) == ["54 ticks of patience"]
+}
+
+test "the lit key is the one that the glass beneath needs" {
+  tab = open_tab("/")
+  expect tab.attribute(css(".lit"), "aria-label") == "Julep"
+  type_moves(tab, "JH")
+  expect tab.attribute(css(".lit"), "aria-label") == "Space"
+  expect remarks(tab) == "Hazelnut into glass 1. One Jibhum for Mabel!"
+}
+
 test "at the bell a rinse is dropped too, and no lamp is lit until the carriage is home" {
   tab = open_tab("/")
   type_moves(tab, "J________")
@@ -31,6 +59,62 @@ test "at the bell a rinse is dropped too, and no lamp is lit until the carriage 
   expect tab.count(css(".lit")) == 0
   wait(1100ms)
   expect tab.count(css(".lit")) == 1
+}
+
+test "the remarks tell of a rinse and of the bell, and the margin's return takes its five ticks" {
+  tab = open_tab("/")
+  type_moves(tab, "JJ2")
+  expect figures(tab) == ["4", "0/5", "1"] and remarks(tab) == "Glass 2 is clean again."
+  for _ in 0..8 { tab.press("space") }
+  expect figures(tab)[0] == "12" and remarks(tab) == "Ding! That's the margin, so back it goes."
+  wait(2100ms)
+  expect figures(tab)[0] == "17" and place(tab) == 0
+}
+
+test "each day keeps its own game until it's started over" {
+  tab = open_tab("/")
+  type_moves(tab, "J")
+  tab.click("Thu")
+  expect figures(tab) == ["0", "0/8", "0"]
+    and tab.is_disabled("Undo")
+    and tab.count(css(".lit")) == 0
+  expect tab.texts(css("#ticket-1 .flavor")) == ["Hazelnut", "Ice", "Ginger"]
+  expect tab.texts(css("#ticket-1 .style")) == ["stack as shown"]
+  type_moves(tab, "__")
+  expect place(tab) == 2
+  tab.click("Mon")
+  expect drawn_layers(tab, 1) == ["julep"]
+  tab.click("Start over")
+  expect figures(tab) == ["0", "0/5", "0"] and tab.is_enabled("Undo")
+}
+
+test "leaving a day at the bell doesn't return another day's carriage, or strand this one" {
+  tab = open_tab("/")
+  tab.click("Tue")
+  type_moves(tab, "_")
+  tab.click("Mon")
+  for _ in 0..10 { tab.press("space") }
+  tab.click("Tue")
+  wait(3s)
+  expect place(tab) == 1
+  tab.click("Mon")
+  wait(3s)
+  expect place(tab) == 0 and figures(tab)[0] == "15"
+}
+
+test "two days that were both left at the bell each get their own return" {
+  tab = open_tab("/")
+  for day in ["Mon", "Tue"] {
+    tab.click(day)
+    for _ in 0..10 { tab.press("space") }
+  }
+
+  wait(400ms)
+  tab.click("Mon")
+  wait(400ms)
+  expect place(tab) == 10
+  wait(200ms)
+  expect place(tab) == 0
 }
 
 test "Start over frees the keys at once, and leaves the other days alone" {
@@ -45,13 +129,27 @@ test "Start over frees the keys at once, and leaves the other days alone" {
   expect figures(tab)[0] == "1"
 }
 
-test "no key works the machine from behind a dialog" {
+test "Undo takes back a serving, a spill and the time they took" {
   tab = open_tab("/")
-  type_moves(tab, "J")
-  tab.click(each("Keepsake menu", "How to play"))
-  for key in ["h", "1", "backspace"] { tab.press(key) }
-  tab.press("escape")
-  expect figures(tab) == ["1", "0/5", "0"]
+  expect tab.is_disabled("Undo")
+  type_moves(tab, "JHA")
+  expect remarks(tab) == "No glass was there, so the apricot went in the tray."
+  tab.click("Undo")
+  tab.press("backspace")
+  expect drawn_layers(tab, 1) == ["julep"] and tab.count(css(".puddle")) == 0
+  expect tab.texts(css("#ticket-1 .patience")) == ["59 ticks of patience"]
+}
+
+test "Undo at the margin goes back one stroke, before, during or after the return" {
+  for delay in [100ms, 1s, 3s] {
+    tab = open_tab("/")
+    for _ in 0..10 { tab.press("space") }
+    wait(delay)
+    tab.press("backspace")
+    expect not tab.is_disabled("Space")
+    wait(3s)
+    expect place(tab) == 9
+  }
 }
 
 test "Undo takes back Start over, and then the moves that came before it" {
@@ -96,14 +194,4 @@ test "a day that was started over at the bell comes back at the bell, and its ca
   expect figures(tab)[0] == "15" and place(tab) == 0
   tab.click("Undo")
   expect figures(tab)[0] == "9"
-}
-
-test "the remarks tell of a rinse and of the bell, and the margin's return takes its five ticks" {
-  tab = open_tab("/")
-  type_moves(tab, "JJ2")
-  expect figures(tab) == ["4", "0/5", "1"] and remarks(tab) == "Glass 2 is clean again."
-  for _ in 0..8 { tab.press("space") }
-  expect figures(tab)[0] == "12" and remarks(tab) == "Ding! That's the margin, so back it goes."
-  wait(2100ms)
-  expect figures(tab)[0] == "17" and place(tab) == 0
 }

@@ -1,7 +1,8 @@
 // What a player needs is in view together, on a laptop's short window and on a phone.
 import random
-import test_tabs { BoundingBox, BrowserTab, css, wait }
+import test_tabs { BoundingBox, BrowserTab, css, open_tab, wait }
 import ./day { Day, solution }
+import ./flavor { Flavor }
 import ./glass { spell }
 import ./moves { play_all }
 import ./player {
@@ -34,6 +35,40 @@ test "the remarks are in view with the spouts, the four glasses, their tickets a
     expect tab.count(css(selector)) == count
     expect_in_view(tab, screen, selector)
   }
+}
+
+fn middle(tab: BrowserTab, selector: Str) -> F64 {
+  box = tab.bounding_box(css(selector))
+  box.x + box.width / 2.0
+}
+
+test "each key is straight below its spout, and the first glass and its ticket line up with them" {
+  set_time_limit(120s)
+  tab = open_tab("/")
+  tab.resize(each(1024, 1920), 800)
+  for flavor in Flavor.all {
+    spout = middle(tab, ".bottle.flavor-{flavor.name} .tap")
+    expect (middle(tab, ".key.flavor-{flavor.name}") - spout).abs() < 1.0
+  }
+
+  spout = middle(tab, ".bottle.flavor-julep .tap")
+  expect (middle(tab, ".holder:nth-of-type(1) .coaster") - spout).abs() < 1.0
+  expect (middle(tab, "#ticket-1") - spout).abs() < 1.0
+}
+
+test "on a phone nothing runs off the side, and the tallest ticket leaves the keys clear" {
+  set_time_limit(120s)
+  tab = open_tab("/")
+  tab.resize(390, 800)
+  tab.click("Fri")
+  type_moves(tab, "JHGF_S")
+  wait(1s)
+  expect not tab.overflows_horizontally(css("html"))
+  tickets = tab.bounding_box(css(".tickets"))
+  keys = tab.bounding_box(css(".flavors"))
+  expect tab.is_visible("Rinse glass 1") and tickets.y + tickets.height <= keys.y
+  expect tickets.x >= 0.0 and tickets.x + tickets.width <= 390.0
+  expect keys.x >= 0.0 and keys.x + keys.width <= 390.0
 }
 
 // Careless play, which takes the carriage to both ends and spoils the tallest tickets. Each

@@ -1,6 +1,10 @@
+// No order leads to a dead end: a glass that isn't called spoiled, but can never be finished.
+import ./day { Day }
+import ./flavor { Flavor }
 import ./glass { slosh_line }
 import ./layers { with_measure }
 import ./moves { customers_of }
+import ./order { Order, layered }
 import ./special { Special }
 
 type Layers = List<Flavor>

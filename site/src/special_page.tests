@@ -1,7 +1,9 @@
-// The Specials, as the page offers them.
+// The Specials, as the page offers them. special.tests has the puzzles themselves.
 import test_tabs { BrowserTab, css, open_blank_tab, open_tab, wait }
+import ./day { Day }
 import ./player { Silence, best, figures, heading, open_special, type_moves }
 import ./speaker { Speaker }
+import ./special { Special }
 
 with test_tabs, Speaker = Silence {}
 
