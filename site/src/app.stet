@@ -11,6 +11,7 @@ import ./keyboard { Keyboard }
 import ./level { Level }
 import ./machine { Machine }
 import ./menu { Menu, TodaysCard }
+import ./notice { Notice }
 import ./panels
 import ./picker { Picker }
 import ./printer { PrintDialog, Printer }
@@ -104,7 +105,7 @@ view Lesson() {
       } else {
         <p>{game.level.lesson()}</p>
       }
-      if not warnings.shown.is_empty() { <warnings.Notice/> }
+      if not warnings.shown.is_empty() { <Notice/> }
     </div>
     <Controls/>
   </div>

@@ -3,26 +3,18 @@ import storage
 import ./booth { Booth }
 import ./keepsakes { Keepsakes }
 import ./shift { Drink }
+import ./warnings
 
 live slot = storage.slot("soda-fountain-keepsakes", Keepsakes {}, shows_notice: false)
 
 pub live keepsakes = @slot.value
 
-// The slot can be read again after the next save, but the player may not have seen the notice yet.
-pub var shows_loss = false
-
-// Whether the last drink couldn't be saved, and the player hasn't dismissed the warning since.
-pub var shows_failure = false
-
-task watch_for_loss {
+// Only Dismiss ends this warning. The slot can be read again after the next save, but the player
+// may not have seen the notice by then.
+task warn_if_unreadable {
   run while @slot.is_unreadable
 
-  @shows_loss = true
-}
-
-pub fn dismiss_warnings() {
-  @shows_loss = false
-  @shows_failure = false
+  warnings.raise(:unreadable)
 }
 
 // Stars and bests are only ever earned by serving a drink, so this is the one moment to save.
@@ -33,7 +25,7 @@ pub fn keep(drink: Drink, booth: Booth) {
   // A tab that was asleep may not have heard of the damage, which this save would then hide.
   if not @slot.is_unreadable {
     @slot.read_again()
-    if @slot.is_unreadable { @shows_loss = true }
+    if @slot.is_unreadable { warnings.raise(:unreadable) }
   }
 
   @slot.change(it => {
@@ -41,5 +33,5 @@ pub fn keep(drink: Drink, booth: Booth) {
     it.add_result(booth.own.setup, booth.own.shift)
   })
 
-  @shows_failure = @slot.has_failed
+  if @slot.has_failed { warnings.raise(:unsaved) } else { warnings.withdraw(:unsaved) }
 }

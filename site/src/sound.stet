@@ -2,21 +2,17 @@
 import storage
 import ./shift { Move, News, Shift }
 import ./speaker { Speaker, Tone }
+import ./warnings
 
 live muted = storage.slot("soda-fountain-muted", false, shows_notice: false)
 pub live is_on = not @muted.value
-
-// Whether the setting couldn't be saved, and the player hasn't dismissed the warning since.
-pub var shows_failure = false
 
 const clack = Tone { from: 1900.0, to: 160.0, length: 0.04, volume: 0.12, is_harsh: true }
 
 pub fn toggle() {
   @muted.set(@is_on)
-  @shows_failure = @muted.has_failed
+  if @muted.has_failed { warnings.raise(:sound_unsaved) } else { warnings.withdraw(:sound_unsaved) }
 }
-
-pub fn dismiss_warning() { @shows_failure = false }
 
 // `shift` is as the move left it.
 pub fn accompany(move: Move, news: [News], shift: Shift) {

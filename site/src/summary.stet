@@ -61,7 +61,7 @@ pub view Summary() {
     }
     // The card hides the notice just after the last drink, which may be the first that wasn't
     // saved.
-    if saved.shows_failure { <p class="warning">{Warning.unsaved.text}</p> }
+    if warnings.shown.has(:unsaved) { <p class="warning">{Warning.unsaved.text}</p> }
     <ul class="drinks">
       for drink in @shift.drinks key drink.customer.id {
         <li>

@@ -11,9 +11,9 @@ import ./speaker { Speaker }
 
 with test_tabs, Speaker = Silence {}
 
-const notice = "Your saved menu and stars couldn't be read, so you're starting afresh."
-const warning = "Your menu and stars couldn't be saved on this device."
-const sound_warning = "Your sound setting couldn't be saved."
+const unreadable = "Your saved menu and stars couldn't be read, so you're starting afresh."
+const unsaved = "Your menu and stars couldn't be saved on this device."
+const sound_unsaved = "Your sound setting couldn't be saved."
 
 fn is_in_storage(tab: BrowserTab, text: Str) -> Bool {
   tab.stored_keys(:local).any(key => tab.stored(:local, key) == text)
@@ -21,12 +21,12 @@ fn is_in_storage(tab: BrowserTab, text: Str) -> Bool {
 
 test "a menu that can't be read gets a notice, which outlasts a new drink but not a reload" {
   tab = open_with_saved("not a menu")
-  expect tab.is_visible(notice)
+  expect tab.is_visible(unreadable)
   type_moves(tab, "JH")
-  expect menu_words(tab) == ["Jibhum"] and tab.is_visible(notice)
+  expect menu_words(tab) == ["Jibhum"] and tab.is_visible(unreadable)
   expect is_in_storage(tab, "not a menu")
   tab.reload()
-  expect menu_words(tab) == ["Jibhum"] and not tab.is_visible(notice)
+  expect menu_words(tab) == ["Jibhum"] and not tab.is_visible(unreadable)
 }
 
 type Arrival = before_opening | from_another_tab | unheard
@@ -39,34 +39,34 @@ test "whenever saved text can't be read, the player is told until they dismiss i
     tab.store(:local, keepsakes_key, text, is_heard: arrival == :from_another_tab)
   }
 
-  expect tab.is_visible(notice) == (arrival != :unheard)
+  expect tab.is_visible(unreadable) == (arrival != :unheard)
 
   type_moves(tab, "JH")
   expect tab.texts(css(".count")) == ["1"]
   tab.click("Tue")
   wait(1h)
-  expect tab.is_visible(notice) and is_in_storage(tab, text)
+  expect tab.is_visible(unreadable) and is_in_storage(tab, text)
 
   tab.click("Dismiss")
   type_moves(tab, "JHG_")
-  expect not tab.is_visible(notice) and is_in_storage(tab, text)
+  expect not tab.is_visible(unreadable) and is_in_storage(tab, text)
   expect figures(tab) == ["4", "1/7", "0"] and menu_words(tab) == ["Jibhumglo", "Jibhum"]
 }
 
 test "there's no notice on a first visit, or for a menu that can be read" {
   tab = open_tab("/")
-  expect not tab.is_visible(notice)
+  expect not tab.is_visible(unreadable)
   type_moves(open_tab("/"), "JH")
-  expect not tab.is_visible(notice)
+  expect not tab.is_visible(unreadable)
   tab.reload()
-  expect not tab.is_visible(notice) and menu_words(tab) == ["Jibhum"]
+  expect not tab.is_visible(unreadable) and menu_words(tab) == ["Jibhum"]
 }
 
 test "Space or Enter on Dismiss presses it, and makes no move" {
   tab = open_with_saved("not a menu")
   type_moves(tab, "J")
   tab.press_in("Dismiss", each("space", "enter"))
-  expect not tab.is_visible(notice) and figures(tab)[0] == "1"
+  expect not tab.is_visible(unreadable) and figures(tab)[0] == "1"
 }
 
 test "the notice is each tab's own to dismiss, and a later save doesn't bring it back" {
@@ -74,8 +74,8 @@ test "the notice is each tab's own to dismiss, and a later save doesn't bring it
   second = open_tab("/")
   first.click("Dismiss")
   type_moves(first, "JH")
-  expect not first.is_visible(notice)
-  expect second.is_visible(notice) and menu_words(second) == ["Jibhum"]
+  expect not first.is_visible(unreadable)
+  expect second.is_visible(unreadable) and menu_words(second) == ["Jibhum"]
 }
 
 fn serve_with_storage_full(screen: Screen) -> BrowserTab {
@@ -95,7 +95,7 @@ test "the game goes on when nothing can be saved, and each drink brings the warn
   expect tab.is_visible("Dismiss") == not is_dismissed
   type_moves(tab, "D")
   expect figures(tab) == ["7", "2/7", "0"] and remarks(tab).contains("One Humdee for Pearl!")
-  expect tab.is_visible("Dismiss") and tab.is_visible(warning)
+  expect tab.is_visible("Dismiss") and tab.is_visible(unsaved)
 }
 
 test "the warning leaves the remarks to be read, and goes when a save works, which misses nothing" {
@@ -104,11 +104,11 @@ test "the warning leaves the remarks to be read, and goes when a save works, whi
   expect remarks(tab) == "Ginger into glass 1. One Jibhumglo for Mabel!"
   point_at_middle(tab, css(".remarks"))
   wait(1m)
-  expect tab.is_visible(warning)
+  expect tab.is_visible(unsaved)
 
   tab.set_storage_full(false)
   type_moves(tab, "H_DD")
-  expect not tab.is_visible(warning)
+  expect not tab.is_visible(unsaved)
   tab.reload()
   expect menu_words(tab) == ["Humdee", "Jibhumglo"]
 }
@@ -118,12 +118,12 @@ test "the warnings share one notice and its Dismiss, and only one that happens a
   tab.set_storage_full(true)
   tab.click("Sound")
   type_moves(tab, "JH")
-  expect tab.texts(css(".notice [role=alert]")) == ["{notice} {warning} {sound_warning}"]
+  expect tab.texts(css(".notice [role=alert]")) == ["{unreadable} {unsaved} {sound_unsaved}"]
   tab.click("Dismiss")
   expect tab.count(css(".notice")) == 0
   type_moves(tab, "_G__S")
   expect figures(tab)[0] == "7" and remarks(tab).contains("One Glosip for Otis!")
-  expect tab.texts(css(".notice [role=alert]")) == [warning]
+  expect tab.texts(css(".notice [role=alert]")) == [unsaved]
 }
 
 type Event = serve | serve_again | serve_in_other_tab | fill | free | dismiss | toggle_sound
@@ -180,8 +180,8 @@ test "whatever happens to the storage, each drink is saved or brings the warning
       }
     }
 
-    expect tab.is_visible(warning) == is_warned
-    expect tab.is_visible(sound_warning) == is_sound_warned
+    expect tab.is_visible(unsaved) == is_warned
+    expect tab.is_visible(sound_unsaved) == is_sound_warned
     expect saved_names(tab).has("Jibhumglo") == has_other_served
   }
 }
