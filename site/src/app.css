@@ -72,8 +72,8 @@ main {
 .tab-stars { font-size: 10px; letter-spacing: 0.5px }
 
 .tools { display: flex; gap: 6px }
-.tools button { border: 0; background: var(--paper); color: var(--deep-cherry); font-weight: bold }
-.tools button:hover { background: #ffe9a8 }
+.tool { border: 0; background: var(--paper); color: var(--deep-cherry); font-weight: bold }
+.tool:hover { background: #ffe9a8 }
 .count { min-width: 1.6em; padding: 0 0.35em; border-radius: 1em; background: var(--cherry); color: #fff; font-size: 12px; line-height: 1.6 }
 header :global(:focus-visible) { outline: 2px solid #ffe9a8; outline-offset: 1px }
 
@@ -161,7 +161,7 @@ header :global(:focus-visible) { outline: 2px solid #ffe9a8; outline-offset: 1px
   h1 span { display: block; font-size: 16px }
   .week { order: 1; width: 100% }
   .week :global([role="tab"]) { flex: auto; padding-inline: 0 }
-  .tools button { min-height: 36px }
+  .tool { min-height: 36px }
 
   main {
     --u: min(100cqw / 730, 0.8px);

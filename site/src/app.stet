@@ -2,6 +2,7 @@
 import icons { Icon }
 import widgets/tabs
 import ./boards
+import ./button { Button }
 import ./coach
 import ./commands
 import ./day { Day }
@@ -68,26 +69,19 @@ view Week() {
 }
 
 view Tools() {
-  <div class="tools" on.keydown={commands.keep_button_keys(event)}>
-    <button aria-label="Keepsake menu" on.click={panels.open(:menu)}>
+  <div class="tools">
+    <Button class="tool" aria-label="Keepsake menu" on.press={panels.open(:menu)}>
       <Icon name={icons.scroll_text}/>
       <span class="words">"Menu"</span>
       <span class="count">"{saved.keepsakes.menu.size}"</span>
-    </button>
-    <button aria-label="How to play" on.click={panels.open(:help)}>
+    </Button>
+    <Button class="tool" aria-label="How to play" on.press={panels.open(:help)}>
       <Icon name={icons.circle_question_mark}/>
       <span class="words">"How to play"</span>
-    </button>
-    <button
-      aria-label="Sound"
-      aria-pressed={sound.is_on}
-      on.click={
-        sound.toggle()
-        panels.focus_typewriter()
-      }
-    >
+    </Button>
+    <Button class="tool" aria-label="Sound" aria-pressed={sound.is_on} on.press={sound.toggle()}>
       <Icon name={if sound.is_on { icons.volume_2 } else { icons.volume_x }}/>
-    </button>
+    </Button>
   </div>
 }
 
@@ -115,30 +109,22 @@ view Controls() {
   <div class="controls">
     if game.level is :special(number) { <Picker number={number}/> }
     if not game.level.is_rush() { <ShowMe/> }
-    <button
+    <Button
       class="small"
       disabled={game.shift.clock == 0 or game.is_showing}
-      on.keydown={commands.keep_button_keys(event)}
-      on.click={
-        game.start_over()
-        panels.focus_typewriter()
-      }
+      on.press={game.start_over()}
     >
       <Icon name={icons.rotate_ccw}/>
       "Start over"
-    </button>
+    </Button>
   </div>
 }
 
 view ShowMe() {
-  <button
+  <Button
     class="small show-me"
     class.primary={game.is_showing}
-    on.keydown={commands.keep_button_keys(event)}
-    on.click={
-      if game.is_showing { game.end_showing() } else { game.start_showing() }
-      panels.focus_typewriter()
-    }
+    on.press={if game.is_showing { game.end_showing() } else { game.start_showing() }}
   >
     if game.is_showing {
       "Back to my game"
@@ -146,21 +132,14 @@ view ShowMe() {
       <Icon name={icons.lightbulb}/>
       "Show me"
     }
-  </button>
+  </Button>
 }
 
 view Stage() {
   // Another game is drawn afresh, but the keys stay, since a press may be under way.
   live shown = (game.level, game.is_showing)
 
-  <div
-    class="stage"
-    id="typewriter"
-    tabindex="-1"
-    role="group"
-    aria-label="Typewriter"
-    on.keydown={commands.release_clicked_key(event)}
-  >
+  <div class="stage" id="typewriter" tabindex="-1" role="group" aria-label="Typewriter">
     <div class="scene"><Machine key={@shown}/><boards.Slate/></div>
     <Tickets key={@shown}/>
     <div class="body"><Keyboard/></div>

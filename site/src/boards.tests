@@ -46,10 +46,3 @@ test "the chart lists the syrups as they'd settle" {
   expect tab.texts(css(".weights li"))
     == ["Ginger", "Apricot", "Julep", "Strawberry", "Damson", "Hazelnut"]
 }
-
-test "Enter on the Start over button presses it, and doesn't return the carriage" {
-  tab = open_tab("/")
-  type_moves(tab, "J")
-  tab.press_in("Start over", "enter")
-  expect figures(tab)[0] == "0"
-}

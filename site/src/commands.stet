@@ -45,21 +45,3 @@ pub fn hear_key(event: KeyEvent) {
     :end_showing => if not event.repeat { game.end_showing() }
   }
 }
-
-// A key that was clicked keeps the focus, and the browser would press it again for a Space or Enter
-// that isn't a command, such as Ctrl+Space.
-pub fn release_clicked_key(event: KeyEvent) {
-  if is_space_or_enter(event) { panels.focus_typewriter() }
-}
-
-// An ordinary button that has the focus needs Space and Enter for itself.
-pub fn keep_button_keys(event: KeyEvent) {
-  if is_button_key(event) { event.stop_propagation() }
-}
-
-// Whether it's Space or Enter. With Ctrl, Alt or Meta they're the browser's.
-pub fn is_button_key(event: KeyEvent) -> Bool {
-  is_space_or_enter(event) and not (event.ctrl or event.alt or event.meta)
-}
-
-fn is_space_or_enter(event: KeyEvent) -> Bool { event.key == " " or event.key == "Enter" }

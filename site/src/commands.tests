@@ -43,13 +43,6 @@ test "a key that's held down strikes only once" {
   expect place(tab) == 1
 }
 
-test "Space or Enter on one of the header's buttons presses it, and doesn't move the carriage" {
-  tab = open_tab("/")
-  type_moves(tab, "J")
-  tab.press_in("Keepsake menu", each("space", "enter"))
-  expect tab.count(css("dialog")) == 1 and place(tab) == 1
-}
-
 test "Shift with a letter pours, and with Backspace takes a move back" {
   tab = open_tab("/")
   tab.press("shift+j")
@@ -121,21 +114,4 @@ test "Backspace repeats when it's held, and takes no drink off the menu" {
   tab.key_up("backspace")
   expect figures(tab)[..2] == ["4", "1/5"] and drawn_layers(tab, 2) == ["ginger"]
   expect menu_words(tab) == ["Glosip", "Jibhum"]
-}
-
-test "a button that has the focus takes one Space or Enter, and the next is the typewriter's" {
-  tab = open_tab("/")
-  type_moves(tab, "J")
-  tab.press_in("Sound", "space")
-  expect tab.attribute("Sound", "aria-pressed") == "false" and figures(tab)[0] == "1"
-  tab.press("space")
-  expect tab.attribute("Sound", "aria-pressed") == "false" and figures(tab)[0] == "2"
-
-  tab.press_in("Show me", "enter")
-  expect tab.is_visible("This is a showing") and figures(tab)[0] == "0"
-  type_moves(tab, "J")
-  tab.press_in("Back to my game", "space")
-  expect not tab.is_visible("This is a showing") and figures(tab)[0] == "2"
-  tab.press("space")
-  expect not tab.is_visible("This is a showing") and figures(tab)[0] == "3"
 }

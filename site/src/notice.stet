@@ -1,6 +1,5 @@
 // The notice that shows the warnings, in the lesson's place.
-import ./commands
-import ./panels
+import ./button { Button }
 import ./warnings
 
 // There's room for only one notice, so the warnings share it, and its Dismiss.
@@ -9,15 +8,6 @@ pub view Notice() {
     <div role="alert">
       for warning in warnings.shown { <span>"{warning.text} "</span> }
     </div>
-    <button
-      class="small"
-      on.keydown={commands.keep_button_keys(event)}
-      on.click={
-        warnings.dismiss_all()
-        panels.focus_typewriter()
-      }
-    >
-      "Dismiss"
-    </button>
+    <Button class="small" on.press={warnings.dismiss_all()}>"Dismiss"</Button>
   </div>
 }

@@ -1,6 +1,6 @@
 // Previous, Next and the box, which choose a special.
 import icons { Icon }
-import ./commands
+import ./button { Button }
 import ./game
 import ./panels
 import ./special { Number, last_number, parse_number }
@@ -13,22 +13,16 @@ pub view Picker(number: Number) {
   </div>
 }
 
-fn go_to(number: Number) {
-  game.choose(:special(number))
-  panels.focus_typewriter()
-}
-
 view Step(label: Str, to: Number?, children: view()) {
-  <button
+  <Button
     class="small"
     aria-label={label}
     title={label}
     disabled={to is none}
-    on.keydown={commands.keep_button_keys(event)}
-    on.click={if to is some(number) { go_to(number) }}
+    on.press={if to is some(number) { game.choose(:special(number)) }}
   >
     children()
-  </button>
+  </Button>
 }
 
 view NumberBox() {
@@ -42,7 +36,8 @@ view NumberBox() {
     }
 
     @text = ""
-    go_to(number)
+    game.choose(:special(number))
+    panels.focus_typewriter()
   }
 
   <form on.submit={enter()}>

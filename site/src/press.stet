@@ -33,6 +33,9 @@ pub view MachineButton(children: view(), on.press, ...button) {
     on.pointerup={lift(event)}
     // The browser has taken the finger, to scroll or zoom.
     on.pointercancel={_ = @starts.swap_remove(event.id)}
+    // A button that was clicked keeps the focus, and the browser would press it again for a Space
+    // or Enter that isn't a command, such as Ctrl+Space.
+    on.keydown={if event.key is " " | "Enter" { panels.focus_typewriter() }}
     // A screen reader, for one, can click without a pointer.
     on.click={if not follows_lift(event) { on.press() }}
     ...

@@ -1,7 +1,7 @@
 // The card that sums up a day once the shop has closed.
 import icons { Icon }
 import widgets/dialog { Dialog }
-import ./commands
+import ./button { is_button_key }
 import ./game
 import ./glass_picture { Standalone }
 import ./goals { goals_for, stars }
@@ -27,9 +27,7 @@ pub view Summary() {
   }
 
   fn drop_late_stroke(event: KeyEvent) {
-    if commands.is_button_key(event) and (@has_just_opened or event.repeat) {
-      event.prevent_default()
-    }
+    if is_button_key(event) and (@has_just_opened or event.repeat) { event.prevent_default() }
   }
 
   <Dialog
