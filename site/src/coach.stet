@@ -81,6 +81,7 @@ spec fn is_good_pour(shift: Shift, flavor: Flavor) -> Bool {
 }
 
 // The lamps look only one stroke ahead. They lead to right drinks, but not by the quickest way.
+// The Specials are made with this and `has_work_ahead`, so a change to either can change them.
 pub fn is_lit(shift: Shift, move: Move) -> Bool {
   claim if move is :key(flavor) {
     result == (shift.allows(move) and is_good_pour(shift, flavor))

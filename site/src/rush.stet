@@ -2,9 +2,9 @@
 import random { Rng }
 import ./customer { Customer }
 import ./flavor { Flavor }
-import ./glass { capacity, slosh_line }
-import ./layers { with_measure }
+import ./glass { capacity }
 import ./order { Order }
+import ./recipes { can_be_topped_off, poured_onto }
 
 pub const walkout_limit = 3
 
@@ -33,18 +33,4 @@ fn random_order(edit rng: Rng, size: Int) -> Order {
       return Order { style: if rng.chance(0.6) { :layered } else { :mixed }, layers }
     }
   }
-}
-
-// A return can leave a glass with just the drink's lowest layers, whichever were poured first. The
-// rest then has to go in on one line, so from right to left.
-pub fn can_be_topped_off(layers: [Flavor]) -> Bool {
-  if layers.size <= slosh_line { return true }
-  rest = layers[slosh_line..].sorted_by(flavor => -flavor.spout())
-  poured_onto(layers[..slosh_line], rest) == layers
-}
-
-pub fn poured_onto(start: [Flavor], pours: [Flavor]) -> List<Flavor> {
-  var layers = start.list()
-  for flavor in pours { layers = with_measure(layers, flavor) }
-  layers
 }

@@ -1,4 +1,4 @@
-import ./glass { Glass }
+import ./glass { Glass, slosh_line }
 
 // Tries every way to take one glass past the spouts, line after line, without spilling.
 fn can_make(order: Order, glass: Glass, spouts_ahead: Int) -> Bool {

@@ -1,5 +1,6 @@
 // Looks for a quick way to serve everyone without a spill. It plays by the real rules, and at each
-// tick it goes on with only the few attempts that have got furthest.
+// tick it goes on with only the few attempts that have got furthest. A change here can change the
+// Specials, so read the top of special.stet first.
 import ./coach
 import ./flavor { Flavor }
 import ./shift { Move, Shift }

@@ -1,17 +1,18 @@
 // The Specials. Each is made up from its number alone, when it's first opened.
 //
 // Players have stars and bests saved by number, so nothing may ever change what a number makes.
-// That goes for the solver and the lamps too, and special.tests has a fingerprint of all 999.
+// That depends on this file, recipes.stet, solver.stet, the lamps in coach.stet, and the rules of a
+// move, but not on rush.stet. special.tests has a fingerprint of all 999.
 import random { Rng }
 import time { Date }
+import ./carriage
 import ./coach
 import ./customer { Customer }
 import ./flavor { Flavor }
 import ./order { Order }
-import ./rush { can_be_topped_off, poured_onto }
+import ./recipes { can_be_topped_off, poured_onto }
 import ./shift { Move, Shift, ticks_for }
 import ./solver
-import ./carriage
 
 pub const last_number = 999
 pub type Number = Int where 1 <= it <= last_number
