@@ -32,13 +32,13 @@ pub fn Goal.standing(self, shift: Shift) -> Standing {
     return if shift.is_over() { :missed } else { :possible }
   }
 
-  is_spoiled = match self {
+  is_over_limit = match self {
     :spill_nothing => not shift.carriage.tray.is_empty()
     :make_par(ticks) => shift.clock > ticks
     :serve_everyone | :serve(_) => false
   }
 
-  if is_spoiled or shift.walkouts > 0 { return :missed }
+  if is_over_limit or shift.walkouts > 0 { return :missed }
   if shift.drinks.size == shift.customer_count { :earned } else { :possible }
 }
 

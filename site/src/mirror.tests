@@ -53,14 +53,14 @@ fn expect_shows_holder(tab: BrowserTab, shift: Shift, holder: Int) {
 
   order = shift.tickets[holder]?.customer.order else panic("a glass has a ticket")
   checks = order.checklist(glass.layers)
-  var lines = List<Text>(), ticked = List<Text>()
+  var lines = List<Text>(), checked = List<Text>()
   for i, flavor in reverse order.layers {
     lines.push(if checks[i] { "{flavor.label}(poured)" } else { "{flavor.letter}{flavor.label}" })
-    if checks[i] { ticked.push(flavor.label) }
+    if checks[i] { checked.push(flavor.label) }
   }
 
   expect tab.texts(css("{slip} li")).map(line => line.replace(" ", "")) == lines
-  expect tab.texts(css("{slip} .done .flavor")) == ticked
+  expect tab.texts(css("{slip} .done .flavor")) == checked
 
   is_right_below_line = order.accepts(glass.layers[..min(glass.layers.size, 3)])
   expect tab.is_visible("Rinse glass {holder + 1}")

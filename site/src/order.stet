@@ -33,15 +33,16 @@ pub fn Order.accepts(self, layers: [Flavor]) -> Bool {
 pub fn Order.checklist(self, layers: [Flavor]) -> List<Bool> {
   claim result.size == @layers.size
 
-  // On a mixed ticket, a flavor has a tick for each of its measures in the glass, while lines last.
+  // On a mixed ticket, a flavor has a check mark for each of its measures in the glass, while lines
+  // last.
   claim if @style == :mixed {
     every flavor: Flavor {
-      ticks_of(flavor, @layers, result)
+      checks_of(flavor, @layers, result)
         == min(measures_of(@layers, flavor), measures_of(layers, flavor))
     }
   }
 
-  // On a layered one, the ticked lines are the glass's lowest layers, in their real sequence.
+  // On a layered one, the checked lines are the glass's lowest layers, in their real sequence.
   claim if @style == :layered { are_lowest_layers(@layers, result, layers) }
 
   claim (result.count(it => it) == layers.size) == @has_room_for(layers)
@@ -55,7 +56,7 @@ pub fn Order.checklist(self, layers: [Flavor]) -> List<Bool> {
 fn checklist_in_any_order(wanted: [Flavor], layers: [Flavor]) -> List<Bool> {
   claim result.size == wanted.size
   claim every flavor: Flavor {
-    ticks_of(flavor, wanted, result) == shared(flavor, wanted, layers)
+    checks_of(flavor, wanted, result) == shared(flavor, wanted, layers)
   }
 
   claim (result.count(it => it) == layers.size) == is_part_of(layers, wanted)
@@ -65,17 +66,17 @@ fn checklist_in_any_order(wanted: [Flavor], layers: [Flavor]) -> List<Bool> {
   })
 
   prove every flavor: Flavor {
-    ticks_of(flavor, wanted, checks) == shared(flavor, wanted, layers)
+    checks_of(flavor, wanted, checks) == shared(flavor, wanted, layers)
   } by {
-    counts_ticks_of(flavor, wanted, layers, checks, wanted.size)
+    counts_checks_of(flavor, wanted, layers, checks, wanted.size)
   }
 
-  proof counts_all_ticks(wanted, layers, checks, wanted.size)
+  proof counts_all_checks(wanted, layers, checks, wanted.size)
   proof shares_all(wanted, layers)
   checks
 }
 
-spec fn ticks_of(flavor: Flavor, wanted: [Flavor], checks: [Bool]) -> Int {
+spec fn checks_of(flavor: Flavor, wanted: [Flavor], checks: [Bool]) -> Int {
   range_list(0, min(wanted.size, checks.size)).count(i => checks[i] and wanted[i] == flavor)
 }
 
@@ -95,7 +96,7 @@ fn checklist_in_sequence(wanted: [Flavor], layers: [Flavor]) -> List<Bool> {
 
   var checks = List.filled(wanted.size, false), found = 0
   for i, flavor in wanted {
-    // The ticks so far stand for the glass's lowest `found` layers.
+    // The check marks so far stand for the glass's lowest `found` layers.
     invariant are_lowest_layers(wanted, checks, layers)
     invariant checks.count(it => it) == found and checks[..i].count(it => it) == found
     invariant fits(wanted, layers, false) == fits(wanted[i..], layers[found..], found < i)

@@ -16,7 +16,7 @@ test "a mixed order counts its measures" {
   expect not order.accepts([:julep, :julep, :ginger, :ginger])
 }
 
-test "the checklist ticks one line for each measure" {
+test "the checklist checks one line for each measure" {
   expect mixed([:julep, :julep, :ginger]).checklist([:julep, :ginger]) == [true, false, true]
   expect layered([:damson, :ginger, :ice, :damson]).checklist([:ginger])
     == [false, true, false, false]
@@ -84,12 +84,12 @@ fn expect_true_ticket(order: Order) {
   expect on_the_way.has([])
   for layers in on_the_way {
     checks = order.checklist(layers)
-    var ticked = List<Flavor>()
+    var checked = List<Flavor>()
     for i, flavor in order.layers {
-      if checks[i] { ticked.push(flavor) }
+      if checks[i] { checked.push(flavor) }
     }
 
-    expect Order { style: order.style, layers: ticked }.accepts(layers)
+    expect Order { style: order.style, layers: checked }.accepts(layers)
 
     for flavor in Flavor.all {
       next = with_measure(layers, flavor)
@@ -98,7 +98,7 @@ fn expect_true_ticket(order: Order) {
   }
 }
 
-test "with all seven flavors, the ticks and the warning are right for every order of up to four" {
+test "with all seven flavors, the check marks and Rinse are right for every order of up to four" {
   var stacks: List<List<Flavor>> = [[]]
   for count in [7, 34, 153, 686] {
     stacks = stacks

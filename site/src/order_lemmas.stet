@@ -32,31 +32,31 @@ spec fn all_shared(wanted: [Flavor], layers: [Flavor]) -> Int {
   Flavor.all.sum(flavor => shared(flavor, wanted, layers))
 }
 
-spec fn is_ticked_by_count(wanted: [Flavor], layers: [Flavor], checks: [Bool]) -> Bool {
+spec fn is_checked_by_count(wanted: [Flavor], layers: [Flavor], checks: [Bool]) -> Bool {
   checks.size == wanted.size and every i in 0..wanted.size {
     checks[i] == (measures_of(wanted[..i], wanted[i]) < measures_of(layers, wanted[i]))
   }
 }
 
-proof fn counts_ticks_of(
+proof fn counts_checks_of(
   flavor: Flavor,
   wanted: [Flavor],
   layers: [Flavor],
   checks: [Bool],
   lines: Size,
 ) {
-  require is_ticked_by_count(wanted, layers, checks), lines <= wanted.size
+  require is_checked_by_count(wanted, layers, checks), lines <= wanted.size
   claim range_list(0, lines).count(i => checks[i] and wanted[i] == flavor)
     == shared(flavor, wanted[..lines], layers)
 
-  if lines > 0 { counts_ticks_of(flavor, wanted, layers, checks, lines - 1) }
+  if lines > 0 { counts_checks_of(flavor, wanted, layers, checks, lines - 1) }
 }
 
-proof fn counts_all_ticks(wanted: [Flavor], layers: [Flavor], checks: [Bool], lines: Size) {
-  require is_ticked_by_count(wanted, layers, checks), lines <= wanted.size
+proof fn counts_all_checks(wanted: [Flavor], layers: [Flavor], checks: [Bool], lines: Size) {
+  require is_checked_by_count(wanted, layers, checks), lines <= wanted.size
   claim checks[..lines].count(it => it) == all_shared(wanted[..lines], layers)
 
-  if lines > 0 { counts_all_ticks(wanted, layers, checks, lines - 1) }
+  if lines > 0 { counts_all_checks(wanted, layers, checks, lines - 1) }
 }
 
 proof fn every_measure_has_a_flavor(layers: [Flavor]) {

@@ -4,7 +4,7 @@ import ./speaker { Speaker }
 
 with test_tabs, Speaker = Silence {}
 
-test "a ticket lists its order from the top down, and ticks off what has been poured" {
+test "a ticket lists its order from the top down, and checks off what has been poured" {
   tab = open_tab("/")
   expect tab.texts(css(".slip b")) == ["Mabel", "Otis"]
   expect tab.texts(css("#ticket-2 .flavor")) == ["Strawberry", "Ginger"]
