@@ -1,5 +1,5 @@
 import test_tabs { BrowserTab, css, open_tab, wait }
-import ./player { Silence, drawn_layers, figures, menu_words, place, remarks, type_moves }
+import ./player { Silence, drawn_layers, figures, menu_names, place, remarks, type_moves }
 import ./speaker { Speaker }
 
 with test_tabs, Speaker = Silence {}
@@ -113,5 +113,5 @@ test "Backspace repeats when it's held, and takes no drink off the menu" {
   for _ in 0..2 { tab.key_repeat("backspace") }
   tab.key_up("backspace")
   expect figures(tab)[..2] == ["4", "1/5"] and drawn_layers(tab, 2) == ["ginger"]
-  expect menu_words(tab) == ["Glosip", "Jibhum"]
+  expect menu_names(tab) == ["Glosip", "Jibhum"]
 }

@@ -1,5 +1,5 @@
 import test_tabs { css, open_tab, wait }
-import ./player { Silence, drawn_layers, figures, menu_words, place, remarks, type_moves }
+import ./player { Silence, drawn_layers, figures, menu_names, place, remarks, type_moves }
 import ./speaker { Speaker }
 
 with test_tabs, Speaker = Silence {}
@@ -157,17 +157,17 @@ test "Undo takes back Start over, and then the moves that came before it" {
   tab.click("Sat")
   type_moves(tab, "_H__GSA__AJJ")
   tab.click("Start over")
-  expect figures(tab) == ["0", "0/12", "0"] and menu_words(tab) == ["Humsipaloo"]
+  expect figures(tab) == ["0", "0/12", "0"] and menu_names(tab) == ["Humsipaloo"]
 
   tab.press("backspace")
   expect figures(tab) == ["17", "1/12", "0"] and place(tab) == 2
   expect [1, 2, 3, 4].map(holder => drawn_layers(tab, holder))
     == [["julep"], ["julep"], ["ginger"], ["apricot"]]
-  expect menu_words(tab) == ["Humsipaloo"]
+  expect menu_names(tab) == ["Humsipaloo"]
 
   tab.press("backspace")
   expect figures(tab)[0] == "16" and drawn_layers(tab, 2).is_empty()
-  expect menu_words(tab) == ["Humsipaloo"]
+  expect menu_names(tab) == ["Humsipaloo"]
 }
 
 test "moves that were made after Start over are taken back first" {

@@ -1,4 +1,6 @@
-// A glass, and the word that made what's in it.
+// A glass, and the word that made what's in it. A word is a list of marks, from which the layers
+// can be made again. A name is the text that `spell` makes of it, and two words can have the same
+// one.
 import json { Json }
 import ./flavor { Flavor }
 import ./layers { is_settled, with_measure }

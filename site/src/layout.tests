@@ -6,7 +6,7 @@ import ./flavor { Flavor }
 import ./glass { spell }
 import ./moves { play_all }
 import ./player {
-  Screen, Silence, drawn_layers, figures, keepsakes_key, key_for, menu_words, open_on, open_special,
+  Screen, Silence, drawn_layers, figures, keepsakes_key, key_for, menu_names, open_on, open_special,
   open_still, place, point_at_middle, press_lit_key, put_finger_on, remarks, type_moves,
 }
 import ./speaker { Speaker }
@@ -257,7 +257,7 @@ test "a name of 64 characters leaves the keys clear on a phone, and is whole on 
   put_finger_on(tab, "Ginger")
   tab.finger_up()
   expect figures(tab)[0] == "42" and drawn_layers(tab, 4) == ["ginger"]
-  expect menu_words(tab) == [name]
+  expect menu_names(tab) == [name]
   tab.click("Keepsake menu")
   tab.set_printing(true)
   expect tab.texts(css(".items h3")) == [name] and not tab.overflows_horizontally(css("dialog"))
@@ -315,10 +315,10 @@ test "however long a name is, its ticket shows it or its start, and every key is
   keys = tab.bounding_box(css(".flavors"))
   type_moves(tab, letters)
 
-  shown = tab.texts(css("#ticket-1 .word")).join("")
+  shown = tab.texts(css("#ticket-1 .drink-name")).join("")
   start = shown.strip_suffix("…")
   expect shown == name or (name.size > 30 and start is some(it) and name.starts_with(it))
-  expect menu_words(tab) == [name] and not tab.overflows_horizontally(css(".slip"))
+  expect menu_names(tab) == [name] and not tab.overflows_horizontally(css(".slip"))
 
   expect_playable(tab, screen, keys)
   for label in "Apricot Strawberry Damson Ice Ginger Hazelnut Julep Undo Space Return".words() {

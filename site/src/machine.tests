@@ -42,11 +42,11 @@ test "the red line is drawn at the top of the third measure, and drops fly from 
     and tab.count(css(".drop")) == 5
 }
 
-test "a new word rises from the glass that was served" {
+test "a new name rises from the glass that was served" {
   tab = open_tab("/")
   type_moves(tab, "J__G__S")
-  expect tab.texts(css(".holder:nth-of-type(2) .word")) == ["Glosip!"]
-  expect tab.count(css(".holder .word")) == 1
+  expect tab.texts(css(".holder:nth-of-type(2) .drink-name")) == ["Glosip!"]
+  expect tab.count(css(".holder .drink-name")) == 1
 }
 
 test "a puddle grows with each measure of its own flavor" {

@@ -1,4 +1,4 @@
-// The keepsake menu: a card with every drink that has been served, under the word that made it.
+// The keepsake menu: a card with every drink that has been served, under its name.
 import icons { Icon }
 import widgets/dialog { Dialog }
 import ./game
@@ -7,10 +7,10 @@ import ./glass_picture { Standalone }
 import ./keepsakes { Entry }
 import ./layers { describe }
 import ./level { Level }
+import ./name { Name }
 import ./panels
 import ./printer { Printer }
 import ./saved
-import ./word { Word }
 
 // The small card on the counter has room for this many lines.
 const lines_on_card = 4
@@ -45,7 +45,7 @@ pub view Menu() {
 // A name, and the drinks that have it.
 view Item(drinks: [Entry]) {
   <li class.shared={drinks.size > 1}>
-    if drinks.first() is some(newest) { <h3><Word marks={newest.word}/></h3> }
+    if drinks.first() is some(newest) { <h3><Name word={newest.word}/></h3> }
     for i, entry in drinks key i { <PictureAndRecipe entry={entry}/> }
   </li>
 }

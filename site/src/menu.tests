@@ -13,7 +13,7 @@ test "the menu starts blank, and says how to fill it" {
   expect tab.has_text(css("dialog"), "The menu is blank.") and tab.is_disabled("Print")
 }
 
-test "the menu prints each word with its real layers, newest first, and outlasts a reload" {
+test "the menu prints each name with its real layers, newest first, and outlasts a reload" {
   tab = open_tab("/")
   type_moves(tab, "JH_G/______S")
   expect tab.texts(css(".lines b")) == ["Jibhum", "Glo-sip"]

@@ -156,12 +156,12 @@ pub fn figures(tab: BrowserTab) -> List<Text> { tab.texts(css(".figures :not(.be
 
 pub fn best(tab: BrowserTab) -> Text? { tab.texts(css(".figures .best dd")).first() }
 
-// Opens the keepsake menu, reads its words and closes it again.
-pub fn menu_words(tab: BrowserTab) -> List<Text> {
+// Opens the keepsake menu, reads its names and closes it again.
+pub fn menu_names(tab: BrowserTab) -> List<Text> {
   tab.click("Keepsake menu")
-  words = tab.texts(css(".items h3"))
+  names = tab.texts(css(".items h3"))
   tab.click("Close")
-  words
+  names
 }
 
 // With the real speaker, a test has to move from the simulated browser to a much slower Chromium.

@@ -28,7 +28,7 @@ test "Print prints once, with the menu still open, and Close doesn't print"
   expect Printer.print_page.calls.size == 1 and tab.count(css("dialog")) == 0
 }
 
-test "on paper the menu has each drink's word, recipe and glass, and no buttons" with test_tabs {
+test "on paper the menu has each drink's name, recipe and glass, and no buttons" with test_tabs {
   set_time_limit(120s)
   tab = open_menu([jibhum])
   tab.click("Print")

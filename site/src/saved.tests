@@ -4,7 +4,7 @@ import ./day { Day, solution }
 import ./glass { spell }
 import ./layers { describe }
 import ./moves { after }
-import ./player { Silence, best, figures, menu_words, open_special, open_with_saved, type_moves }
+import ./player { Silence, best, figures, menu_names, open_special, open_with_saved, type_moves }
 import ./speaker { Speaker }
 
 with test_tabs, Speaker = Silence {}
@@ -109,11 +109,11 @@ const old_save = """
   ],"stars":\{"monday":3},"best_rush":0}
   """
 
-fn expect_old_keepsakes(tab: BrowserTab, new_words: List<Text>) {
+fn expect_old_keepsakes(tab: BrowserTab, new_names: List<Text>) {
   tab.click("Mon")
   expect tab.count(css(".notice")) == 0 and best(tab) is none
   expect tab.texts(css(".tab-stars"))[0] == "★★★"
-  expect menu_words(tab) == new_words + ["Jib-aloo", "Hum-dee", "Glo-sip", "Jibdeesip", "Jib-hum"]
+  expect menu_names(tab) == new_names + ["Jib-aloo", "Hum-dee", "Glo-sip", "Jibdeesip", "Jib-hum"]
   tab.click("Keepsake menu")
   expect tab.texts(css(".credit")).last() == "First poured for Mabel, on a Monday"
   tab.click("Close")

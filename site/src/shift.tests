@@ -8,15 +8,15 @@ fn customer(id: Size, order: Order, arrives: Int = 0, patience: u8 = 99) -> Cust
 
 const sunset = mixed([:julep, :apricot])
 
-fn words(shift: Shift) -> List<Text> { shift.drinks.map(drink => spell(drink.glass.word)) }
+fn names(shift: Shift) -> List<Text> { shift.drinks.map(drink => spell(drink.glass.word)) }
 fn seated(shift: Shift) -> List<Size?> { shift.tickets.map(ticket => ticket?.customer.id) }
 
 test "a drink is served on the stroke that completes it, with only its own keys in its word" {
   var shift = Shift([customer(0, sunset), customer(1, mixed([:julep, :hazelnut]))])
   play_all(edit shift, "JJH___")
-  expect words(shift) == ["Jibhum"] and not shift.is_over()
+  expect names(shift) == ["Jibhum"] and not shift.is_over()
   play_all(edit shift, "A")
-  expect words(shift) == ["Jibhum", "Jibaloo"] and shift.is_over() and shift.clock == 7
+  expect names(shift) == ["Jibhum", "Jibaloo"] and shift.is_over() and shift.clock == 7
 }
 
 test "the right syrups in the wrong sequence aren't served, until the glass is rinsed and redone" {
@@ -24,7 +24,7 @@ test "the right syrups in the wrong sequence aren't served, until the glass is r
   play_all(edit shift, "_HGF")
   expect shift.drinks.is_empty()
   play_all(edit shift, "1/__GF/_H")
-  expect words(shift) == ["Glofriz-hum"]
+  expect names(shift) == ["Glofriz-hum"]
   expect shift.carriage.tray == [:hazelnut, :ginger, :ice]
   expect shift.clock == 4 + 2 + 5 + 4 + 5 + 2
 }

@@ -3,7 +3,7 @@ import random
 import test_tabs { BrowserTab, css, open_tab, wait }
 import ./day { Day }
 import ./player {
-  Silence, best, enter_number, figures, keepsakes_key, menu_words, open_special, place,
+  Silence, best, enter_number, figures, keepsakes_key, menu_names, open_special, place,
   press_lit_key, remarks, type_moves,
 }
 import ./speaker { Speaker }
@@ -39,7 +39,7 @@ test "a special's showing ends two ticks under par, and earns nothing" {
   expect tab.stored_keys(:local).is_empty()
   tab.reload()
   open_special(tab, 212)
-  expect menu_words(tab).is_empty() and best(tab) is none
+  expect menu_names(tab).is_empty() and best(tab) is none
   expect tab.texts(css(".tab-stars"))[7] == "☆☆☆"
 }
 
@@ -74,7 +74,7 @@ test "a showing takes only its lit key and Undo, and Escape gives the game back 
   tab.press("escape")
   expect figures(tab) == ["17", "1/12", "0"] and not is_showing(tab)
   tab.press("backspace")
-  expect figures(tab)[0] == "16" and menu_words(tab) == ["Humsipaloo"]
+  expect figures(tab)[0] == "16" and menu_names(tab) == ["Humsipaloo"]
 }
 
 test "no other key, rinse or Start over does anything in a showing, even on a day with lamps" {

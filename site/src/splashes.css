@@ -1,5 +1,5 @@
 /* Each of these is invisible once its animation has ended. */
-.stream, .drop, .word { opacity: 0; pointer-events: none }
+.stream, .drop, .drink-name { opacity: 0; pointer-events: none }
 
 .stream {
   stroke: var(--syrup);
@@ -11,7 +11,7 @@
 
 .drop { fill: var(--syrup); stroke: #00000030; animation: fly 700ms linear }
 
-.word {
+.drink-name {
   fill: var(--deep-cherry);
   stroke: var(--paper);
   stroke-width: 7;
@@ -39,5 +39,5 @@
 }
 
 @media (max-width: 600px) {
-  .word { font-size: 44px }
+  .drink-name { font-size: 44px }
 }

@@ -1,4 +1,4 @@
-// What's seen for a moment after a stroke: the stream from a spout, spilled drops, and a new word.
+// What's seen for a moment after a stroke: the stream from a spout, spilled drops, and a new name.
 import ./carriage { Holder }
 import ./flavor { Flavor }
 import ./game { Stroke }
@@ -24,7 +24,7 @@ pub view AtHolder(stroke: Stroke, holder: Holder) {
       :poured(_, :in_glass(at, some(lost))) if at == holder => <Drops lost={[lost]}/>
       :sloshed(at, lost) if at == holder => <Drops lost={lost}/>
       :served(drink) if game.shift.tickets[holder]?.customer.id == drink.customer.id => {
-        <text class="word" y={rim_y + 16}>"{spell(drink.glass.word)}!"</text>
+        <text class="drink-name" y={rim_y + 16}>"{spell(drink.glass.word)}!"</text>
       }
       else => {}
     }

@@ -5,10 +5,10 @@ import ./button { is_button_key }
 import ./game
 import ./glass_picture { Standalone }
 import ./goals { goals_for, stars }
+import ./name { Name }
 import ./panels
 import ./saved
 import ./warnings { Warning }
-import ./word { Word }
 
 const headlines: List<Text> = [
   "What a sticky day", "The doors are shut", "Very nicely poured", "Letter perfect!",
@@ -63,7 +63,7 @@ pub view Summary() {
     <ul class="drinks">
       for drink in @shift.drinks key drink.customer.id {
         <li>
-          <Standalone layers={drink.glass.layers}/><span><Word marks={drink.glass.word}/></span>
+          <Standalone layers={drink.glass.layers}/><span><Name word={drink.glass.word}/></span>
         </li>
       }
     </ul>

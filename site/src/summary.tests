@@ -5,7 +5,7 @@ import ./speaker { Speaker }
 
 with test_tabs, Speaker = Silence {}
 
-test "a perfect Monday gets three stars, lists its words, and leads on to Tuesday" {
+test "a perfect Monday gets three stars, lists its drinks' names, and leads on to Tuesday" {
   tab = open_tab("/")
   type_moves(tab, solution(:monday))
   expect not tab.is_visible("Letter perfect!")

@@ -107,7 +107,7 @@ li, p { margin: 0 }
 }
 
 .stamp.gone { color: var(--cherry) }
-.word { padding-bottom: 0.3em; font: bold 1em / 1.1 var(--font-typed) }
+.drink-name { padding-bottom: 0.3em; font: bold 1em / 1.1 var(--font-typed) }
 
 @keyframes unroll { from { scale: 1 0 } }
 @keyframes stamp { from { scale: 2.2; opacity: 0 } }

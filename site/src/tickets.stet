@@ -5,11 +5,11 @@ import ./coach
 import ./customer { Customer }
 import ./game
 import ./glass { start_that_fits }
+import ./name { Name }
 import ./order { Order }
 import ./portrait { Mood, Portrait }
 import ./press { MachineButton }
 import ./shift { Ticket }
-import ./word { Word }
 
 // A name of this many characters takes at most five lines, which is all that fits above the keys.
 const room_for_name = 30
@@ -52,8 +52,8 @@ view Slip(ticket: Ticket, holder: Holder) {
       :served(glass) => {
         shown = start_that_fits(glass.word, room_for_name)
         <p class="stamp">"Served"</p>
-        <p class="word">
-          <Word marks={shown}/>
+        <p class="drink-name">
+          <Name word={shown}/>
           if shown.size < glass.word.size { "…" }
         </p>
       }

@@ -1,5 +1,5 @@
 import test_tabs { css, open_tab, wait }
-import ./player { Silence, drawn_layers, figures, menu_words, place, remarks, type_moves }
+import ./player { Silence, drawn_layers, figures, menu_names, place, remarks, type_moves }
 import ./speaker { Speaker }
 
 with test_tabs, Speaker = Silence {}
@@ -14,7 +14,7 @@ test "a ticket lists its order from the top down, and checks off what has been p
   expect tab.texts(css("#ticket-1 .patience")) == ["59 ticks of patience"]
 }
 
-test "a finished ticket is stamped with its word, and the next customer gets its holder" {
+test "a finished ticket is stamped with its drink's name, and the next customer gets its holder" {
   tab = open_tab("/")
   tab.click("Julep")
   tab.click("Hazelnut")
@@ -94,10 +94,12 @@ test "a ticket shows a name of 30 characters whole, and cuts one of 31, which th
   tab.click("Fri")
   type_moves(tab, "JHGF/___F__A/___FD")
   expect figures(tab)[0] == "26"
-  expect tab.texts(css("#ticket-1 :is(b, .word)")) == ["Mabel", "Jibhumglofriz-frizaloo-frizdee"]
+  expect tab.texts(css("#ticket-1 :is(b, .drink-name)"))
+    == ["Mabel", "Jibhumglofriz-frizaloo-frizdee"]
   tab.click("Start over")
   type_moves(tab, "JHG/__GFDS/___FD")
   expect figures(tab)[0] == "24"
-  expect tab.texts(css("#ticket-1 :is(b, .word)")) == ["Mabel", "Jibhumglo-glofrizdeesip-friz…"]
-  expect menu_words(tab) == ["Jibhumglo-glofrizdeesip-frizdee", "Jibhumglofriz-frizaloo-frizdee"]
+  expect tab.texts(css("#ticket-1 :is(b, .drink-name)"))
+    == ["Mabel", "Jibhumglo-glofrizdeesip-friz…"]
+  expect menu_names(tab) == ["Jibhumglo-glofrizdeesip-frizdee", "Jibhumglofriz-frizaloo-frizdee"]
 }

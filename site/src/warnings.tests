@@ -4,7 +4,7 @@ import test_tabs { BrowserTab, css, open_tab, wait }
 import ./glass { spell }
 import ./keepsakes { Keepsakes }
 import ./player {
-  Screen, Silence, figures, keepsakes_key, menu_words, open_on, open_with_saved, point_at_middle,
+  Screen, Silence, figures, keepsakes_key, menu_names, open_on, open_with_saved, point_at_middle,
   remarks, type_moves,
 }
 import ./speaker { Speaker }
@@ -23,10 +23,10 @@ test "a menu that can't be read gets a notice, which outlasts a new drink but no
   tab = open_with_saved("not a menu")
   expect tab.is_visible(unreadable)
   type_moves(tab, "JH")
-  expect menu_words(tab) == ["Jibhum"] and tab.is_visible(unreadable)
+  expect menu_names(tab) == ["Jibhum"] and tab.is_visible(unreadable)
   expect is_in_storage(tab, "not a menu")
   tab.reload()
-  expect menu_words(tab) == ["Jibhum"] and not tab.is_visible(unreadable)
+  expect menu_names(tab) == ["Jibhum"] and not tab.is_visible(unreadable)
 }
 
 type Arrival = before_opening | from_another_tab | unheard
@@ -50,7 +50,7 @@ test "whenever saved text can't be read, the player is told until they dismiss i
   tab.click("Dismiss")
   type_moves(tab, "JHG_")
   expect not tab.is_visible(unreadable) and is_in_storage(tab, text)
-  expect figures(tab) == ["4", "1/7", "0"] and menu_words(tab) == ["Jibhumglo", "Jibhum"]
+  expect figures(tab) == ["4", "1/7", "0"] and menu_names(tab) == ["Jibhumglo", "Jibhum"]
 }
 
 test "there's no notice on a first visit, or for a menu that can be read" {
@@ -59,7 +59,7 @@ test "there's no notice on a first visit, or for a menu that can be read" {
   type_moves(open_tab("/"), "JH")
   expect not tab.is_visible(unreadable)
   tab.reload()
-  expect not tab.is_visible(unreadable) and menu_words(tab) == ["Jibhum"]
+  expect not tab.is_visible(unreadable) and menu_names(tab) == ["Jibhum"]
 }
 
 test "Space or Enter on Dismiss presses it, and makes no move" {
@@ -75,7 +75,7 @@ test "the notice is each tab's own to dismiss, and a later save doesn't bring it
   first.click("Dismiss")
   type_moves(first, "JH")
   expect not first.is_visible(unreadable)
-  expect second.is_visible(unreadable) and menu_words(second) == ["Jibhum"]
+  expect second.is_visible(unreadable) and menu_names(second) == ["Jibhum"]
 }
 
 fn serve_with_storage_full(screen: Screen) -> BrowserTab {
@@ -110,7 +110,7 @@ test "the warning leaves the remarks to be read, and goes when a save works, whi
   type_moves(tab, "H_DD")
   expect not tab.is_visible(unsaved)
   tab.reload()
-  expect menu_words(tab) == ["Humdee", "Jibhumglo"]
+  expect menu_names(tab) == ["Humdee", "Jibhumglo"]
 }
 
 test "the warnings share one notice and its Dismiss, and only one that happens again comes back" {
