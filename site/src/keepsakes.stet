@@ -52,11 +52,8 @@ pub fn Keepsakes.stars_for(self, level: Level) -> Stars { @stars.get(key_of(leve
 // The fewest ticks in which everyone has been served without a spill.
 pub fn Keepsakes.best_for(self, level: Level) -> Int? { @bests.get(key_of(level)) }
 
-// A word is kept once, under the name of whoever had it first.
+// A word is kept once, with whoever had it first.
 pub fn Keepsakes.add_drink(edit self, level: Level, drink: Drink) {
-  claim @menu.any(entry => entry.word == drink.glass.word)
-  claim @menu.size >= old @menu.size and @menu[..old @menu.size] == old @menu
-
   // A new word gets one entry, and nothing else changes.
   spec is_new = every entry in old @menu { entry.word != drink.glass.word }
   claim @menu == if is_new { old @menu + [entry_for(level, drink)] } else { old @menu }
@@ -97,34 +94,17 @@ pub fn Keepsakes.menu_by_name(self) -> Map<Text, List<Entry>> {
   named
 }
 
+// The level keeps the better of its old and new results, and nothing else changes.
 pub fn Keepsakes.add_result(edit self, setup: Setup, shift: Shift) {
-  spec played = setup.level()
-
-  // Playing again can't lose anything.
-  claim every other: Level { @stars_for(other) >= (old self).stars_for(other) }
-  claim every other: Level {
-    if (old self).best_for(other) is some(was) { @best_for(other) is some(now) and now <= was }
+  claim every level: Level {
+    @stars_for(level) == stars_after(old self, setup, shift, level)
   }
 
-  claim @best_rush >= old @best_rush
-
-  // The better result is kept, for this level alone, and nothing else changes.
-  claim @stars_for(played) == max((old self).stars_for(played), goals.stars(setup, shift))
-  spec old_best = (old self).best_for(played)
-  spec is_clean = shift.drinks.size == shift.customer_count and shift.carriage.tray.is_empty()
-  spec is_new_best =
-    is_clean and played != :day(:sunday) and (old_best is none or shift.clock < (old_best else 0))
-  claim @best_for(played) == if is_new_best { some(shift.clock) } else { old_best }
-
-  claim every other: Level {
-    if other != played {
-      @stars_for(other) == (old self).stars_for(other)
-        and @best_for(other) == (old self).best_for(other)
-    }
+  claim every level: Level {
+    @best_for(level) == best_after(old self, setup, shift, level)
   }
 
-  claim @best_rush
-    == if played == :day(:sunday) { max(old @best_rush, shift.drinks.size) } else { old @best_rush }
+  claim @best_rush == best_rush_after(old self, setup, shift)
   claim identical(self, Keepsakes {
     ..old self,
     stars: @stars,
@@ -134,11 +114,44 @@ pub fn Keepsakes.add_result(edit self, setup: Setup, shift: Shift) {
 
   level = setup.level()
   @stars[key_of(level)] = max(@stars_for(level), goals.stars(setup, shift))
-  if level.is_rush() {
+  if setup.is_rush() {
     @best_rush = max(@best_rush, shift.drinks.size)
   } else if Goal.spill_nothing.standing(shift) == :earned {
     @bests[key_of(level)] = min(@best_for(level) else shift.clock, shift.clock)
   }
+}
+
+spec fn stars_after(before: Keepsakes, setup: Setup, shift: Shift, level: Level) -> Int {
+  had = before.stars_for(level)
+  if level == setup.level() { max(had, goals.stars(setup, shift)) } else { had }
+}
+
+// A puzzle's best changes just when it's beaten, with everyone served and nothing spilled.
+spec fn best_after(before: Keepsakes, setup: Setup, shift: Shift, level: Level) -> Int? {
+  had = before.best_for(level)
+  if level != setup.level() or setup.is_rush() { return had }
+  is_clean = shift.drinks.size == shift.customer_count and shift.carriage.tray.is_empty()
+  is_quicker = if had is some(ticks) { shift.clock < ticks } else { true }
+  if is_clean and is_quicker { some(shift.clock) } else { had }
+}
+
+spec fn best_rush_after(before: Keepsakes, setup: Setup, shift: Shift) -> Int {
+  if setup.is_rush() { max(before.best_rush, shift.drinks.size) } else { before.best_rush }
+}
+
+// This is only here to be proved. However the rules above may change, no star can be lost, and no
+// best can get worse.
+pub fn playing_again_loses_nothing(before: Keepsakes, setup: Setup, shift: Shift) -> Keepsakes {
+  claim every level: Level { result.stars_for(level) >= before.stars_for(level) }
+  claim every level: Level {
+    if before.best_for(level) is some(was) { result.best_for(level) is some(now) and now <= was }
+  }
+
+  claim result.best_rush >= before.best_rush
+
+  var after = copy before
+  after.add_result(setup, shift)
+  after
 }
 
 // The day that someone who comes back should start on.
