@@ -184,7 +184,7 @@ pub fn Shift.play(edit self, move: Move) -> List<News> {
   }
 
   // A glass that has been filled correctly is never left standing.
-  claim if is_allowed { @has_nothing_ready() }
+  claim if is_allowed { @has_no_right_drink() }
 
   if not @allows(move) { return [] }
   var news = @work_machine(move)
@@ -223,15 +223,12 @@ spec fn Shift.has_no_used_glass(self, holder: Holder) -> Bool {
   }
 }
 
-spec fn Shift.has_nothing_ready(self) -> Bool {
-  every holder in 0..holder_count { not @is_ready(holder) }
-}
-
-spec fn Shift.is_ready(self, holder: Holder) -> Bool {
-  @carriage.glasses[holder] is some(glass)
-    and @tickets[holder] is some(ticket)
-    and not glass.layers.is_empty()
-    and ticket.customer.order.accepts(glass.layers)
+// A clean glass doesn't count, since it's loaded after the drinks are served. It could only be
+// right for an order of no layers, which no level has, but which Order doesn't rule out.
+spec fn Shift.has_no_right_drink(self) -> Bool {
+  every holder: Holder {
+    if @is_right(holder) { @carriage.glasses[holder]?.layers.size == 0 }
+  }
 }
 
 fn Shift.work_machine(edit self, move: Move) -> List<News> {
@@ -335,7 +332,7 @@ fn Shift.is_empty(self) -> Bool { @queue.is_empty() and not @has_open_ticket() }
 
 // Glasses are only loaded while the carriage is at the start, so each one meets every spout.
 fn Shift.fill_holders(edit self) {
-  claim if (old self).has_nothing_ready() { @has_nothing_ready() }
+  claim if (old self).has_no_right_drink() { @has_no_right_drink() }
   claim @has_only_loaded(old self)
   claim if @carriage.position == 0 and not (old self).is_empty() { @has_open_ticket() }
   claim if (old self).is_empty() { @is_empty() }

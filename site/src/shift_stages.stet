@@ -3,6 +3,7 @@ part of shift
 // What each stage of Shift.play does, from which its claims are proved. `before` is the shift as
 // the stage found it.
 
+// Whether the holder's glass matches its ticket.
 spec fn Shift.is_right(self, holder: Holder) -> Bool {
   @carriage.glasses[holder] is some(glass)
     and @tickets[holder] is some(ticket)
